@@ -1,0 +1,58 @@
+// The smoke above one opening in the mountain. Gas gathers in a jet at the mouth, breaks off as a
+// puff, and fades only after it has been in the sky for some time.
+import ./units { Count, ticks_per_second }
+
+pub const puff_lifetime: Int = 5 * ticks_per_second
+const gathering_time = 22
+
+pub data Puff { born: Count, gas: Count, is_ring: Bool }
+
+pub type Plume {
+  pub readonly escaped: Count = 0,
+  pub readonly jet: Count = 0,
+  pub readonly puffs: List<Puff> = [],
+  faded: Count = 0,
+  jet_age: Count = 0,
+  is_after_silence: Bool = true,
+}
+  claim @escaped == @jet + @puffs.sum(puff => puff.gas) + @faded
+
+pub fn Plume.new() -> Plume {
+  claim result.escaped == 0
+
+  Plume {}
+}
+
+pub fn Plume.receive(edit self, gas: Count) {
+  claim @escaped == old @escaped + gas and @jet == old @jet + gas
+
+  @escaped += gas
+  @jet += gas
+}
+
+// Moves the smoke on by a tick. If `blows_rings`, the first puff after a silence is a ring.
+pub fn Plume.drift(edit self, now: Count, blows_rings: Bool) {
+  claim @escaped == old @escaped
+
+  @fade(now)
+  if @jet == 0 {
+    @is_after_silence = true
+    return
+  }
+
+  @jet_age += 1
+  if @jet_age < gathering_time { return }
+  @puffs.push(Puff { born: now, gas: @jet, is_ring: blows_rings and @is_after_silence })
+  @jet = 0
+  @jet_age = 0
+  @is_after_silence = false
+}
+
+fn Plume.fade(edit self, now: Count) {
+  claim @escaped == old @escaped
+
+  // No puff goes before there has been time to see it.
+  claim every puff in old @puffs { now - puff.born >= 5 * ticks_per_second or @puffs.has(puff) }
+
+  if @puffs.size > 0 and now - @puffs[0].born >= puff_lifetime { @faded += @puffs.remove(0).gas }
+}
