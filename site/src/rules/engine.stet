@@ -1,0 +1,88 @@
+// How the engine is rigged. This is all that a player can edit, and it knows nothing of gas.
+import ./parts { Beam, Part, Place, Tons, suits }
+
+// A pivot's distance from the inner end, in hundredths of the beam.
+pub const nearest_pivot = 25
+pub const farthest_pivot = 65
+pub type Pivot = Int where nearest_pivot <= it <= farthest_pivot
+
+// A rope is cut to length so that it opens its lid when the cork has risen this many feet.
+pub const lowest_trip = 25
+pub const highest_trip = 90
+pub const trip_step = 5
+pub type Trip = Int where lowest_trip <= it <= highest_trip
+
+pub type BeamCount = Int where 1 <= it <= 4
+
+pub data Setting { pivot: Pivot = 55, trip: Trip = 80 }
+pub type Edit = move(Part, Place) | slide(Beam, Pivot) | cut(Beam, Trip)
+
+pub type Engine {
+  pub readonly beam_count: BeamCount,
+  pub readonly places: Map<Part, Place>,
+  settings: [Setting; 4],
+}
+  // Every part is somewhere that suits it, and only the stores hold more than one.
+  claim every part, place in @places { suits(part.kind, place) }
+  claim every part, place in @places {
+    every other, other_place in @places {
+      part == other or place != other_place or place == :stores
+    }
+  }
+
+pub fn Engine.new(beam_count: BeamCount, supplied: [Part]) -> Engine {
+  claim every part: Part { result.places.has(part) == supplied.has(part) }
+
+  var places = Map<Part, Place>()
+  for part in supplied { places[part] = :stores }
+  Engine { beam_count, places, settings: [Setting {}; 4] }
+}
+
+pub fn Engine.beams(self) -> List<Beam> { Beam.all.filter(beam => Int(beam) < @beam_count) }
+
+pub fn Engine.setting(self, beam: Beam) -> Setting { @settings[Int(beam)] }
+
+pub fn Engine.part_at(self, place: Place) -> Part? {
+  claim if result is some(part) { @places.get(part) == place }
+  claim if result is none {
+    every _, other in @places { other != place }
+  }
+
+  for part, other in @places {
+    if other == place { return part }
+  }
+
+  none
+}
+
+pub fn Engine.tons_at(self, place: Place) -> Tons { @part_at(place)?.tons else 0 }
+
+pub fn Engine.accepts(self, part: Part, place: Place) -> Bool {
+  is_built = match place {
+    :inner_end(beam) | :outer_end(beam) => Int(beam) < @beam_count
+    :stores | :cork_top => true
+  }
+
+  is_built and @places.has(part) and suits(part.kind, place)
+}
+
+pub fn Engine.apply(edit self, change: Edit) {
+  // No edit makes a part or loses one.
+  claim every part: Part { @places.has(part) == old @places.has(part) }
+
+  match change {
+    :move(part, place) => @move(part, place)
+    :slide(beam, pivot) => @settings[Int(beam)].pivot = pivot
+    :cut(beam, trip) => @settings[Int(beam)].trip = trip
+  }
+}
+
+// If another part is there already, the two change places.
+fn Engine.move(edit self, part: Part, to: Place) {
+  claim if old @accepts(part, to) { @places.get(part) == to } else { identical(self, old self) }
+
+  if not @accepts(part, to) { return }
+  from = @places[part]
+  if to != :stores and @part_at(to) is some(other) { @places[other] = from }
+  @places[part] = to
+}
