@@ -1,0 +1,56 @@
+// One beam at work. The cork pulls up its inner end by a rope, so its outer end goes down and hauls
+// a lid open over a pulley. A rope can't push, so the lid has to close by its own weight.
+import ./engine { Setting }
+import ./parts { Part }
+import ./units { Count, Height, foot }
+
+pub const full_lift: Int = 40 * foot
+pub type Lift = Int where 0 <= it <= full_lift
+
+const opening_speed = 6000
+const closing_speed_per_ton = 80
+
+// The rope runs through a tackle, so the cork feels just this many thousandths of the load.
+const tackle = 300
+
+// By how many tons a lid outweighs its counterweight.
+pub type Imbalance = Int where 1 <= it <= 30
+
+pub data Lever { rope: Part?, setting: Setting, imbalance: Imbalance }
+
+// How far the cork has risen past the point where the rope goes taut. It's negative for slack.
+pub fn Lever.pull(self, height: Height) -> Int {
+  rope = @rope else return 0
+  height - (@setting.trip - rope.give) * foot
+}
+
+// Turns a distance at the inner end into one at the outer end, or a force the other way.
+fn Lever.magnify(self, amount: Count) -> Count { amount * (100 - @setting.pivot) / @setting.pivot }
+
+// The lift at which the rope would hold the lid.
+fn Lever.reach(self, height: Height) -> Lift { min(@magnify(max(0, @pull(height))), full_lift) }
+
+// A closed lid sticks to its seat while the rope stretches, and then flies open. That pop is what
+// lets a mountain breathe, where a smooth valve would only leak.
+fn Lever.is_stuck(self, lift: Lift, height: Height) -> Bool {
+  lift == 0 and height < @setting.trip * foot
+}
+
+pub fn Lever.next_lift(self, lift: Lift, height: Height) -> Lift {
+  claim if result > lift { @rope is not none and @pull(height) > 0 }
+  claim if lift == 0 and @rope?.kind == :rope { (result > 0) == (height >= @setting.trip * foot) }
+  claim if lift > 0 and @pull(height) <= 0 { result < lift }
+
+  if @is_stuck(lift, height) { return 0 }
+  @reach(height).clamp(lift - @imbalance * closing_speed_per_ton, lift + opening_speed)
+}
+
+// The force with which the rope drags on the cork.
+pub fn Lever.load(self, lift: Lift, height: Height) -> Count {
+  claim if @rope is none or @pull(height) <= 0 { result == 0 }
+
+  rope = @rope else return 0
+  if @reach(height) == 0 or @reach(height) < lift { return 0 }
+  whole = @magnify(@imbalance * tackle)
+  if @is_stuck(lift, height) { whole * @pull(height) / (rope.give * foot) } else { whole }
+}
