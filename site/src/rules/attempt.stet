@@ -1,0 +1,65 @@
+// One attempt on a volcano: the mountain, and what has been observed of it.
+import ./breathing { Breathing }
+import ./engine { Edit }
+import ./mountain { Mountain }
+import ./parts { Beam }
+import ./units { Count, foot, ticks_per_second }
+import ./volcanoes { Volcano }
+
+// A cork that moves less than a foot a second for this long, over an open vent, has stalled.
+const stalling_speed: Int = foot / ticks_per_second
+const stalling_time: Int = 2 * ticks_per_second
+
+pub type Mood = brooding | breathing | panting | wheezing | galloping | jammed | erupted
+
+pub type Attempt {
+  pub readonly volcano: Volcano,
+  pub readonly mountain: Mountain,
+  pub readonly breathing: Breathing,
+  pub readonly was_tamed: Bool = false,
+  stalled_ticks: Count = 0,
+}
+
+pub fn Attempt.new(take volcano: Volcano) -> Attempt {
+  Attempt {
+    mountain: Mountain(volcano.nature, volcano.supplied),
+    breathing: Breathing(volcano.depth),
+    volcano,
+  }
+}
+
+pub fn Attempt.apply(edit self, change: Edit) {
+  claim identical(@mountain.gas, old @mountain.gas) and @mountain.cork == old @mountain.cork
+
+  before = copy @mountain.engine
+  @mountain.apply(change)
+  if @mountain.engine != before { @breathing.assist() }
+}
+
+pub fn Attempt.tick(edit self) {
+  @mountain.tick(blows_rings: @mood() == :breathing)
+  @stalled_ticks = if @is_stalling() { @stalled_ticks + 1 } else { 0 }
+  if @trouble() is not none { @breathing.spoil() }
+  @breathing.observe(@mountain.cork.height)
+  if @breathing.streak >= @volcano.breaths { @was_tamed = true }
+}
+
+pub fn Attempt.mood(self) -> Mood {
+  if @trouble() is some(trouble) { return trouble }
+  breath = @breathing.last else return :brooding
+  if breath.verdict == :full { :breathing } else { :panting }
+}
+
+fn Attempt.trouble(self) -> Mood? {
+  match @mountain.cork.seating {
+    :gone => :erupted
+    :jammed => :jammed
+    :free if @mountain.temper > 0 => :galloping
+    :free if @stalled_ticks >= stalling_time => :wheezing
+    :free => none
+  }
+}
+
+fn Attempt.is_stalling(self) -> Bool {
+  @mountain.cork.speed.abs() < stalling_speed and Beam.all.any(beam => @mountain.lift(beam) > 0)
+}
