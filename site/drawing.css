@@ -1,0 +1,40 @@
+/* Everything is outlined in ink, and a class adds a wash of color. */
+#drawing {
+  overflow: visible;
+  fill: none;
+  stroke: var(--ink);
+  stroke-width: 2.2;
+  stroke-linecap: round;
+  stroke-linejoin: round;
+  user-select: none;
+  -webkit-user-select: none;
+}
+
+text { fill: var(--ink); stroke: none; font-size: 21px; font-style: italic; text-anchor: middle }
+text.small { font-size: 17px }
+text.tiny { font-size: 13px }
+
+.bold { stroke-width: 3.4 }
+.fine { stroke-width: 1.5 }
+.faint { stroke-width: 1.3; stroke-opacity: 0.55 }
+
+.paper { fill: var(--clean-paper) }
+.brass { fill: #dcb04e }
+.iron { fill: #62636f }
+.tile { fill: #c9694b }
+.leaf { fill: #86a070 }
+
+/* The mountain */
+.rock { fill: #e0d3b8; stroke: none }
+.stratum { fill: #6b514612; stroke-width: 1.1; stroke-opacity: 0.45; stroke-dasharray: 90 7 30 5 4 6 }
+.motes { stroke: #8a3a18; stroke-width: 4; stroke-opacity: 0.6 }
+.magma { fill: #d4472a }
+.bubble { fill: #fbd87f; stroke-width: 1.2 }
+.needle { stroke: var(--red-ink); stroke-width: 3 }
+
+/* The cork */
+.cork { fill: #e2b374 }
+.cork-shade { fill: #9a5f2433; stroke: none }
+.pores { stroke: #8b5a28; stroke-opacity: 0.45 }
+.brand-mark { stroke: #5e3414; stroke-width: 2 }
+text.branded { fill: #5e3414; font-style: normal; font-weight: bold; letter-spacing: 0.14em }

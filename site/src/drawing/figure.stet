@@ -1,0 +1,35 @@
+// The whole drawing, with the account of the gas as its caption.
+import ../game
+import ../rules/gas { Gas }
+import ./chamber { Chamber }
+import ./ink { Point, translate }
+import ./layout { drawn, page_height, page_width }
+import ./rock { Rock }
+import ./stopper { Cork }
+
+pub view Figure() {
+  live mountain = game.attempt.mountain
+
+  <figure>
+    <svg
+      id="drawing"
+      viewBox="{-page_width / 2.0} 0 {page_width} {page_height}"
+      role="img"
+      aria-label="{game.attempt.volcano.name} in cross section, with its cork and engine"
+    >
+      <Rock/>
+      <Chamber mountain={@mountain}/>
+      <g id="cork" transform={translate(Point(0.0, -drawn(@mountain.cork.height)))}><Cork/></g>
+    </svg>
+    <Ledger gas={@mountain.gas}/>
+  </figure>
+}
+
+view Ledger(gas: Gas) {
+  <figcaption>
+    <span>"Gas, in cubic feet:"</span>
+    <span><b>{gas.entered.with_commas()}</b>" entered"</span>
+    <span>"= "<b>{gas.inside.with_commas()}</b>" inside"</span>
+    <span>"+ "<b>{gas.escaped().with_commas()}</b>" escaped"</span>
+  </figcaption>
+}
