@@ -1,5 +1,6 @@
 @import "stet/look";
 @import "./drawing.css";
+@import "./margin.css";
 
 @palette { color: #9c3420; gray: warm }
 
@@ -64,12 +65,8 @@ figcaption b {
   font-variant-numeric: lining-nums tabular-nums;
 }
 
-.margin {
-  display: flex;
-  flex-direction: column;
-  gap: 0.7rem;
-  padding: 0.9rem 1.25rem;
-  overflow-y: auto;
-  border-left: 4px double #c0523f99;
-  background: #fbf6e6c4;
-}
+/* Each beam has its color, in the drawing and in the margin. */
+.beam-a { --beam: #2b5ca8 }
+.beam-b { --beam: #22795c }
+.beam-c { --beam: #8a3f91 }
+.beam-d { --beam: #9c5c08 }

@@ -1,9 +1,17 @@
 // A page of an engineer's notebook: a drawing, and a margin to write in.
 import ./drawing/figure { Figure }
+import ./margin/bench { Bench, PaceButtons }
+import ./margin/contents { Contents, Heading }
 
 view Page() {
   <main class="light notebook">
     <Figure/>
-    <div class="margin"><h1>"The Great Cork Engine"</h1></div>
+    <div class="margin">
+      <h1>"The Great Cork Engine"</h1>
+      <Contents/>
+      <Heading/>
+      <Bench/>
+      <footer><PaceButtons/></footer>
+    </div>
   </main>
 }

@@ -1,19 +1,54 @@
 // The attempt that's on the page, and the clock that drives it.
 import ./rules/attempt { Attempt }
+import ./rules/engine { Edit }
+import ./rules/parts { Beam }
 import ./rules/units { ticks_per_second }
-import ./rules/volcanoes { volcanoes }
+import ./rules/volcanoes { Volcano, volcanoes }
 
 // A hidden tab gets no frames, so a longer gap than this many milliseconds is cut short.
 const longest_frame = 250.0
 
+pub table Pace | label: Str | speed: Int {
+  paused       | "Pause"    | 0
+  steady       | "Run"      | 1
+  hurried      | "Hurry"    | 3
+}
+
 pub var attempt = Attempt(volcanoes[0])
+pub var pace = Pace.steady
+
+// The beam whose controls are on the bench. It follows whichever was last touched.
+pub var chosen_beam = Beam.a
+
+pub live engine = @attempt.mountain.engine
+
+pub fn visit(volcano: Volcano) {
+  @attempt = Attempt(volcano)
+  @chosen_beam = :a
+  @pace = :steady
+}
+
+pub fn set_pace(pace: Pace) { @pace = pace }
+
+pub fn choose(beam: Beam) { @chosen_beam = beam }
+
+pub fn apply(change: Edit) {
+  @attempt.apply(change)
+  match change {
+    :slide(beam, _) | :cut(beam, _) => choose(beam)
+    :move(_, :inner_end(beam)) | :move(_, :outer_end(beam)) => choose(beam)
+    :move(_, _) => {}
+  }
+}
 
 task keep_time {
+  run while @pace != :paused
+
   var last_frame = await Window.next_frame()
   var ticks_due = 0.0
   loop {
     now = await Window.next_frame()
-    ticks_due += min(now - last_frame, longest_frame) * F64(ticks_per_second) / 1000.0
+    ticks_due += min(now - last_frame, longest_frame) * F64(@pace.speed * ticks_per_second) / 1000.0
     last_frame = now
     while ticks_due >= 1.0 {
       @attempt.tick()

@@ -37,3 +37,10 @@ pub table suits(kind: Kind, place: Place) -> Bool {
   :weight | :cork_top     => true
   _       | _             => false
 }
+
+pub fn Part.detail(self) -> Text {
+  match @kind {
+    :rope => "stretches {@give} ft"
+    :weight => "{@tons} tons"
+  }
+}

@@ -1,0 +1,72 @@
+.margin {
+  display: flex;
+  flex-direction: column;
+  gap: 0.7rem;
+  padding: 0.9rem 1.25rem;
+  overflow-y: auto;
+  border-left: 4px double #c0523f99;
+  background: #fbf6e6c4;
+}
+
+.margin :is(h1, h2, h3, p, ol, dl) { margin: 0 }
+.margin > * { flex: none }
+
+h1 {
+  font-size: 1.6rem;
+  font-variant: small-caps;
+  letter-spacing: 0.03em;
+  line-height: 1.1;
+  text-align: center;
+}
+
+h2 { font-size: 1.25rem }
+hgroup p { color: var(--pale-ink); font-style: italic; line-height: 1.3 }
+
+nav { display: flex; justify-content: center; gap: 0.5rem }
+
+nav button {
+  width: 2.2rem;
+  height: 2.2rem;
+  border: 1.5px solid var(--ink);
+  border-radius: 52% 48% 50% 47%;
+  font-weight: bold;
+  text-align: center;
+}
+
+nav button:hover { background: #e2b37466 }
+nav button[aria-current="true"] { color: var(--paper); background: var(--ink) }
+
+.margin > footer {
+  display: flex;
+  flex-wrap: wrap;
+  align-items: center;
+  gap: 0.25rem;
+  margin-top: auto;
+}
+
+.segmented { margin-right: auto; background: #e9ddbf }
+
+/* The workbench */
+.bench, .bench [role="tabpanel"] { display: grid; gap: 0.25rem; margin: 0; padding: 0 }
+.bench [role="tablist"] { margin: 0 0 0.25rem; border-color: #2b243355 }
+.bench [role="tab"] span { color: var(--beam); font-weight: bold }
+
+.control {
+  display: grid;
+  grid-template-columns: 7rem minmax(0, 1fr) 2.8rem;
+  align-items: center;
+  gap: 0.4rem;
+  min-height: 1.9rem;
+}
+
+.control, .control label { font-size: 1rem; font-weight: normal }
+.control input { width: 100%; accent-color: var(--beam) }
+.control output { font-variant-numeric: lining-nums tabular-nums; text-align: right }
+
+.control select {
+  grid-column: span 2;
+  width: 100%;
+  min-height: 1.9rem;
+  padding-block: 0;
+  background-color: var(--clean-paper);
+}

@@ -1,0 +1,99 @@
+// Ordinary controls for every edit, which suit a keyboard or a small screen.
+import widgets/tabs
+import ../game { Pace }
+import ../rules/engine { farthest_pivot, highest_trip, lowest_trip, nearest_pivot, trip_step }
+import ../rules/parts { Beam, Part, Place }
+
+pub view Bench() {
+  <section class="bench" aria-label="Workbench">
+    <tabs.Tabs
+      id="beams"
+      aria-label="Beams"
+      items={game.engine.beams()}
+      selected={game.chosen_beam}
+      on.select={game.choose(value)}
+    >
+      view label(beam) { <span class="beam-{beam.name}">"Beam {beam.letter}"</span> }
+    </tabs.Tabs>
+    <tabs.Panel id="beams" class="beam-{game.chosen_beam.name}">
+      <BeamControls beam={game.chosen_beam} key={game.chosen_beam}/>
+    </tabs.Panel>
+    <PartChoice label="Ballast on cork" place={:cork_top}/>
+  </section>
+}
+
+view BeamControls(beam: Beam) {
+  live setting = game.engine.setting(beam)
+  live leverage = (F64(100 - @setting.pivot) / F64(@setting.pivot)).to_fixed(2)
+
+  <PartChoice label="Rope" place={:inner_end(beam)}/>
+  <div class="control">
+    <label for="trip">"Opens at"</label>
+    <input
+      id="trip"
+      type="range"
+      min={lowest_trip}
+      max={highest_trip}
+      step={trip_step}
+      value={@setting.trip}
+      on.input={game.apply(:cut(beam, value))}
+    />
+    <output for="trip">"{@setting.trip} ft"</output>
+  </div>
+  <div class="control">
+    <label for="pivot">"Pivot"</label>
+    <input
+      id="pivot"
+      type="range"
+      min={nearest_pivot}
+      max={farthest_pivot}
+      value={@setting.pivot}
+      on.input={game.apply(:slide(beam, value))}
+    />
+    <output for="pivot">"×{@leverage}"</output>
+  </div>
+  <PartChoice label="Counterweight" place={:outer_end(beam)}/>
+}
+
+view PartChoice(label: Str, place: Place) {
+  live fitted = game.engine.part_at(place)
+
+  fn fit(name: Str) {
+    if Part.from_name(name) is some(part) {
+      game.apply(:move(part, place))
+    } else if @fitted is some(part) {
+      game.apply(:move(part, :stores))
+    }
+  }
+
+  <label class="control">
+    {label}
+    <select value={@fitted?.name else "nothing"} on.change={fit(value)}>
+      <option value="nothing">"None"</option>
+      for part in Part.all if game.engine.accepts(part, place) {
+        <option value={part.name}>"{part.label}, {part.detail()}{whereabouts(part, place)}"</option>
+      }
+    </select>
+  </label>
+}
+
+// Warns that choosing this part for `wanted` would take it from somewhere else.
+fn whereabouts(part: Part, wanted: Place) -> Text {
+  place = game.engine.places[part]
+  if place == wanted { return "" }
+  match place {
+    :stores => ""
+    :cork_top => " (on the cork)"
+    :inner_end(beam) | :outer_end(beam) => " (on {beam.letter})"
+  }
+}
+
+pub view PaceButtons() {
+  <div class="segmented" role="group" aria-label="Pace">
+    for pace in Pace.all {
+      <button class="small" aria-pressed={game.pace == pace} on.click={game.set_pace(pace)}>
+        {pace.label}
+      </button>
+    }
+  </div>
+}

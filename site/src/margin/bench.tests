@@ -1,0 +1,45 @@
+import test_tabs { css, wait }
+import ../playing { ledger, open_volcano }
+
+with test_tabs
+
+test "no control changes the gas or the pressure, and nor does the open volcano's own button" {
+  tab = open_volcano()
+  wait(8s)
+  tab.click("Pause")
+  before = (ledger(tab), tab.texts(css("#pressure")))
+  tab.type("Rope", "bell_rope")
+  tab.type("Opens at", "25")
+  tab.type("Pivot", "40")
+  tab.type("Ballast on cork", "anvil")
+  tab.click("I. Little Hiccup")
+  wait(2s)
+  expect tab.texts(css("output")) == ["25 ft", "×1.50"]
+  expect (ledger(tab), tab.texts(css("#pressure"))) == before
+
+  tab.click("Run")
+  wait(2s)
+  gas = ledger(tab)
+  expect gas[2] > 0 and gas[0] == gas[1] + gas[2]
+}
+
+test "taking a rope for one beam leaves the other without it" {
+  tab = open_volcano("III. The Two Aunts")
+  tab.type("Rope", "hawser")
+  tab.type("Pivot", "25")
+  tab.click("Beam B")
+  expect tab.value("Pivot") == "55"
+  expect tab.texts(css("option"))[1] == "Hawser, stretches 13 ft (on A)"
+  tab.type("Rope", "hawser")
+  tab.click("Beam A")
+  expect (tab.value("Rope"), tab.value("Pivot")) == ("nothing", "25")
+}
+
+test "a smaller volcano opens on a beam that it has" {
+  tab = open_volcano("VI. Her Immensity")
+  tab.click("Beam D")
+  tab.type("Counterweight", "whale")
+  tab.click("I. Little Hiccup")
+  expect tab.texts(css("[role=tab][aria-selected=true]")) == ["Beam A"]
+  expect tab.value("Counterweight") == "nothing"
+}
