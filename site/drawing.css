@@ -13,6 +13,8 @@
 text { fill: var(--ink); stroke: none; font-size: 21px; font-style: italic; text-anchor: middle }
 text.small { font-size: 17px }
 text.tiny { font-size: 13px }
+text.pale { fill: var(--pale-ink) }
+text.heading { font-size: 26px; font-style: normal; font-variant: small-caps; letter-spacing: 0.08em }
 
 .bold { stroke-width: 3.4 }
 .fine { stroke-width: 1.5 }
@@ -38,3 +40,23 @@ text.tiny { font-size: 13px }
 .pores { stroke: #8b5a28; stroke-opacity: 0.45 }
 .brand-mark { stroke: #5e3414; stroke-width: 2 }
 text.branded { fill: #5e3414; font-style: normal; font-weight: bold; letter-spacing: 0.14em }
+
+/* The parts */
+.mahogany { fill: #864634 }
+.hide { fill: #b3adb0 }
+.blubber { fill: #7295b2 }
+.glint { stroke: #fff9 }
+.in-use { opacity: 0.25 }
+
+.rope .edge { stroke-width: 8 }
+.rope :is(.core, .twist) { stroke-width: 5 }
+.rope .twist { stroke-linecap: butt }
+.hawser .core { stroke: #d3b277 }
+.hawser .twist { stroke: #6b4b22; stroke-dasharray: 1.5 5 }
+.bell_rope .core { stroke: var(--clean-paper) }
+.bell_rope .twist { stroke: #c33d2c; stroke-dasharray: 8 8 }
+.rubber .core { stroke: #e08a86 }
+.rubber .twist { stroke: #fff9; stroke-width: 1.2 }
+.chain .edge { stroke-width: 10; stroke-dasharray: 5 12 }
+.chain .core { stroke: var(--paper); stroke-dasharray: 5 12 }
+.chain .twist { stroke-width: 3; stroke-dasharray: 12 5; stroke-dashoffset: 12 }

@@ -6,6 +6,7 @@ import ./ink { Point, translate }
 import ./layout { drawn, page_height, page_width }
 import ./rock { Rock }
 import ./stopper { Cork }
+import ./stores { Stores }
 
 pub view Figure() {
   live mountain = game.attempt.mountain
@@ -20,6 +21,7 @@ pub view Figure() {
       <Rock/>
       <Chamber mountain={@mountain}/>
       <g id="cork" transform={translate(Point(0.0, -drawn(@mountain.cork.height)))}><Cork/></g>
+      <Stores/>
     </svg>
     <Ledger gas={@mountain.gas}/>
   </figure>

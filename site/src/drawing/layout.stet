@@ -27,3 +27,10 @@ pub fn ground_at(x: F64) -> F64 {
 
   flank[flank.size - 1].y
 }
+
+pub const stores_top = 958.0
+
+// Where a part hangs in the stores, which are in a row under the mountain.
+pub fn peg(position: Int, count: Int) -> Point {
+  Point((F64(position) - F64(count - 1) / 2.0) * 142.0, stores_top + 4.0)
+}
