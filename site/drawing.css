@@ -60,3 +60,13 @@ text.branded { fill: #5e3414; font-style: normal; font-weight: bold; letter-spac
 .chain .edge { stroke-width: 10; stroke-dasharray: 5 12 }
 .chain .core { stroke: var(--paper); stroke-dasharray: 5 12 }
 .chain .twist { stroke-width: 3; stroke-dasharray: 12 5; stroke-dashoffset: 12 }
+
+/* The apparatus */
+.trestle { stroke: #85705c; stroke-width: 1.6 }
+.timber { fill: #c48f58 }
+.pale-timber { fill: #e3cda4 }
+.painted { fill: var(--beam) }
+.slot { stroke-width: 5 }
+.flue-wall { stroke-width: 24; stroke-linecap: butt }
+.flue { stroke: currentColor; stroke-width: 18; stroke-linecap: butt }
+text.letter { fill: white; font-style: normal; font-weight: bold }

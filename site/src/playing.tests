@@ -12,3 +12,16 @@ pub fn open_volcano(title: Str = "I. Little Hiccup") -> BrowserTab {
 pub fn ledger(tab: BrowserTab) -> List<Int> {
   tab.texts(css("figcaption b")).filter_map(figure => figure.replace(",", "").to_int())
 }
+
+pub fn rig(tab: BrowserTab, rope: Str, trip: Int, pivot: Int, weight: Str = "nothing") {
+  tab.type("Rope", rope)
+  tab.type("Opens at", "{trip}")
+  tab.type("Pivot", "{pivot}")
+  tab.type("Counterweight", weight)
+}
+
+// How far down the page an element's transform moves it.
+pub fn level_of(tab: BrowserTab, selector: Str) -> F64 {
+  transform = tab.attribute(css(selector), "transform") else panic("it has no transform")
+  transform.replace(")", "").split(' ').list()[1].to_float() else panic("it isn't a translation")
+}

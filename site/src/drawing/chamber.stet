@@ -2,6 +2,7 @@
 import ../rules/mountain { Mountain }
 import ../rules/units { ton }
 import ./ink { Point, line_through, scatter }
+import ./trestles { Flue }
 
 const cavity = "M-85 500V690C-88 750-250 735-256 826C-260 900-150 930-26 932L-20 948H20L26 932"
   + "C150 930 260 900 256 826C250 735 88 750 85 690V500"
@@ -10,7 +11,10 @@ const gas_per_mote = 800
 
 pub view Chamber(mountain: Mountain) {
   <defs><clipPath id="cavity"><path d={cavity}/></clipPath></defs>
-  <path class="bold" d={cavity} fill="hsl({gas_hue(mountain)} 88% {gas_lightness(mountain)}%)"/>
+  <g style.color="hsl({gas_hue(mountain)} 88% {gas_lightness(mountain)}%)">
+    <path class="bold" d={cavity} fill="currentColor"/>
+    for beam in mountain.engine.beams() { <Flue beam={beam}/> }
+  </g>
   <g clip-path="url(#cavity)">
     <path class="motes" d={motes(mountain.gas.inside / gas_per_mote, mountain.ticks)}/>
     <path class="magma" d={magma(mountain.ticks, mountain.temper)}/>

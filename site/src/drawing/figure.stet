@@ -1,12 +1,14 @@
 // The whole drawing, with the account of the gas as its caption.
 import ../game
 import ../rules/gas { Gas }
+import ./apparatus { Gantry, Rig }
 import ./chamber { Chamber }
 import ./ink { Point, translate }
 import ./layout { drawn, page_height, page_width }
 import ./rock { Rock }
 import ./stopper { Cork }
 import ./stores { Stores }
+import ./trestles { Trestle }
 
 pub view Figure() {
   live mountain = game.attempt.mountain
@@ -18,9 +20,14 @@ pub view Figure() {
       role="img"
       aria-label="{game.attempt.volcano.name} in cross section, with its cork and engine"
     >
+      for beam in game.engine.beams() { <Trestle beam={beam}/> }
       <Rock/>
       <Chamber mountain={@mountain}/>
-      <g id="cork" transform={translate(Point(0.0, -drawn(@mountain.cork.height)))}><Cork/></g>
+      <g id="cork" transform={translate(Point(0.0, -drawn(@mountain.cork.height)))}>
+        <Gantry ballast={game.engine.part_at(:cork_top)}/>
+        <Cork/>
+      </g>
+      for beam in game.engine.beams() { <Rig mountain={@mountain} beam={beam}/> }
       <Stores/>
     </svg>
     <Ledger gas={@mountain.gas}/>
