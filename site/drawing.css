@@ -70,3 +70,8 @@ text.branded { fill: #5e3414; font-style: normal; font-weight: bold; letter-spac
 .flue-wall { stroke-width: 24; stroke-linecap: butt }
 .flue { stroke: currentColor; stroke-width: 18; stroke-linecap: butt }
 text.letter { fill: white; font-style: normal; font-weight: bold }
+
+/* The smoke */
+.smoke { fill: #ece6dc; stroke: #6d6470; stroke-width: 1.1; vector-effect: non-scaling-stroke }
+.smoke.jet { fill: #fbeebc }
+.smoke.ring { fill: white; fill-rule: evenodd; stroke: var(--ink); stroke-width: 1.6 }

@@ -6,6 +6,7 @@ import ./chamber { Chamber }
 import ./ink { Point, translate }
 import ./layout { drawn, page_height, page_width }
 import ./rock { Rock }
+import ./smoke { Smoke }
 import ./stopper { Cork }
 import ./stores { Stores }
 import ./trestles { Trestle }
@@ -23,6 +24,7 @@ pub view Figure() {
       for beam in game.engine.beams() { <Trestle beam={beam}/> }
       <Rock/>
       <Chamber mountain={@mountain}/>
+      <Smoke mountain={@mountain}/>
       <g id="cork" transform={translate(Point(0.0, -drawn(@mountain.cork.height)))}>
         <Gantry ballast={game.engine.part_at(:cork_top)}/>
         <Cork/>

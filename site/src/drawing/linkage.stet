@@ -28,6 +28,8 @@ pub fn side_of(beam: Beam) -> F64 {
   if beam is :a | :c { 1.0 } else { -1.0 }
 }
 
+pub fn on_side(beam: Beam, point: Point) -> Point { Point(point.x * side_of(beam), point.y) }
+
 // The point that's this many hundredths of the way along the level beam.
 pub fn Frame.along(self, hundredths: Int) -> Point {
   Point(@inner_x + @length * F64(hundredths) / 100.0, @level)
