@@ -14,6 +14,8 @@ text { fill: var(--ink); stroke: none; font-size: 21px; font-style: italic; text
 text.small { font-size: 17px }
 text.tiny { font-size: 13px }
 text.pale { fill: var(--pale-ink) }
+text.red { fill: var(--red-ink) }
+text.green { fill: var(--green-ink) }
 text.heading { font-size: 26px; font-style: normal; font-variant: small-caps; letter-spacing: 0.08em }
 
 .bold { stroke-width: 3.4 }
@@ -75,3 +77,13 @@ text.letter { fill: white; font-style: normal; font-weight: bold }
 .smoke { fill: #ece6dc; stroke: #6d6470; stroke-width: 1.1; vector-effect: non-scaling-stroke }
 .smoke.jet { fill: #fbeebc }
 .smoke.ring { fill: white; fill-rule: evenodd; stroke: var(--ink); stroke-width: 1.6 }
+
+/* The chart */
+#trace { stroke: var(--blue-ink); stroke-width: 3 }
+#yardstick { stroke: var(--green-ink) }
+.nib { fill: var(--blue-ink); stroke: var(--blue-ink) }
+.ruling { stroke: var(--bold-grid); stroke-width: 1.5 }
+.danger-zone { fill: #d4472a22; stroke: none }
+.jam-zone { fill: #2b243333; stroke: none }
+.red-line { stroke: var(--red-ink) }
+.trip-line { stroke: var(--beam); stroke-width: 1.5; stroke-dasharray: 2 8 }

@@ -3,6 +3,7 @@ import ../game
 import ../rules/gas { Gas }
 import ./apparatus { Gantry, Rig }
 import ./chamber { Chamber }
+import ./chart { Chart, Pen }
 import ./ink { Point, translate }
 import ./layout { drawn, page_height, page_width }
 import ./rock { Rock }
@@ -22,10 +23,12 @@ pub view Figure() {
       aria-label="{game.attempt.volcano.name} in cross section, with its cork and engine"
     >
       for beam in game.engine.beams() { <Trestle beam={beam}/> }
+      <Chart/>
       <Rock/>
       <Chamber mountain={@mountain}/>
       <Smoke mountain={@mountain}/>
       <g id="cork" transform={translate(Point(0.0, -drawn(@mountain.cork.height)))}>
+        <Pen/>
         <Gantry ballast={game.engine.part_at(:cork_top)}/>
         <Cork/>
       </g>

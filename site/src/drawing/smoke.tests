@@ -1,6 +1,6 @@
 import ../playing { ledger, open_volcano, rig }
 
-import test_tabs { css, wait }
+import test_tabs { becomes_true, css, wait }
 
 test "whenever the account shows gas leaving, there's smoke at the open vent" with test_tabs {
   tab = open_volcano("III. The Two Aunts")
@@ -23,5 +23,5 @@ test "a mountain that breathes blows rings, and one that pants doesn't" with tes
   tab = open_volcano()
   rig(tab, "bell_rope", trip: 65, pivot: pivot, weight: "anvil")
   wait(30s)
-  expect test_tabs.becomes_true(15s, () => tab.count(css(".ring")) > 0) == blows_rings
+  expect becomes_true(15s, () => tab.count(css(".ring")) > 0) == blows_rings
 }

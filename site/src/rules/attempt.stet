@@ -3,12 +3,16 @@ import ./breathing { Breathing }
 import ./engine { Edit }
 import ./mountain { Mountain }
 import ./parts { Beam }
-import ./units { Count, foot, ticks_per_second }
+import ./units { Count, Height, foot, ticks_per_second }
 import ./volcanoes { Volcano }
 
 // A cork that moves less than a foot a second for this long, over an open vent, has stalled.
 const stalling_speed: Int = foot / ticks_per_second
 const stalling_time: Int = 2 * ticks_per_second
+
+// The pen's line has this many points, a few ticks apart.
+pub const trace_length = 500
+const ticks_per_point = 6
 
 pub type Mood = brooding | breathing | panting | wheezing | galloping | jammed | erupted
 
@@ -17,6 +21,7 @@ pub type Attempt {
   pub readonly mountain: Mountain,
   pub readonly breathing: Breathing,
   pub readonly was_tamed: Bool = false,
+  pub readonly trace: List<Height> = [],
   stalled_ticks: Count = 0,
 }
 
@@ -42,6 +47,12 @@ pub fn Attempt.tick(edit self) {
   if @trouble() is not none { @breathing.spoil() }
   @breathing.observe(@mountain.cork.height)
   if @breathing.streak >= @volcano.breaths { @was_tamed = true }
+  if @mountain.ticks % ticks_per_point == 0 and @mood() != :erupted { @extend_trace() }
+}
+
+fn Attempt.extend_trace(edit self) {
+  @trace.push(@mountain.cork.height)
+  if @trace.size > trace_length { _ = @trace.remove(0) }
 }
 
 pub fn Attempt.mood(self) -> Mood {
