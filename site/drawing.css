@@ -15,7 +15,6 @@ text.small { font-size: 17px }
 text.tiny { font-size: 13px }
 text.pale { fill: var(--pale-ink) }
 text.red { fill: var(--red-ink) }
-text.green { fill: var(--green-ink) }
 text.heading { font-size: 26px; font-style: normal; font-variant: small-caps; letter-spacing: 0.08em }
 
 .bold { stroke-width: 3.4 }
@@ -80,7 +79,6 @@ text.letter { fill: white; font-style: normal; font-weight: bold }
 
 /* The chart */
 #trace { stroke: var(--blue-ink); stroke-width: 3 }
-#yardstick { stroke: var(--green-ink) }
 .nib { fill: var(--blue-ink); stroke: var(--blue-ink) }
 .ruling { stroke: var(--bold-grid); stroke-width: 1.5 }
 .danger-zone { fill: #d4472a22; stroke: none }

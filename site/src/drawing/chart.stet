@@ -29,7 +29,6 @@ pub view Chart() {
 
   <Roll/>
   <path class="red-line" d="M{left} {level(gallop_line)}H{tag_x(game.engine.beam_count) - 50.0}"/>
-  <Yardstick feet={game.attempt.volcano.depth}/>
   for beam in game.engine.beams() {
     y = level(game.engine.setting(beam).trip)
     <path class="trip-line beam-{beam.name}" d="M{tag_x(Int(beam))} {y}H{left}"/>
@@ -60,14 +59,6 @@ view Roll() {
 view Roller(x: F64) {
   <path class="brass fine" d="M{x - 3.0} 20h6v192h-6z"/>
   <rect class="paper" x={x - 8.0} y="28" width="16" height="176" rx="4"/>
-}
-
-// This is as long as a breath has to be deep.
-view Yardstick(feet: Int) {
-  live x = nib_x + 54.0
-
-  <path id="yardstick" d="M{@x} {level(70)}m-6 0h12m-6 0V{level(70 - feet)}m-6 0h12"/>
-  <text class="small green" x={@x + 30.0} y={level(70 - feet / 2) + 5.0}>"{feet} ft"</text>
 }
 
 view Tag(beam: Beam) {
