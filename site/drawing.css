@@ -6,6 +6,7 @@
   stroke-width: 2.2;
   stroke-linecap: round;
   stroke-linejoin: round;
+  touch-action: none;
   user-select: none;
   -webkit-user-select: none;
 }
@@ -85,3 +86,16 @@ text.letter { fill: white; font-style: normal; font-weight: bold }
 .jam-zone { fill: #2b243333; stroke: none }
 .red-line { stroke: var(--red-ink) }
 .trip-line { stroke: var(--beam); stroke-width: 1.5; stroke-dasharray: 2 8 }
+
+/* Handling */
+.handle { cursor: grab }
+.handle.carriage { cursor: ew-resize }
+.handle.tag { cursor: ns-resize }
+.handle:hover { filter: drop-shadow(0 0 5px #f0b429) }
+.reach { fill: transparent; stroke: transparent; stroke-width: 34 }
+.arrows { stroke: var(--beam); stroke-width: 3 }
+.vacancy, #carried { pointer-events: none }
+.vacancy circle { fill: #fdf9eccc; stroke: var(--pale-ink); stroke-width: 1.5; stroke-dasharray: 3 6 }
+.target { fill: #f0b42922; stroke: var(--red-ink); stroke-dasharray: 8 8 }
+.target.nearest { fill: #f0b42977; stroke-width: 4; stroke-dasharray: none }
+#drawing:has(#carried) { cursor: grabbing }

@@ -1,10 +1,11 @@
 // A page of an engineer's notebook: a drawing, and a margin to write in.
 import ./drawing/figure { Figure }
+import ./drawing/hand
 import ./margin/bench { Bench, PaceButtons }
 import ./margin/contents { Contents, Heading }
 
 view Page() {
-  <main class="light notebook">
+  <main class="light notebook" on.keydown.escape={hand.cancel()}>
     <Figure/>
     <div class="margin">
       <h1>"The Great Cork Engine"</h1>

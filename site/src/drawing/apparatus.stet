@@ -1,6 +1,7 @@
 // The moving parts of the engine.
 import ../rules/mountain { Mountain }
 import ../rules/parts { Beam, Part }
+import ./hand
 import ./ink { Point, line_through, translate }
 import ./linkage { cork_top, frame_of, pose_of, rail_drop, side_of, wheel_radius, yard_level }
 import ./things { Rope, Thing, thing_height }
@@ -16,9 +17,7 @@ pub view Gantry(ballast: Part?) {
   />
   <rect class="timber" x="-176" y={yard_level - 6.0} width="352" height="12" rx="5"/>
   if ballast is some(part) {
-    <g id="fitted-{part.name}" transform={translate(Point(0.0, cork_top - thing_height))}>
-      <Thing part={part}/>
-    </g>
+    <Weight part={part} at={Point(0.0, cork_top - thing_height)}/>
   }
 }
 
@@ -33,15 +32,34 @@ pub view Rig(mountain: Mountain, beam: Beam) {
       <g transform={translate(@frame.along(0))}><Girder length={@frame.length}/></g>
     </g>
     if mountain.lever(beam).rope is some(part) {
-      <g id="fitted-{part.name}"><Rope part={part} path={@pose.rope_path()}/></g>
-    }
-    if mountain.engine.part_at(:outer_end(beam)) is some(part) {
-      <g id="fitted-{part.name}" transform={translate(@pose.outer + Point(0.0, sling))}>
-        <path d="M0 0v{-sling}"/>
-        <Thing part={part}/>
+      <g id="fitted-{part.name}" class="handle" on.pointerdown={hand.grasp(:part(part), event)}>
+        <path class="reach" d={@pose.rope_path()}/>
+        <Rope part={part} path={@pose.rope_path()}/>
       </g>
     }
-    <g transform="{translate(@pose.pivot)} scale({side_of(beam)} 1)"><Carriage beam={beam}/></g>
+    if mountain.engine.part_at(:outer_end(beam)) is some(part) {
+      <path d="M{@pose.outer.svg()}v{sling}"/>
+      <Weight part={part} at={@pose.outer + Point(0.0, sling)}/>
+    }
+    <g
+      class="handle carriage"
+      transform="{translate(@pose.pivot)} scale({side_of(beam)} 1)"
+      on.pointerdown={hand.grasp(:pivot(beam, mountain.engine.setting(beam).pivot), event)}
+    >
+      <Carriage beam={beam}/>
+    </g>
+  </g>
+}
+
+view Weight(part: Part, at: Point) {
+  <g
+    id="fitted-{part.name}"
+    class="handle"
+    transform={translate(at)}
+    on.pointerdown={hand.grasp(:part(part), event)}
+  >
+    <rect class="reach" x="-30" y="10" width="60" height="46"/>
+    <Thing part={part}/>
   </g>
 }
 
@@ -56,6 +74,8 @@ view Girder(length: F64) {
 
 // The pivot stands on a carriage, which runs along the trestle's rail.
 view Carriage(beam: Beam) {
+  <rect class="reach" x="-30" width="60" height="44"/>
+  <path class="arrows" d="M-33 18l-8 7l8 7M33 18l8 7l-8 7"/>
   <path class="painted" d="M-6-4h12L27 {rail_drop - 9.0}H-27z"/>
   <circle class="brass" r="8"/>
   <circle class="brass" cx="-18" cy={rail_drop - 7.0} r="7"/>

@@ -6,6 +6,7 @@ import ../rules/engine { highest_trip, lowest_trip }
 import ../rules/mountain { gallop_line }
 import ../rules/parts { Beam }
 import ../rules/units { Height }
+import ./hand
 import ./ink { Point, line_through, translate }
 import ./layout { drawn, units_per_foot }
 import ./linkage { yard_level }
@@ -34,6 +35,9 @@ pub view Chart() {
     <path class="trip-line beam-{beam.name}" d="M{tag_x(Int(beam))} {y}H{left}"/>
   }
   for beam in game.engine.beams() { <Tag beam={beam}/> }
+  <text class="small pale" x={tag_x(0) + 140.0} y="21">
+    "Each lid opens when the pen reaches its tag"
+  </text>
   <path id="trace" d={trace_path(@trace)}/>
 }
 
@@ -69,7 +73,13 @@ view Tag(beam: Beam) {
     class="faint"
     d="M{@x} {level(highest_trip + 12)}m-6 7l6-7l6 7m-6-7V{level(lowest_trip - 12)}m-6-7l6 7l6-7"
   />
-  <g id="tag-{beam.name}" class="beam-{beam.name}" transform={translate(Point(@x, level(@trip)))}>
+  <g
+    id="tag-{beam.name}"
+    class="handle tag beam-{beam.name}"
+    transform={translate(Point(@x, level(@trip)))}
+    on.pointerdown={hand.grasp(:tag(beam, @trip), event)}
+  >
+    <rect class="reach" x="-36" y="-20" width="66" height="40"/>
     <path class="painted" d="M-54 0l14-15h86v30h-86z"/>
     <text class="letter" y="7">"{beam.letter} {@trip} ft"</text>
   </g>

@@ -2,8 +2,10 @@
 import ../game
 import ../rules/gas { Gas }
 import ./apparatus { Gantry, Rig }
+import ./carrying { Carried, Vacancies }
 import ./chamber { Chamber }
 import ./chart { Chart, Pen }
+import ./hand
 import ./ink { Point, translate }
 import ./layout { drawn, page_height, page_width }
 import ./rock { Rock }
@@ -21,6 +23,11 @@ pub view Figure() {
       viewBox="{-page_width / 2.0} 0 {page_width} {page_height}"
       role="img"
       aria-label="{game.attempt.volcano.name} in cross section, with its cork and engine"
+      // With this handler, the drawing goes on hearing a drag that leaves it.
+      on.pointerdown={hand.follow(event)}
+      on.pointermove={hand.follow(event)}
+      on.pointerup={hand.release(event)}
+      on.pointercancel={hand.cancel()}
     >
       for beam in game.engine.beams() { <Trestle beam={beam}/> }
       <Chart/>
@@ -33,7 +40,9 @@ pub view Figure() {
         <Cork/>
       </g>
       for beam in game.engine.beams() { <Rig mountain={@mountain} beam={beam}/> }
+      <Vacancies mountain={@mountain}/>
       <Stores/>
+      <Carried mountain={@mountain}/>
     </svg>
     <Ledger gas={@mountain.gas}/>
   </figure>

@@ -1,0 +1,91 @@
+import ../playing { ledger, open_volcano }
+
+import test_tabs { BrowserTab, css, wait }
+
+with test_tabs
+
+// These are places in the drawing of the Two Aunts, before anything has moved.
+const stored_hawser = Point(-284.0, 1000.0)
+const stored_piano = Point(142.0, 1000.0)
+const hook_a = Point(590.0, 350.0)
+const hook_b = Point(-590.0, 350.0)
+
+fn open_paused() -> BrowserTab {
+  tab = open_volcano("III. The Two Aunts")
+  tab.click("Pause")
+  tab
+}
+
+fn carry(tab: BrowserTab, from: Point, to: Point) {
+  tab.point_at(css("#drawing"), from.x, from.y)
+  tab.pointer_down()
+  tab.point_at(css("#drawing"), to.x, to.y)
+}
+
+fn drag(tab: BrowserTab, from: Point, to: Point) {
+  carry(tab, from, to)
+  tab.pointer_up()
+}
+
+test "a weight is hung, moved to another beam and pulled off, and the gas stays as it was" {
+  tab = open_paused()
+  before = ledger(tab)
+  drag(tab, stored_piano, hook_a)
+  expect tab.count(css("#rig-a #fitted-piano")) == 1
+  drag(tab, hook_a, hook_b)
+  expect tab.count(css("#rig-b #fitted-piano")) == 1 and tab.value("Counterweight") == "piano"
+  drag(tab, hook_b, Point(900.0, 500.0))
+  expect tab.count(css("#fitted-piano")) == 0 and ledger(tab) == before
+}
+
+test "a rope won't go where a weight belongs, but a click ties it on" {
+  tab = open_paused()
+  drag(tab, stored_hawser, hook_a)
+  expect tab.count(css("#fitted-hawser")) == 0
+  drag(tab, stored_hawser, stored_hawser)
+  expect tab.count(css("#rig-a #fitted-hawser")) == 1
+}
+
+test "a pivot follows the pointer on either side of the mountain, as far as its slot goes" {
+  tab = open_paused()
+  drag(tab, Point(410.0, 325.0), Point(350.0, 325.0))
+  expect tab.value("Pivot") == "40"
+  drag(tab, Point(-410.0, 325.0), Point(100.0, 325.0))
+  expect tab.value("Pivot") == "25"
+}
+
+test "a tag moves in steps of five feet" {
+  tab = open_paused()
+  drag(tab, Point(370.0, 68.0), Point(370.0, 99.0))
+  expect tab.texts(css(".tag")) == ["A 80 ft", "B 60 ft"]
+}
+
+test "Escape leaves a carried part where it was" {
+  tab = open_paused()
+  drag(tab, stored_piano, hook_a)
+  carry(tab, hook_a, hook_b)
+  expect tab.count(css("#carried")) == 1
+  tab.press("escape")
+  tab.pointer_up()
+  expect tab.count(css("#rig-a #fitted-piano")) == 1 and tab.count(css("#carried")) == 0
+}
+
+test "turning the page lets go of what's held" {
+  tab = open_paused()
+  carry(tab, stored_piano, hook_a)
+  tab.press_in("II. Mount Grumble", "enter")
+  wait(100ms)
+  tab.pointer_up()
+  expect tab.value("Counterweight") == "nothing"
+}
+
+test "a second finger doesn't take over a drag, and an interrupted touch drops nothing" {
+  tab = open_paused()
+  tab.finger_down(css("#drawing"), stored_piano.x, stored_piano.y)
+  tab.finger_move(css("#drawing"), hook_a.x, hook_a.y)
+  tab.finger_down(css("#drawing"), stored_hawser.x, stored_hawser.y, finger: 2)
+  tab.finger_up(finger: 2)
+  expect tab.count(css("#carried")) == 1
+  tab.cancel_touch()
+  expect tab.count(css("#carried, .in-use")) == 0
+}
