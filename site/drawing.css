@@ -99,3 +99,12 @@ text.letter { fill: white; font-style: normal; font-weight: bold }
 .target { fill: #f0b42922; stroke: var(--red-ink); stroke-dasharray: 8 8 }
 .target.nearest { fill: #f0b42977; stroke-width: 4; stroke-dasharray: none }
 #drawing:has(#carried) { cursor: grabbing }
+
+/* Trouble */
+.cracks { stroke: var(--red-ink); stroke-width: 4 }
+text.alarm { fill: var(--red-ink); font-size: 38px; font-weight: bold; letter-spacing: 0.06em }
+text:is(.alarm, .haloed) { stroke: var(--paper); stroke-width: 6; paint-order: stroke }
+
+@media (prefers-reduced-motion: reduce) {
+  .shaken { transform: none }
+}

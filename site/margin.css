@@ -70,3 +70,36 @@ nav button[aria-current="true"] { color: var(--paper); background: var(--ink) }
   padding-block: 0;
   background-color: var(--clean-paper);
 }
+
+/* The mountain's condition */
+.condition {
+  --mood: var(--ink);
+  padding: 0.55rem 0.8rem;
+  border: 2px solid var(--mood);
+  border-radius: 120px 4px 90px 5px / 5px 80px 4px 110px;
+  background: var(--clean-paper);
+  line-height: 1.3;
+}
+
+.mood-breathing { --mood: var(--green-ink) }
+.mood-panting, .mood-wheezing { --mood: #8f5a0a }
+.mood-galloping, .mood-jammed, .mood-erupted { --mood: var(--red-ink) }
+.condition h3 { color: var(--mood); font-size: 1.2rem; font-style: italic }
+
+/* It keeps its height, so that the controls below don't move as the advice changes. */
+#advice { min-height: 3lh }
+
+.condition dl {
+  display: grid;
+  grid-template-columns: auto 1fr;
+  gap: 0 0.8rem;
+  margin-top: 0.35rem;
+  padding-top: 0.35rem;
+  border-top: 1px solid #2b243333;
+  font-variant-numeric: lining-nums tabular-nums;
+}
+
+.condition dt { color: var(--pale-ink); font-size: 1rem; font-style: italic; font-weight: normal }
+.condition dd { display: flex; align-items: center; gap: 0.3rem; margin: 0 }
+.tally-ring { width: 1.35rem; height: 0.75rem; border: 1.5px dotted var(--pale-ink); border-radius: 50% }
+.tally-ring.blown { border: 3px solid var(--green-ink) }

@@ -2,6 +2,7 @@
 import ./drawing/figure { Figure }
 import ./drawing/hand
 import ./margin/bench { Bench, PaceButtons }
+import ./margin/condition { Condition }
 import ./margin/contents { Contents, Heading }
 
 view Page() {
@@ -11,6 +12,7 @@ view Page() {
       <h1>"The Great Cork Engine"</h1>
       <Contents/>
       <Heading/>
+      <Condition/>
       <Bench/>
       <footer><PaceButtons/></footer>
     </div>

@@ -1,6 +1,7 @@
 // The whole drawing, with the account of the gas as its caption.
 import ../game
 import ../rules/gas { Gas }
+import ../rules/mountain { Mountain }
 import ./apparatus { Gantry, Rig }
 import ./carrying { Carried, Vacancies }
 import ./chamber { Chamber }
@@ -8,6 +9,7 @@ import ./chart { Chart, Pen }
 import ./hand
 import ./ink { Point, translate }
 import ./layout { drawn, page_height, page_width }
+import ./omens { Omens, tremor }
 import ./rock { Rock }
 import ./smoke { Smoke }
 import ./stopper { Cork }
@@ -29,23 +31,30 @@ pub view Figure() {
       on.pointerup={hand.release(event)}
       on.pointercancel={hand.cancel()}
     >
-      for beam in game.engine.beams() { <Trestle beam={beam}/> }
-      <Chart/>
-      <Rock/>
-      <Chamber mountain={@mountain}/>
-      <Smoke mountain={@mountain}/>
-      <g id="cork" transform={translate(Point(0.0, -drawn(@mountain.cork.height)))}>
-        <Pen/>
-        <Gantry ballast={game.engine.part_at(:cork_top)}/>
-        <Cork/>
-      </g>
-      for beam in game.engine.beams() { <Rig mountain={@mountain} beam={beam}/> }
-      <Vacancies mountain={@mountain}/>
+      <Works mountain={@mountain}/>
       <Stores/>
       <Carried mountain={@mountain}/>
     </svg>
     <Ledger gas={@mountain.gas}/>
   </figure>
+}
+
+view Works(mountain: Mountain) {
+  <g class="shaken" transform={translate(tremor(mountain))}>
+    for beam in game.engine.beams() { <Trestle beam={beam}/> }
+    <Chart/>
+    <Rock/>
+    <Chamber mountain={mountain}/>
+    <Smoke mountain={mountain}/>
+    <g id="cork" transform={translate(Point(0.0, -drawn(mountain.cork.height)))}>
+      <Pen/>
+      <Gantry ballast={game.engine.part_at(:cork_top)}/>
+      <Cork/>
+    </g>
+    for beam in game.engine.beams() { <Rig mountain={mountain} beam={beam}/> }
+    <Omens mountain={mountain}/>
+    <Vacancies mountain={mountain}/>
+  </g>
 }
 
 view Ledger(gas: Gas) {

@@ -1,3 +1,4 @@
+import ./parts { Place }
 import ./volcanoes { volcanoes }
 
 // Runs on, and returns the moods that it passed through.
@@ -65,4 +66,15 @@ test "an edit that changes nothing isn't meddling" {
   expect not attempt.breathing.is_assisted
   attempt.apply(:move(:anvil, :cork_top))
   expect attempt.breathing.is_assisted
+}
+
+test "ballast makes each foot of a breath take longer, as the margin says" {
+  ticks_per_foot = [Place.stores, Place.cork_top].map(place => {
+    var attempt = hiccup([:cut(:a, 65), :slide(:a, 38), :move(:anvil, place)])
+    _ = attempt.watch(60)
+    breath = attempt.breathing.last else panic("it never breathed")
+    F64(breath.ticks) / F64(breath.depth)
+  })
+
+  expect ticks_per_foot[1] > ticks_per_foot[0]
 }

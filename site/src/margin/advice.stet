@@ -1,0 +1,51 @@
+// What to try next.
+import ../rules/attempt { Attempt }
+import ../rules/engine { Engine }
+import ../rules/mountain { gallop_line }
+import ../rules/parts { Beam }
+
+pub fn advice(attempt: Attempt) -> Text {
+  engine = attempt.mountain.engine
+  if attempt.mood() is not :erupted | :jammed and oversight(engine) is some(text) { return text }
+
+  match attempt.mood() {
+    :erupted => "The cork has left the diagram."
+    :jammed =>
+      "Vented too eagerly, and trouble is being stored up. Slide a pivot away from the cork,"
+        + " or lighten a counterweight."
+    :galloping =>
+      "It will tire if the pen stays under the red line. Lower the tags, or slide a pivot"
+        + " toward the cork."
+    :wheezing => "The gas leaks out as fast as it comes. {way_to_deepen(engine)}"
+    :panting if attempt.breathing.is_assisted => "Now watch a breath, and see what that has done."
+    :panting if attempt.breathing.last?.verdict == :hasty =>
+      "Deep enough, but too hasty. Ballast on the cork would slow it."
+    :panting => "Too shallow. {way_to_deepen(engine)}"
+    :brooding => "Watch the pen. When it reaches a tag, that lid flies open."
+    :breathing if attempt.was_tamed => "It will keep. You may meddle with it, of course."
+    :breathing => "That's it. Hands off! A breath only counts if the engine takes it unaided."
+  }
+}
+
+fn roped_beams(engine: Engine) -> List<Beam> {
+  engine.beams().filter(beam => engine.part_at(:inner_end(beam)) is not none)
+}
+
+// A mistake that can be seen in the rigging, without waiting for what it leads to.
+fn oversight(engine: Engine) -> Text? {
+  first = roped_beams(engine).min_by(beam => engine.setting(beam).trip)
+    else return "Nothing is tied to the cork. Drag a rope from the stores to the ring marked “rope”."
+
+  if engine.setting(first).trip < gallop_line { return none }
+  "Lid {first.letter} will open too late. Drag its tag, at the top right, below the red line."
+}
+
+fn way_to_deepen(engine: Engine) -> Text {
+  if engine.beams().first_where(beam => not roped_beams(engine).has(beam)) is some(idle) {
+    "Beam {idle.letter} is idle, and could do with a rope."
+  } else if engine.beams().any(beam => engine.setting(beam).trip != engine.setting(:a).trip) {
+    "Put the tags level, so that the lids open together."
+  } else {
+    "Slide a pivot toward the cork to open its lid wider, or hang a weight to close it more slowly."
+  }
+}

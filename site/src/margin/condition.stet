@@ -1,0 +1,51 @@
+// How the mountain is doing, and how near it is to being tamed.
+import ../game
+import ../rules/attempt { Mood }
+import ../rules/breathing { Breath, shortest_breath }
+import ../rules/units { ticks_per_second }
+import ./advice { advice }
+
+table headline(mood: Mood) -> Str {
+  :brooding  => "The mountain broods"
+  :breathing => "The mountain breathes"
+  :panting   => "The mountain pants"
+  :wheezing  => "The mountain wheezes"
+  :galloping => "The mountain gallops!"
+  :jammed    => "The cork has jammed"
+  :erupted   => "Pop."
+}
+
+pub view Condition() {
+  live mood = game.attempt.mood()
+
+  <section class="condition mood-{@mood.name}" aria-label="Condition">
+    <div role="status">
+      <h3>{headline(@mood)}</h3>
+      <p id="advice">{advice(game.attempt)}</p>
+    </div>
+    <Tally/>
+  </section>
+}
+
+view Tally() {
+  live wanted = game.attempt.volcano.breaths
+  live taken = min(game.attempt.breathing.streak, @wanted)
+
+  <dl>
+    <dt>"A full breath"</dt>
+    <dd>"at least {game.attempt.volcano.depth} ft and {shortest_breath / ticks_per_second} s"</dd>
+    <dt>"The last one"</dt>
+    <dd>{game.attempt.breathing.last.map(breath => measurements(breath)) else "none yet"}</dd>
+    <dt>"In a row"</dt>
+    <dd>
+      "{@taken} of {@wanted}"
+      for i in 0..@wanted { <span class="tally-ring" class.blown={i < @taken}></span> }
+    </dd>
+  </dl>
+}
+
+// The time is rounded down, so that a breath that's too quick never reads as long enough.
+fn measurements(breath: Breath) -> Text {
+  tenths = breath.ticks * 10 / ticks_per_second
+  "{breath.depth} ft in {tenths / 10}.{tenths % 10} s"
+}

@@ -1,0 +1,52 @@
+import ../playing { open_volcano, rig }
+
+import test_tabs { BrowserTab, becomes_true, css }
+
+with test_tabs
+
+fn comes_to(tab: BrowserTab, words: Str) -> Bool {
+  becomes_true(45s, () => tab.has_text(css(".condition"), words))
+}
+
+test "doing just what the margin says tames the first volcano" {
+  tab = open_volcano()
+  expect tab.texts(css(".condition dd")) == ["at least 30 ft and 5 s", "none yet", "0 of 3"]
+  expect comes_to(tab, "Drag a rope")
+  tab.type("Rope", "bell_rope")
+  expect comes_to(tab, "Lid A will open too late")
+  tab.type("Opens at", "70")
+  expect comes_to(tab, "Slide a pivot toward the cork")
+  tab.type("Pivot", "40")
+  expect comes_to(tab, "Hands off!")
+  expect comes_to(tab, "2 of 3") and tab.count(css(".blown")) == 2
+  expect comes_to(tab, "It will keep.") and tab.has_text(css(".condition"), "3 of 3")
+}
+
+test "venting late is called a gallop" {
+  tab = open_volcano()
+  rig(tab, "bell_rope", trip: 85, pivot: 55)
+  expect comes_to(tab, "The mountain gallops!")
+}
+
+test "a jam gives at the pressure that's written beside it" {
+  tab = open_volcano()
+  rig(tab, "bell_rope", trip: 25, pivot: 30)
+  expect comes_to(tab, "Vented too eagerly")
+  expect tab.is_visible("gives at 100 tons")
+  expect becomes_true(30s, () => tab.texts(css("#pressure")) is ["98 tons"] | ["99 tons"])
+  expect tab.is_visible("JAMMED")
+  expect becomes_true(1s, () => not tab.is_visible("JAMMED"))
+}
+
+test "with two beams, it points out an idle one, and then uneven tags" {
+  tab = open_volcano("III. The Two Aunts")
+  rig(tab, "hawser", trip: 40, pivot: 40)
+  expect comes_to(tab, "Beam B is idle")
+  tab.click("Beam B")
+  tab.type("Rope", "bell_rope")
+  expect comes_to(tab, "Put the tags level")
+}
+
+test "a breath that's just too quick isn't rounded up to five seconds" {
+  expect measurements(Breath { depth: 41, ticks: 499, verdict: :hasty }) == "41 ft in 4.9 s"
+}
