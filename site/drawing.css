@@ -14,6 +14,8 @@
 text { fill: var(--ink); stroke: none; font-size: 21px; font-style: italic; text-anchor: middle }
 text.small { font-size: 17px }
 text.tiny { font-size: 13px }
+text.large { font-size: 36px }
+text.huge { font-size: 68px }
 text.pale { fill: var(--pale-ink) }
 text.red { fill: var(--red-ink) }
 text.heading { font-size: 26px; font-style: normal; font-variant: small-caps; letter-spacing: 0.08em }
@@ -108,3 +110,13 @@ text:is(.alarm, .haloed) { stroke: var(--paper); stroke-width: 6; paint-order: s
 @media (prefers-reduced-motion: reduce) {
   .shaken { transform: none }
 }
+
+/* The flight */
+.out-of-reach { pointer-events: none }
+.sheet { fill: #efdfb4e6; stroke: #9c8558; stroke-width: 3 }
+.rip { fill: #4a3a3c; stroke: var(--clean-paper); stroke-width: 7; stroke-linejoin: miter }
+.tea-ring { stroke: #a9793630; stroke-width: 10; stroke-dasharray: 310 22 130 40 }
+.seal { fill: var(--red-ink); stroke: var(--red-ink); stroke-width: 16; stroke-dasharray: 1 17 }
+#verdict { animation: appear 0.8s }
+
+@keyframes appear { from { opacity: 0 } }

@@ -49,12 +49,15 @@ figure {
 }
 
 figcaption {
+  position: relative;
   display: flex;
   flex-wrap: wrap;
   justify-content: center;
   gap: 0 0.4em;
   margin: 0;
+  padding: 0 0.6rem;
   color: var(--pale-ink);
+  background: var(--paper);
   font-size: 0.95rem;
   font-style: italic;
 }

@@ -1,6 +1,7 @@
 // A page of an engineer's notebook: a drawing, and a margin to write in.
 import ./drawing/figure { Figure }
 import ./drawing/hand
+import ./game
 import ./margin/bench { Bench, PaceButtons }
 import ./margin/condition { Condition }
 import ./margin/contents { Contents, Heading }
@@ -13,7 +14,7 @@ view Page() {
       <Contents/>
       <Heading/>
       <Condition/>
-      <Bench/>
+      if game.attempt.ascent is none { <Bench/> }
       <footer><PaceButtons/></footer>
     </div>
   </main>

@@ -28,6 +28,12 @@ pub fn visit(volcano: Volcano) {
   @pace = :steady
 }
 
+pub fn recork() {
+  if @attempt.ascent is none { return }
+  @attempt = @attempt.recorked()
+  @pace = :steady
+}
+
 pub fn set_pace(pace: Pace) { @pace = pace }
 
 pub fn choose(beam: Beam) { @chosen_beam = beam }

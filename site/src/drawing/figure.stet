@@ -1,11 +1,13 @@
 // The whole drawing, with the account of the gas as its caption.
 import ../game
+import ../rules/ascent { Ascent }
 import ../rules/gas { Gas }
 import ../rules/mountain { Mountain }
 import ./apparatus { Gantry, Rig }
 import ./carrying { Carried, Vacancies }
 import ./chamber { Chamber }
 import ./chart { Chart, Pen }
+import ./flight { EarlierPages, FlyingCork, distance_flown }
 import ./hand
 import ./ink { Point, translate }
 import ./layout { drawn, page_height, page_width }
@@ -16,12 +18,21 @@ import ./stopper { Cork }
 import ./stores { Stores }
 import ./trestles { Trestle }
 
+var avoids_motion = Window.matches_media("(prefers-reduced-motion: reduce)")
+
+// Someone who avoids motion is shown only the start of a flight and its end.
+fn as_shown(ascent: Ascent) -> Ascent {
+  if @avoids_motion and not ascent.is_over() { Ascent { ..ascent, ticks: 0 } } else { ascent }
+}
+
 pub view Figure() {
   live mountain = game.attempt.mountain
+  live ascent = game.attempt.ascent.map(ascent => as_shown(ascent))
 
   <figure>
     <svg
       id="drawing"
+      class.out-of-reach={@ascent is not none}
       viewBox="{-page_width / 2.0} 0 {page_width} {page_height}"
       role="img"
       aria-label="{game.attempt.volcano.name} in cross section, with its cork and engine"
@@ -31,8 +42,16 @@ pub view Figure() {
       on.pointerup={hand.release(event)}
       on.pointercancel={hand.cancel()}
     >
-      <Works mountain={@mountain}/>
-      <Stores/>
+      <g transform={translate(Point(0.0, @ascent.map(distance_flown) else 0.0))}>
+        <Works mountain={@mountain}/>
+        <Stores/>
+        if @ascent is some(ascent) {
+          <EarlierPages ascent={ascent} volcano_name={game.attempt.volcano.name}/>
+        }
+      </g>
+      if @ascent is some(ascent) {
+        <FlyingCork ascent={ascent} ballast={game.engine.part_at(:cork_top)}/>
+      }
       <Carried mountain={@mountain}/>
     </svg>
     <Ledger gas={@mountain.gas}/>
@@ -46,11 +65,13 @@ view Works(mountain: Mountain) {
     <Rock/>
     <Chamber mountain={mountain}/>
     <Smoke mountain={mountain}/>
-    <g id="cork" transform={translate(Point(0.0, -drawn(mountain.cork.height)))}>
-      <Pen/>
-      <Gantry ballast={game.engine.part_at(:cork_top)}/>
-      <Cork/>
-    </g>
+    if mountain.cork.seating != :gone {
+      <g id="cork" transform={translate(Point(0.0, -drawn(mountain.cork.height)))}>
+        <Pen/>
+        <Gantry ballast={game.engine.part_at(:cork_top)}/>
+        <Cork/>
+      </g>
+    }
     for beam in game.engine.beams() { <Rig mountain={mountain} beam={beam}/> }
     <Omens mountain={mountain}/>
     <Vacancies mountain={mountain}/>

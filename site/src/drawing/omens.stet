@@ -33,7 +33,9 @@ pub view Omens(mountain: Mountain) {
         "gives at {mountain.cork.breaking_pressure(mountain.ballast()) / ton} tons"
       </text>
     </g>
-  } else if mountain.temper > 0 and mountain.cork.seating == :free {
+  } else if mountain.cork.seating == :gone {
+    <text class="alarm" transform="translate(0 860) rotate(-6) scale(4)">"POP!"</text>
+  } else if mountain.temper > 0 {
     <text class="alarm" y="830">
       if is_hoofbeat(mountain.ticks) { "KA-" } else { "KA-LUMPH!" }
     </text>

@@ -9,7 +9,11 @@ pub fn advice(attempt: Attempt) -> Text {
   if attempt.mood() is not :erupted | :jammed and oversight(engine) is some(text) { return text }
 
   match attempt.mood() {
-    :erupted => "The cork has left the diagram."
+    :erupted => match attempt.ascent {
+      some(ascent) if ascent.is_over() =>
+        "It reached {ascent.altitude.with_commas()} feet. The engine is just as you left it."
+      else => "The cork has left the diagram."
+    }
     :jammed =>
       "Vented too eagerly, and trouble is being stored up. Slide a pivot away from the cork,"
         + " or lighten a counterweight."

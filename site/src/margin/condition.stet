@@ -23,7 +23,11 @@ pub view Condition() {
       <h3>{headline(@mood)}</h3>
       <p id="advice">{advice(game.attempt)}</p>
     </div>
-    <Tally/>
+    if @mood == :erupted {
+      <button class="primary" on.click={game.recork()}>"Fetch another cork"</button>
+    } else {
+      <Tally/>
+    }
   </section>
 }
 

@@ -1,4 +1,5 @@
 // One attempt on a volcano: the mountain, and what has been observed of it.
+import ./ascent { Ascent }
 import ./breathing { Breathing }
 import ./engine { Edit }
 import ./mountain { Mountain }
@@ -22,6 +23,7 @@ pub type Attempt {
   pub readonly breathing: Breathing,
   pub readonly was_tamed: Bool = false,
   pub readonly trace: List<Height> = [],
+  pub readonly ascent: Ascent? = none,
   stalled_ticks: Count = 0,
 }
 
@@ -33,9 +35,15 @@ pub fn Attempt.new(take volcano: Volcano) -> Attempt {
   }
 }
 
+// Another attempt with a new cork, and the engine as it was left.
+pub fn Attempt.recorked(self) -> Attempt {
+  Attempt { ..Attempt(@volcano), mountain: @mountain.recorked() }
+}
+
 pub fn Attempt.apply(edit self, change: Edit) {
   claim identical(@mountain.gas, old @mountain.gas) and @mountain.cork == old @mountain.cork
 
+  if @ascent is not none { return }
   before = copy @mountain.engine
   @mountain.apply(change)
   if @mountain.engine != before { @breathing.assist() }
@@ -47,7 +55,19 @@ pub fn Attempt.tick(edit self) {
   if @trouble() is not none { @breathing.spoil() }
   @breathing.observe(@mountain.cork.height)
   if @breathing.streak >= @volcano.breaths { @was_tamed = true }
-  if @mountain.ticks % ticks_per_point == 0 and @mood() != :erupted { @extend_trace() }
+  if @mood() == :erupted {
+    @fly()
+  } else if @mountain.ticks % ticks_per_point == 0 {
+    @extend_trace()
+  }
+}
+
+fn Attempt.fly(edit self) {
+  if edit @ascent is some(ascent) {
+    ascent.ticks += 1
+  } else {
+    @ascent = Ascent(@mountain.pressure(), @mountain.cork.speed)
+  }
 }
 
 fn Attempt.extend_trace(edit self) {

@@ -34,6 +34,8 @@ pub fn Mountain.new(take nature: Nature, supplied: [Part]) -> Mountain {
   Mountain { engine: Engine(nature.vents.size, supplied), nature, gas, cork }
 }
 
+pub fn Mountain.recorked(self) -> Mountain { Mountain { ..Mountain(@nature, []), engine: @engine } }
+
 // The pressure, as the force that it puts on the cork.
 pub fn Mountain.pressure(self) -> Count {
   @gas.inside * chamber_size / (chamber_size + @cork.height)

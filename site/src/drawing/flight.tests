@@ -1,0 +1,29 @@
+import ../playing { ledger, open_volcano }
+
+import test_tabs { becomes_true, css, wait }
+
+test "a harder throw goes higher, and through more of the notebook" {
+  gentle = Ascent(80_000, 1000)
+  violent = Ascent(96_000, 30_000)
+  expect (gentle.altitude, gentle.pages()) == (13_000, 3)
+  expect (violent.altitude, violent.pages()) == (102_000, Experiment.all.size)
+}
+
+test "a thrown cork has its altitude recorded, and the next one keeps the engine" with test_tabs {
+  tab = open_volcano()
+  tab.type("Counterweight", "anvil")
+  tab.type("Pivot", "33")
+  expect becomes_true(40s, () => tab.is_visible("The cork has left the diagram."))
+  expect tab.is_visible("Sitting on it") and not tab.is_visible(css("#verdict"))
+  wait(10s)
+  expect tab.count(css("#smoke-crater .smoke")) > 0 and ledger(tab)[1] < 10_000
+
+  // About 84 tons gives 10,500 feet, and a speed of six feet a second gives 1,800 more.
+  written = tab.texts(css("#verdict text"))[0]
+  expect 12_000 < (written.replace(",", "").replace(" feet", "").to_int() else 0) < 12_600
+  expect tab.has_text(css("#advice"), "It reached {written}.")
+
+  tab.click("Fetch another cork")
+  expect (tab.value("Counterweight"), tab.value("Pivot")) == ("anvil", "33")
+  expect tab.count(css(".old-page")) == 0 and ledger(tab)[2] == 0
+}

@@ -1,0 +1,28 @@
+// The flight of a cork that has been thrown.
+import ./units { Count }
+
+const feet_per_page = 15_000
+const ticks_per_page = 230
+
+// How many pages of earlier notes it goes through.
+pub type Pages = Int where 3 <= it <= 6
+
+pub data Ascent { altitude: Count, ticks: Count = 0 }
+
+pub fn Ascent.new(pressure: Count, speed: Int) -> Ascent {
+  Ascent { altitude: pressure / 8 + speed.abs() * 3 }
+}
+
+pub fn Ascent.pages(self) -> Pages { min(6, 3 + @altitude / feet_per_page) }
+
+fn Ascent.duration(self) -> Int { (@pages() + 1) * ticks_per_page }
+
+pub fn Ascent.is_over(self) -> Bool { @ticks >= @duration() }
+
+// How much of the way it has come, from 0 to 1.
+pub fn Ascent.progress(self) -> F64 {
+  time = min(1.0, F64(@ticks) / F64(@duration()))
+  time * time * (3.0 - 2.0 * time)
+}
+
+pub fn Ascent.feet_so_far(self) -> Int { (F64(@altitude) * @progress()).to_int_clamped() }
