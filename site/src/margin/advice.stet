@@ -14,6 +14,8 @@ pub fn advice(attempt: Attempt) -> Text {
         "It reached {ascent.altitude.with_commas()} feet. The engine is just as you left it."
       else => "The cork has left the diagram."
     }
+    :jammed if attempt.mountain.gas.escaped() == 0 =>
+      "The ballast has pushed it in, and trouble is being stored up. Have a lid ready for the kick."
     :jammed =>
       "Vented too eagerly, and trouble is being stored up. Slide a pivot away from the cork,"
         + " or lighten a counterweight."

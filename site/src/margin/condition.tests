@@ -50,3 +50,9 @@ test "with two beams, it points out an idle one, and then uneven tags" {
 test "a breath that's just too quick isn't rounded up to five seconds" {
   expect measurements(Breath { depth: 41, ticks: 499, verdict: :hasty }) == "41 ft in 4.9 s"
 }
+
+test "a jam before any venting is blamed on the ballast" {
+  tab = open_volcano("II. Mount Grumble")
+  tab.type("Ballast on cork", "whale")
+  expect comes_to(tab, "The ballast has pushed it in")
+}

@@ -27,14 +27,20 @@ pub type Mountain {
 }
   claim @engine.beam_count == @nature.vents.size
 
-// It starts with just enough gas to float the cork.
-pub fn Mountain.new(take nature: Nature, supplied: [Part]) -> Mountain {
-  cork = Cork()
-  gas = Gas(cork.burden(0) * (chamber_size + cork.height) / chamber_size)
-  Mountain { engine: Engine(nature.vents.size, supplied), nature, gas, cork }
+pub fn Mountain.new(nature: Nature, supplied: [Part]) -> Mountain {
+  corked(nature, Engine(nature.vents.size, supplied))
 }
 
-pub fn Mountain.recorked(self) -> Mountain { Mountain { ..Mountain(@nature, []), engine: @engine } }
+pub fn Mountain.recorked(self) -> Mountain { corked(@nature, @engine) }
+
+// It starts with just enough gas to float the cork and whatever is on it.
+fn corked(take nature: Nature, take engine: Engine) -> Mountain {
+  require engine.beam_count == nature.vents.size
+
+  cork = Cork()
+  gas = Gas(cork.burden(engine.tons_at(:cork_top)) * (chamber_size + cork.height) / chamber_size)
+  Mountain { nature, engine, gas, cork }
+}
 
 // The pressure, as the force that it puts on the cork.
 pub fn Mountain.pressure(self) -> Count {

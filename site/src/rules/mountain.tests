@@ -57,3 +57,8 @@ test "no run of edits makes gas vanish between one tick and the next" (steps: Li
     }
   }
 }
+
+test "a new cork doesn't sink under the ballast that the last one had" {
+  var mountain = rigged([:move(:whale, :cork_top)]).recorked()
+  expect not mountain.runs_until(it => it.cork.seating == :jammed)
+}
