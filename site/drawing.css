@@ -120,3 +120,11 @@ text:is(.alarm, .haloed) { stroke: var(--paper); stroke-width: 6; paint-order: s
 #verdict { animation: appear 0.8s }
 
 @keyframes appear { from { opacity: 0 } }
+
+/* Annotations */
+.principle { stroke: var(--blue-ink) }
+.principle text { fill: var(--blue-ink); font-size: 25px; text-anchor: start }
+#stamp { fill: #fdf9ec88; stroke: var(--green-ink); stroke-width: 6; animation: stamp 0.3s ease-in }
+#stamp text { fill: var(--green-ink); font: bold 60px var(--font-heading); letter-spacing: 0.08em }
+
+@keyframes stamp { from { opacity: 0; scale: 3 } }

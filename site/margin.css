@@ -22,7 +22,7 @@ h1 {
 h2 { font-size: 1.25rem }
 hgroup p { color: var(--pale-ink); font-style: italic; line-height: 1.3 }
 
-nav { display: flex; justify-content: center; gap: 0.5rem }
+nav { display: flex; justify-content: center; gap: 0.7rem }
 
 nav button {
   width: 2.2rem;
@@ -35,6 +35,7 @@ nav button {
 
 nav button:hover { background: #e2b37466 }
 nav button[aria-current="true"] { color: var(--paper); background: var(--ink) }
+nav button.tamed { border-color: var(--green-ink); box-shadow: 0 0 0 2px var(--paper), 0 0 0 3.5px var(--green-ink) }
 
 .margin > footer {
   display: flex;
@@ -103,3 +104,9 @@ nav button[aria-current="true"] { color: var(--paper); background: var(--ink) }
 .condition dd { display: flex; align-items: center; gap: 0.3rem; margin: 0 }
 .tally-ring { width: 1.35rem; height: 0.75rem; border: 1.5px dotted var(--pale-ink); border-radius: 50% }
 .tally-ring.blown { border: 3px solid var(--green-ink) }
+.condition button { width: 100%; margin-top: 0.4rem }
+.condition .onward { border-color: var(--green-ink); background: var(--green-ink) }
+
+/* Loose sheets */
+dialog { border: 4px double var(--ink); color: var(--ink); background: var(--clean-paper) }
+dialog.register { width: min(42rem, 100vw - 2rem); max-width: none }

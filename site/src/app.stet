@@ -2,9 +2,12 @@
 import ./drawing/figure { Figure }
 import ./drawing/hand
 import ./game
-import ./margin/bench { Bench, PaceButtons }
+import ./margin/bench { Bench }
 import ./margin/condition { Condition }
 import ./margin/contents { Contents, Heading }
+import ./margin/tools { Tools }
+
+import widgets/tooltips
 
 view Page() {
   <main class="light notebook" on.keydown.escape={hand.cancel()}>
@@ -15,7 +18,8 @@ view Page() {
       <Heading/>
       <Condition/>
       if game.attempt.ascent is none { <Bench/> }
-      <footer><PaceButtons/></footer>
+      <Tools/>
     </div>
+    <tooltips.Tooltips/>
   </main>
 }

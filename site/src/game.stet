@@ -2,8 +2,11 @@
 import ./rules/attempt { Attempt }
 import ./rules/engine { Edit }
 import ./rules/parts { Beam }
+import ./rules/records { Records }
 import ./rules/units { ticks_per_second }
 import ./rules/volcanoes { Volcano, volcanoes }
+
+import storage
 
 // A hidden tab gets no frames, so a longer gap than this many milliseconds is cut short.
 const longest_frame = 250.0
@@ -20,6 +23,9 @@ pub var pace = Pace.steady
 // The beam whose controls are on the bench. It follows whichever was last touched.
 pub var chosen_beam = Beam.a
 
+live saved = storage.slot("cork-engine-records", Records {})
+
+pub live records = @saved.value
 pub live engine = @attempt.mountain.engine
 
 pub fn visit(volcano: Volcano) {
@@ -47,6 +53,16 @@ pub fn apply(change: Edit) {
   }
 }
 
+fn tick() {
+  (was_tamed, had_erupted) = (@attempt.was_tamed, @attempt.ascent is not none)
+  @attempt.tick()
+  name = @attempt.volcano.name
+  if @attempt.was_tamed and not was_tamed { @saved.change(it => it.note_taming(name)) }
+  if @attempt.ascent is some(ascent) and not had_erupted {
+    @saved.change(it => it.note_launch(name, ascent.altitude))
+  }
+}
+
 task keep_time {
   run while @pace != :paused
 
@@ -57,7 +73,7 @@ task keep_time {
     ticks_due += min(now - last_frame, longest_frame) * F64(@pace.speed * ticks_per_second) / 1000.0
     last_frame = now
     while ticks_due >= 1.0 {
-      @attempt.tick()
+      tick()
       ticks_due -= 1.0
     }
   }

@@ -3,6 +3,7 @@ import ../game
 import ../rules/ascent { Ascent }
 import ../rules/gas { Gas }
 import ../rules/mountain { Mountain }
+import ./annotations { Principle, Stamp }
 import ./apparatus { Gantry, Rig }
 import ./carrying { Carried, Vacancies }
 import ./chamber { Chamber }
@@ -61,6 +62,7 @@ pub view Figure() {
 view Works(mountain: Mountain) {
   <g class="shaken" transform={translate(tremor(mountain))}>
     for beam in game.engine.beams() { <Trestle beam={beam}/> }
+    if game.engine.beam_count == 1 { <Principle/> }
     <Chart/>
     <Rock/>
     <Chamber mountain={mountain}/>
@@ -73,6 +75,7 @@ view Works(mountain: Mountain) {
       </g>
     }
     for beam in game.engine.beams() { <Rig mountain={mountain} beam={beam}/> }
+    if game.attempt.was_tamed and game.attempt.mood() == :breathing { <Stamp/> }
     <Omens mountain={mountain}/>
     <Vacancies mountain={mountain}/>
   </g>

@@ -1,6 +1,6 @@
 // Ordinary controls for every edit, which suit a keyboard or a small screen.
 import widgets/tabs
-import ../game { Pace }
+import ../game
 import ../rules/engine { farthest_pivot, highest_trip, lowest_trip, nearest_pivot, trip_step }
 import ../rules/parts { Beam, Part, Place }
 
@@ -86,14 +86,4 @@ fn whereabouts(part: Part, wanted: Place) -> Text {
     :cork_top => " (on the cork)"
     :inner_end(beam) | :outer_end(beam) => " (on {beam.letter})"
   }
-}
-
-pub view PaceButtons() {
-  <div class="segmented" role="group" aria-label="Pace">
-    for pace in Pace.all {
-      <button class="small" aria-pressed={game.pace == pace} on.click={game.set_pace(pace)}>
-        {pace.label}
-      </button>
-    }
-  </div>
 }

@@ -28,6 +28,9 @@ pub view Condition() {
     } else {
       <Tally/>
     }
+    if game.attempt.was_tamed and game.attempt.volcano.next() is some(next) {
+      <button class="primary onward" on.click={game.visit(next)}>"On to {next.name}"</button>
+    }
   </section>
 }
 

@@ -31,6 +31,11 @@ pub fn Volcano.answer_as_edits(self) -> List<Edit> {
   changes
 }
 
+pub fn Volcano.next(self) -> Volcano? {
+  position = try volcanoes.find_where(other => other.numeral == @numeral)
+  volcanoes.get(position + 1)
+}
+
 pub const volcanoes: List<Volcano> = [
   Volcano {
     numeral: "I",

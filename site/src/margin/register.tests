@@ -1,0 +1,42 @@
+import ../playing { open_volcano, rig }
+
+import test_tabs { BrowserTab, becomes_true, css }
+
+with test_tabs
+
+fn registered(tab: BrowserTab) -> List<Text> {
+  tab.click("Register")
+  cells = tab.texts(css("dialog tbody td"))
+  tab.click("Close")
+  cells
+}
+
+test "a taming is stamped, leads on to the next volcano, and outlasts a reload" {
+  tab = open_volcano()
+  rig(tab, "bell_rope", trip: 65, pivot: 42)
+  expect registered(tab)[..4] == ["Little Hiccup", "At large", "0", "—"]
+  tab.click("Hurry")
+  expect becomes_true(30s, () => tab.is_visible("TAMED"))
+  expect tab.has_text(css(".condition"), "3 of 3")
+  tab.click("On to Mount Grumble")
+  expect tab.texts(css("h2")) == ["II. Mount Grumble"] and not tab.is_visible("TAMED")
+  tab.reload()
+  expect tab.texts(css("nav .tamed")) == ["I"]
+  expect registered(tab)[..6] == ["Little Hiccup", "Tamed", "0", "—", "Mount Grumble", "At large"]
+}
+
+test "corks lost in two tabs are each counted once" {
+  first = open_volcano()
+  second = open_volcano()
+  first.click("Hurry")
+  expect becomes_true(60s, () => second.is_visible(css("#verdict")))
+  altitude = first.texts(css("#verdict text"))[0]
+  expect registered(first)[..4] == ["Little Hiccup", "At large", "2", altitude]
+}
+
+test "a damaged register is started afresh" {
+  tab = open_volcano()
+  tab.store(:local, "cork-engine-records", `{"by_volcano":{"Little Hiccup":{"corks_lost":-1}}}`)
+  tab.reload()
+  expect registered(tab)[..4] == ["Little Hiccup", "At large", "0", "—"]
+}

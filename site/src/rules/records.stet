@@ -1,0 +1,29 @@
+// What's remembered of each volcano from one visit to the next.
+import ./units { Count }
+
+import json { Json }
+
+pub data Record { is_tamed: Bool = false, corks_lost: Count = 0, highest: Count = 0 }
+pub Record is Json
+
+pub data Records { by_volcano: Map<Text, Record> = Map() }
+pub Records is Json
+
+pub fn Records.about(self, name: Str) -> Record { @by_volcano.get(name) else Record {} }
+
+pub fn Records.note_taming(edit self, name: Str) {
+  claim @about(name) == Record { ..old @about(name), is_tamed: true }
+
+  @by_volcano.get_or_insert(name, Record {}).is_tamed = true
+}
+
+pub fn Records.note_launch(edit self, name: Str, altitude: Count) {
+  claim @about(name).highest == max(altitude, old @about(name).highest)
+
+  // Losing a cork never costs anyone a volcano that they've tamed.
+  claim every other: Text { @about(other).is_tamed == (old self).about(other).is_tamed }
+
+  edit record = @by_volcano.get_or_insert(name, Record {})
+  record.corks_lost += 1
+  record.highest = max(record.highest, altitude)
+}
