@@ -110,3 +110,34 @@ nav button.tamed { border-color: var(--green-ink); box-shadow: 0 0 0 2px var(--p
 /* Loose sheets */
 dialog { border: 4px double var(--ink); color: var(--ink); background: var(--clean-paper) }
 dialog.register { width: min(42rem, 100vw - 2rem); max-width: none }
+
+/* The remarks take whatever room is left, and the older ones fade off the foot of it. */
+.margin > .remarks {
+  flex: 1 0 5.2rem;
+  padding: 0.3rem 0.2rem 0;
+  overflow: hidden;
+  color: var(--blue-ink);
+  font-style: italic;
+  line-height: 1.2;
+  list-style: none;
+  mask: linear-gradient(to top, transparent, black 0.8rem);
+}
+
+.remarks li { margin: 0 0 0.7rem; opacity: 0.75; rotate: -1.2deg }
+.remarks li:nth-last-child(even) { margin-left: 0.8rem; rotate: 0.8deg }
+.remarks li:first-child { font-size: var(--majesty); opacity: 1; animation: write 1.2s linear }
+.majesty-0 { --majesty: 1.1rem }
+.majesty-1 { --majesty: 1.15rem }
+.majesty-2 { --majesty: 1.2rem }
+.majesty-3 { --majesty: 1.25rem }
+.majesty-4, .majesty-5 { --majesty: 1.3rem }
+.majesty-5 li:first-child { font-style: normal; font-variant: small-caps; text-align: center }
+
+:is(.majesty-3, .majesty-4, .majesty-5) li:first-child::first-letter {
+  color: var(--red-ink);
+  font-size: 1.6em;
+  font-weight: bold;
+  line-height: 0.75;
+}
+
+@keyframes write { from { clip-path: inset(0 100% 0 0) } to { clip-path: inset(0) } }

@@ -5,6 +5,7 @@ import ./game
 import ./margin/bench { Bench }
 import ./margin/condition { Condition }
 import ./margin/contents { Contents, Heading }
+import ./margin/remarks { Remarks }
 import ./margin/tools { Tools }
 
 import widgets/tooltips
@@ -18,6 +19,7 @@ view Page() {
       <Heading/>
       <Condition/>
       if game.attempt.ascent is none { <Bench/> }
+      <Remarks/>
       <Tools/>
     </div>
     <tooltips.Tooltips/>

@@ -17,12 +17,16 @@ const ticks_per_point = 6
 
 pub type Mood = brooding | breathing | panting | wheezing | galloping | jammed | erupted
 
+// Something that's worth a remark, the first time that it happens.
+pub type Milestone = arrived | fretted | galloped | jammed | erupted | breathed(Count)
+
 pub type Attempt {
   pub readonly volcano: Volcano,
   pub readonly mountain: Mountain,
   pub readonly breathing: Breathing,
   pub readonly was_tamed: Bool = false,
   pub readonly trace: List<Height> = [],
+  pub readonly milestones: List<Milestone> = [:arrived],
   pub readonly ascent: Ascent? = none,
   stalled_ticks: Count = 0,
 }
@@ -55,6 +59,7 @@ pub fn Attempt.tick(edit self) {
   if @trouble() is not none { @breathing.spoil() }
   @breathing.observe(@mountain.cork.height)
   if @breathing.streak >= @volcano.breaths { @was_tamed = true }
+  if @milestone() is some(reached) and not @milestones.has(reached) { @milestones.push(reached) }
   if @mood() == :erupted {
     @fly()
   } else if @mountain.ticks % ticks_per_point == 0 {
@@ -79,6 +84,17 @@ pub fn Attempt.mood(self) -> Mood {
   if @trouble() is some(trouble) { return trouble }
   breath = @breathing.last else return :brooding
   if breath.verdict == :full { :breathing } else { :panting }
+}
+
+fn Attempt.milestone(self) -> Milestone? {
+  match @mood() {
+    :breathing if @breathing.streak > 0 => :breathed(@breathing.streak)
+    :breathing | :brooding => none
+    :panting | :wheezing => :fretted
+    :galloping => :galloped
+    :jammed => :jammed
+    :erupted => :erupted
+  }
 }
 
 fn Attempt.trouble(self) -> Mood? {

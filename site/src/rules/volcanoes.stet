@@ -31,10 +31,11 @@ pub fn Volcano.answer_as_edits(self) -> List<Edit> {
   changes
 }
 
-pub fn Volcano.next(self) -> Volcano? {
-  position = try volcanoes.find_where(other => other.numeral == @numeral)
-  volcanoes.get(position + 1)
+pub fn Volcano.rank(self) -> Int {
+  volcanoes.find_where(other => other.numeral == @numeral) else panic("every volcano is listed")
 }
+
+pub fn Volcano.next(self) -> Volcano? { volcanoes.get(@rank() + 1) }
 
 pub const volcanoes: List<Volcano> = [
   Volcano {
