@@ -141,3 +141,20 @@ dialog.register { width: min(42rem, 100vw - 2rem); max-width: none }
 }
 
 @keyframes write { from { clip-path: inset(0 100% 0 0) } to { clip-path: inset(0) } }
+
+/* The preface */
+.preface { display: grid; gap: 1.1rem; margin-top: auto; font-size: 1.15rem; line-height: 1.4 }
+.preface em { color: var(--red-ink) }
+.preface button { padding-block: 0.6rem; font-size: 1.15rem }
+.opening::first-letter { margin-right: 0.35rem; color: var(--red-ink); initial-letter: 2 }
+.aside { color: var(--blue-ink); font-style: italic; text-align: center; rotate: -2deg }
+
+.subtitle {
+  padding-block: 0.8rem;
+  border-block: 3px double var(--ink);
+  font-size: 1.35rem;
+  font-style: italic;
+  line-height: 1.25;
+  text-align: center;
+  text-wrap: balance;
+}

@@ -5,6 +5,7 @@ import ./game
 import ./margin/bench { Bench }
 import ./margin/condition { Condition }
 import ./margin/contents { Contents, Heading }
+import ./margin/preface { Preface }
 import ./margin/remarks { Remarks }
 import ./margin/tools { Tools }
 
@@ -16,10 +17,14 @@ view Page() {
     <div class="margin">
       <h1>"The Great Cork Engine"</h1>
       <Contents/>
-      <Heading/>
-      <Condition/>
-      if game.attempt.ascent is none { <Bench/> }
-      <Remarks/>
+      if game.is_exhibition {
+        <Preface/>
+      } else {
+        <Heading/>
+        <Condition/>
+        if game.attempt.ascent is none { <Bench/> }
+        <Remarks/>
+      }
       <Tools/>
     </div>
     <tooltips.Tooltips/>

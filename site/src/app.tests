@@ -1,7 +1,9 @@
-import test_tabs { css, open_tab, wait }
+import ./playing { open_volcano }
+
+import test_tabs { becomes_true, css, open_tab, wait }
 
 test "an unvented mountain keeps all its gas, and the pressure climbs" with test_tabs {
-  tab = open_tab("/")
+  tab = open_volcano()
   expect tab.texts(css("#pressure")) == ["46 tons"]
   wait(10s)
   figures = tab.texts(css("figcaption b"))
@@ -9,4 +11,16 @@ test "an unvented mountain keeps all its gas, and the pressure climbs" with test
 
   // That is 56.4 tons to float the cork, and about one more to keep it moving against friction.
   expect tab.texts(css("#pressure")) == ["57 tons"]
+}
+
+test "the page opens on a working engine, which earns the visitor nothing" with test_tabs {
+  tab = open_tab("/")
+  tab.set_frame_rate(4)
+  expect becomes_true(3s, () => tab.count(css(".ring")) == 4)
+  tab.click("Hurry")
+  wait(15s)
+  expect tab.count(css("nav .tamed, #stamp")) == 0
+  tab.click("Begin with Little Hiccup")
+  expect tab.texts(css("h2")) == ["I. Little Hiccup"]
+  expect tab.texts(css("[aria-pressed=true]")) == ["Run"]
 }

@@ -17,7 +17,9 @@ pub table Pace | label: Str | speed: Int {
   hurried      | "Hurry"    | 3
 }
 
-pub var attempt = Attempt(volcanoes[0])
+// The page opens on a finished engine. It can be played with, but nothing is recorded of it.
+pub var is_exhibition = true
+pub var attempt = exhibit()
 pub var pace = Pace.steady
 
 // The beam whose controls are on the bench. It follows whichever was last touched.
@@ -28,7 +30,16 @@ live saved = storage.slot("cork-engine-records", Records {})
 pub live records = @saved.value
 pub live engine = @attempt.mountain.engine
 
+fn exhibit() -> Attempt {
+  grandest = volcanoes[volcanoes.size - 1]
+  var shown = Attempt(grandest)
+  for change in grandest.answer_as_edits() { shown.apply(change) }
+  for _ in 0..30 * ticks_per_second { shown.tick() }
+  shown
+}
+
 pub fn visit(volcano: Volcano) {
+  @is_exhibition = false
   @attempt = Attempt(volcano)
   @chosen_beam = :a
   @pace = :steady
@@ -56,6 +67,7 @@ pub fn apply(change: Edit) {
 fn tick() {
   (was_tamed, had_erupted) = (@attempt.was_tamed, @attempt.ascent is not none)
   @attempt.tick()
+  if @is_exhibition { return }
   name = @attempt.volcano.name
   if @attempt.was_tamed and not was_tamed { @saved.change(it => it.note_taming(name)) }
   if @attempt.ascent is some(ascent) and not had_erupted {

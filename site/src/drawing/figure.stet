@@ -60,6 +60,9 @@ pub view Figure() {
 }
 
 view Works(mountain: Mountain) {
+  live is_stamped =
+    game.attempt.was_tamed and game.attempt.mood() == :breathing and not game.is_exhibition
+
   <g class="shaken" transform={translate(tremor(mountain))}>
     for beam in game.engine.beams() { <Trestle beam={beam}/> }
     if game.engine.beam_count == 1 { <Principle/> }
@@ -75,7 +78,7 @@ view Works(mountain: Mountain) {
       </g>
     }
     for beam in game.engine.beams() { <Rig mountain={mountain} beam={beam}/> }
-    if game.attempt.was_tamed and game.attempt.mood() == :breathing { <Stamp/> }
+    if @is_stamped { <Stamp/> }
     <Omens mountain={mountain}/>
     <Vacancies mountain={mountain}/>
   </g>

@@ -5,7 +5,7 @@ import ../rules/volcanoes { volcanoes }
 pub view Contents() {
   <nav aria-label="Volcanoes">
     for volcano in volcanoes {
-      is_open = volcano.numeral == game.attempt.volcano.numeral
+      is_open = not game.is_exhibition and volcano.numeral == game.attempt.volcano.numeral
       is_tamed = game.records.about(volcano.name).is_tamed
       <button
         class="plain"
