@@ -110,6 +110,8 @@ nav button.tamed { border-color: var(--green-ink); box-shadow: 0 0 0 2px var(--p
 /* Loose sheets */
 dialog { border: 4px double var(--ink); color: var(--ink); background: var(--clean-paper) }
 dialog.register { width: min(42rem, 100vw - 2rem); max-width: none }
+.letter-sheet p { font-style: italic }
+.letter-sheet b { color: var(--beam) }
 
 /* The remarks take whatever room is left, and the older ones fade off the foot of it. */
 .margin > .remarks {

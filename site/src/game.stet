@@ -17,10 +17,15 @@ pub table Pace | label: Str | speed: Int {
   hurried      | "Hurry"    | 3
 }
 
+pub type Sheet = professor | register
+
 // The page opens on a finished engine. It can be played with, but nothing is recorded of it.
 pub var is_exhibition = true
 pub var attempt = exhibit()
 pub var pace = Pace.steady
+
+// The mountain waits while a loose sheet covers it.
+pub var sheet: Sheet? = none
 
 // The beam whose controls are on the bench. It follows whichever was last touched.
 pub var chosen_beam = Beam.a
@@ -53,6 +58,8 @@ pub fn recork() {
 
 pub fn set_pace(pace: Pace) { @pace = pace }
 
+pub fn show_sheet(sheet: Sheet?) { @sheet = sheet }
+
 pub fn choose(beam: Beam) { @chosen_beam = beam }
 
 pub fn apply(change: Edit) {
@@ -76,7 +83,7 @@ fn tick() {
 }
 
 task keep_time {
-  run while @pace != :paused
+  run while @pace != :paused and @sheet is none
 
   var last_frame = await Window.next_frame()
   var ticks_due = 0.0

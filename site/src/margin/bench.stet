@@ -1,7 +1,9 @@
 // Ordinary controls for every edit, which suit a keyboard or a small screen.
 import widgets/tabs
 import ../game
-import ../rules/engine { farthest_pivot, highest_trip, lowest_trip, nearest_pivot, trip_step }
+import ../rules/engine {
+  farthest_pivot, highest_trip, leverage, lowest_trip, nearest_pivot, trip_step,
+}
 import ../rules/parts { Beam, Part, Place }
 
 pub view Bench() {
@@ -24,7 +26,6 @@ pub view Bench() {
 
 view BeamControls(beam: Beam) {
   live setting = game.engine.setting(beam)
-  live leverage = (F64(100 - @setting.pivot) / F64(@setting.pivot)).to_fixed(2)
 
   <PartChoice label="Rope" place={:inner_end(beam)}/>
   <div class="control">
@@ -50,7 +51,7 @@ view BeamControls(beam: Beam) {
       value={@setting.pivot}
       on.input={game.apply(:slide(beam, value))}
     />
-    <output for="pivot">"×{@leverage}"</output>
+    <output for="pivot">"×{leverage(@setting.pivot)}"</output>
   </div>
   <PartChoice label="Counterweight" place={:outer_end(beam)}/>
 }

@@ -6,6 +6,9 @@ pub const nearest_pivot = 25
 pub const farthest_pivot = 65
 pub type Pivot = Int where nearest_pivot <= it <= farthest_pivot
 
+// How many times farther the lid moves than the cork, as it's written for the player.
+pub fn leverage(pivot: Pivot) -> Text { (F64(100 - pivot) / F64(pivot)).to_fixed(2) }
+
 // A rope is cut to length so that it opens its lid when the cork has risen this many feet.
 pub const lowest_trip = 25
 pub const highest_trip = 90
