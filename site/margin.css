@@ -2,7 +2,7 @@
   display: flex;
   flex-direction: column;
   gap: 0.7rem;
-  padding: 0.9rem 1.25rem;
+  padding: 0.9rem 1.25rem 0;
   overflow-y: auto;
   border-left: 4px double #c0523f99;
   background: #fbf6e6c4;
@@ -38,11 +38,16 @@ nav button[aria-current="true"] { color: var(--paper); background: var(--ink) }
 nav button.tamed { border-color: var(--green-ink); box-shadow: 0 0 0 2px var(--paper), 0 0 0 3.5px var(--green-ink) }
 
 .margin > footer {
+  position: sticky;
+  bottom: 0;
   display: flex;
   flex-wrap: wrap;
   align-items: center;
   gap: 0.25rem;
-  margin-top: auto;
+  margin: auto -1.25rem 0;
+  padding: 0.4rem 1.25rem;
+  border-top: 1px solid #2b243322;
+  background: var(--paper);
 }
 
 .segmented { margin-right: auto; background: #e9ddbf }
@@ -61,7 +66,7 @@ nav button.tamed { border-color: var(--green-ink); box-shadow: 0 0 0 2px var(--p
 }
 
 .control, .control label { font-size: 1rem; font-weight: normal }
-.control input { width: 100%; accent-color: var(--beam) }
+.control input { --primary: var(--beam); width: 100% }
 .control output { font-variant-numeric: lining-nums tabular-nums; text-align: right }
 
 .control select {

@@ -7,7 +7,7 @@
 :root {
   --font-sans: "Iowan Old Style", "Palatino Linotype", Palatino, Georgia, "Liberation Serif", serif;
   --font-heading: var(--font-sans);
-  --font-size: 16px;
+  --font-size: 1rem;
   --radius: 3px;
   --ink: #2b2433;
   --pale-ink: #5f5560;
@@ -22,7 +22,7 @@
 
 .notebook {
   display: grid;
-  grid-template-columns: minmax(0, 1fr) clamp(21rem, 26vw, 28rem);
+  grid-template-columns: minmax(0, 1fr) clamp(24rem, 26vw, 28rem);
   height: 100dvh;
   color: var(--ink);
   background:
@@ -73,3 +73,19 @@ figcaption b {
 .beam-b { --beam: #22795c }
 .beam-c { --beam: #8a3f91 }
 .beam-d { --beam: #9c5c08 }
+
+@media (orientation: landscape) and (max-height: 780px) {
+  :root { font-size: 90% }
+}
+
+/* On an upright screen the drawing stays at the top, and the margin scrolls beneath it. */
+@media (orientation: portrait) {
+  .notebook { grid-template: auto minmax(0, 1fr) / minmax(0, 1fr) }
+  .notebook #drawing { width: min(100% - 0.5rem, 52dvh * 1500 / 1080) }
+  .notebook figcaption { padding: 0 0.2rem 0.2rem; font-size: clamp(0.6rem, 2.6vw, 0.95rem) }
+  .notebook .margin { border-top: 4px double #c0523f99; border-left: none }
+}
+
+@media (prefers-reduced-motion: reduce) {
+  .notebook * { animation: none !important }
+}

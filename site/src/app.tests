@@ -24,3 +24,14 @@ test "the page opens on a working engine, which earns the visitor nothing" with 
   expect tab.texts(css("h2")) == ["I. Little Hiccup"]
   expect tab.texts(css("[aria-pressed=true]")) == ["Run"]
 }
+
+test "on a phone it fits, and the drawing stays in view while a control is used" with test_tabs {
+  tab = open_volcano("VI. Her Immensity")
+  tab.resize(390, 760)
+  tab.click("Beam D")
+  tab.type("Ballast on cork", "anvil")
+  expect not tab.overflows_horizontally(css("html"))
+    and not tab.overflows_horizontally(css(".margin"))
+  drawing = tab.bounding_box(css("#drawing"))
+  expect drawing.y >= 0.0 and drawing.width > 370.0
+}
