@@ -96,7 +96,7 @@ text.letter { fill: white; font-style: normal; font-weight: bold }
 .handle:hover { filter: drop-shadow(0 0 5px #f0b429) }
 .reach { fill: transparent; stroke: transparent; stroke-width: 34 }
 .arrows { stroke: var(--beam); stroke-width: 3 }
-.vacancy, #carried { pointer-events: none }
+.vacancy, #carried, #jam { pointer-events: none }
 .vacancy circle { fill: #fdf9eccc; stroke: var(--pale-ink); stroke-width: 1.5; stroke-dasharray: 3 6 }
 .target { fill: #f0b42922; stroke: var(--red-ink); stroke-dasharray: 8 8 }
 .target.nearest { fill: #f0b42977; stroke-width: 4; stroke-dasharray: none }

@@ -39,7 +39,9 @@ fn exhibit() -> Attempt {
   grandest = volcanoes[volcanoes.size - 1]
   var shown = Attempt(grandest)
   for change in grandest.answer_as_edits() { shown.apply(change) }
-  for _ in 0..30 * ticks_per_second { shown.tick() }
+
+  // By this time it's wide awake, and has just blown its rings.
+  for _ in 0..33 * ticks_per_second { shown.tick() }
   shown
 }
 

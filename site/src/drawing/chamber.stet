@@ -24,8 +24,8 @@ pub view Chamber(mountain: Mountain) {
 }
 
 // The gas goes from straw to an angry red as its pressure rises.
-fn gas_hue(mountain: Mountain) -> Int { (76 - mountain.pressure() / 1600).clamp(4, 50) }
-fn gas_lightness(mountain: Mountain) -> Int { (100 - mountain.pressure() / 2800).clamp(52, 88) }
+fn gas_hue(mountain: Mountain) -> Int { (72 - mountain.pressure() / 1900).clamp(4, 50) }
+fn gas_lightness(mountain: Mountain) -> Int { (100 - mountain.pressure() / 3400).clamp(52, 88) }
 
 fn motes(count: Int, now: Int) -> Text {
   var path = ""

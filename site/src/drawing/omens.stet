@@ -25,6 +25,7 @@ fn strain(mountain: Mountain) -> F64 {
 pub view Omens(mountain: Mountain) {
   if mountain.cork.seating == :jammed {
     <g id="jam">
+      <Gloom depth={strain(mountain).powi(2).round_to(2)}/>
       for side in [-1, 1] {
         <Cracks side={side} extent={strain(mountain).powi(3).round_to(2)}/>
       }
@@ -40,6 +41,14 @@ pub view Omens(mountain: Mountain) {
       if is_hoofbeat(mountain.ticks) { "KA-" } else { "KA-LUMPH!" }
     </text>
   }
+}
+
+view Gloom(depth: F64) {
+  <radialGradient id="gloom">
+    <stop offset="0.15" stop-color="#5a1020" stop-opacity="0.5"/>
+    <stop offset="1" stop-color="#2b2433" stop-opacity="0"/>
+  </radialGradient>
+  <ellipse cy="620" rx="740" ry="440" fill="url(#gloom)" stroke="none" opacity={depth}/>
 }
 
 view Cracks(side: Int, extent: F64) {
