@@ -22,7 +22,7 @@ view Page() {
       } else {
         <Heading/>
         <Condition/>
-        if game.attempt.ascent is none { <Bench/> }
+        if not game.has_erupted { <Bench/> }
         <Remarks/>
       }
       <Tools/>

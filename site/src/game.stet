@@ -33,6 +33,7 @@ pub var chosen_beam = Beam.a
 live saved = storage.slot("cork-engine-records", Records {})
 
 pub live records = @saved.value
+pub live has_erupted = @attempt.ascent is not none
 pub live engine = @attempt.mountain.engine
 
 fn exhibit() -> Attempt {
@@ -53,7 +54,7 @@ pub fn visit(volcano: Volcano) {
 }
 
 pub fn recork() {
-  if @attempt.ascent is none { return }
+  if not @has_erupted { return }
   @attempt = @attempt.recorked()
   @pace = :steady
 }

@@ -59,9 +59,9 @@ task cancel_on_leaving {
   }
 }
 
-// The keyboard can turn the page in the middle of a drag.
-task cancel_on_turning {
-  restart on game.attempt.volcano.numeral
+// In the middle of a drag, the cork may go, or the keyboard may turn the page.
+task cancel_on_upheaval {
+  restart on game.attempt.volcano.numeral, game.has_erupted
 
   cancel()
 }

@@ -1,6 +1,6 @@
 import ../playing { ledger, open_volcano }
 
-import test_tabs { BrowserTab, css, wait }
+import test_tabs { BrowserTab, becomes_true, css, wait }
 
 with test_tabs
 
@@ -75,6 +75,17 @@ test "turning the page lets go of what's held" {
   carry(tab, stored_piano, hook_a)
   tab.press_in("II. Mount Grumble", "enter")
   wait(100ms)
+  tab.pointer_up()
+  expect tab.value("Counterweight") == "nothing"
+}
+
+test "so does an eruption, which offers the keyboard another cork" {
+  tab = open_paused()
+  carry(tab, stored_piano, hook_a)
+  tab.press_in("Hurry", "enter")
+  expect becomes_true(10s, () => tab.is_visible("Pop."))
+  expect tab.count(css("#carried")) == 0 and tab.is_focused("Fetch another cork")
+  tab.press("enter")
   tab.pointer_up()
   expect tab.value("Counterweight") == "nothing"
 }

@@ -24,7 +24,7 @@ pub view Condition() {
       <p id="advice">{advice(game.attempt)}</p>
     </div>
     if @mood == :erupted {
-      <button class="primary" on.click={game.recork()}>"Fetch another cork"</button>
+      <button class="primary" autofocus on.click={game.recork()}>"Fetch another cork"</button>
     } else {
       <Tally/>
     }
