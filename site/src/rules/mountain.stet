@@ -78,6 +78,13 @@ pub fn Mountain.tick(edit self, blows_rings: Bool) {
     }
   }
 
+  // No gas gets past a shut lid.
+  claim every beam: Beam {
+    if @lift(beam) == 0 {
+      @gas.plumes[Int(beam)].escaped == old @gas.plumes[Int(beam)].escaped
+    }
+  }
+
   // With the cork in and every lid shut, all that enters stays inside.
   claim if old @cork.seating != :gone and every beam: Beam { @lift(beam) == 0 } {
     @gas.inside - old @gas.inside == @gas.entered - old @gas.entered

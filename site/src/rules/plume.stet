@@ -34,6 +34,10 @@ pub fn Plume.receive(edit self, gas: Count) {
 pub fn Plume.drift(edit self, now: Count, blows_rings: Bool) {
   claim @escaped == old @escaped
 
+  // A jet only goes by becoming a puff, and no puff goes before there has been time to see it.
+  claim @jet == old @jet or @puffs.last()?.gas == old @jet
+  claim every puff in old @puffs { now - puff.born >= 5 * ticks_per_second or @puffs.has(puff) }
+
   @fade(now)
   if @jet == 0 {
     @is_after_silence = true
@@ -49,10 +53,5 @@ pub fn Plume.drift(edit self, now: Count, blows_rings: Bool) {
 }
 
 fn Plume.fade(edit self, now: Count) {
-  claim @escaped == old @escaped
-
-  // No puff goes before there has been time to see it.
-  claim every puff in old @puffs { now - puff.born >= 5 * ticks_per_second or @puffs.has(puff) }
-
   if @puffs.size > 0 and now - @puffs[0].born >= puff_lifetime { @faded += @puffs.remove(0).gas }
 }
