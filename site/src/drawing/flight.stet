@@ -93,9 +93,8 @@ pub view FlyingCork(ascent: Ascent, ballast: Part?) {
     <Gantry ballast={ballast}/>
     <Cork/>
   </g>
-  if not ascent.is_over() {
-    <text id="altimeter" class="huge haloed red" x="520" y="90">
-      "{ascent.feet_so_far().with_commas()} ft"
-    </text>
+  if distance_flown(ascent) > page_height / 2.0 and not ascent.is_over() {
+    <rect class="paper bold" x="-135" y="935" width="270" height="76" rx="8"/>
+    <text id="altimeter" class="alarm" y="986">"{ascent.feet_so_far().with_commas()} ft"</text>
   }
 }

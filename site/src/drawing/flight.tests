@@ -2,6 +2,10 @@ import ../playing { ledger, open_volcano }
 
 import test_tabs { becomes_true, css, wait }
 
+fn feet(written: Str) -> Int {
+  written.cut(' ').0.replace(",", "").to_int() else panic("it isn't a number of feet")
+}
+
 test "a harder throw goes higher, and through more of the notebook" {
   gentle = Ascent(80_000, 1000)
   violent = Ascent(96_000, 30_000)
@@ -15,12 +19,16 @@ test "a thrown cork has its altitude recorded, and the next one keeps the engine
   tab.type("Pivot", "33")
   expect becomes_true(40s, () => tab.is_visible("The cork has left the diagram."))
   expect tab.is_visible("Sitting on it") and not tab.is_visible(css("#verdict"))
-  wait(10s)
+
+  // It's half way up after half of its 12.8 seconds.
+  wait(6.4s)
+  expect 6100 < feet(tab.texts(css("#altimeter"))[0]) < 6600
+  wait(6.6s)
   expect tab.count(css("#smoke-crater .smoke")) > 0 and ledger(tab)[1] < 10_000
 
   // About 84 tons gives 10,500 feet, and a speed of six feet a second gives 1,800 more.
   written = tab.texts(css("#verdict text"))[0]
-  expect 12_000 < (written.replace(",", "").replace(" feet", "").to_int() else 0) < 12_600
+  expect 12_000 < feet(written) < 12_600
   expect tab.has_text(css("#advice"), "It reached {written}.")
 
   tab.click("Fetch another cork")

@@ -2,7 +2,7 @@
 import ./units { Count }
 
 const feet_per_page = 15_000
-const ticks_per_page = 230
+const ticks_per_page = 320
 
 // How many pages of earlier notes it goes through.
 pub type Pages = Int where 3 <= it <= 6
