@@ -35,3 +35,8 @@ test "on a phone it fits, and the drawing stays in view while a control is used"
   drawing = tab.bounding_box(css("#drawing"))
   expect drawing.y >= 0.0 and drawing.width > 370.0
 }
+
+test "random clicking and typing breaks nothing" with test_tabs {
+  set_time_limit(120s)
+  open_volcano("VI. Her Immensity").run_random_steps(40)
+}

@@ -1,4 +1,7 @@
 import test_tabs { becomes_true, css, wait }
+import ../rules/attempt { Attempt }
+import ../rules/units { foot }
+import ../rules/volcanoes { volcanoes }
 import ../playing { level_of, open_volcano, rig }
 
 test "the roped beam tilts by just enough to lift its lid, and the other stays put" with test_tabs {
@@ -21,4 +24,15 @@ test "the roped beam tilts by just enough to lift its lid, and the other stays p
   expect (240.0 * degrees.to_radians().sin() - lift).abs() < 0.1
   expect level_of(tab, "#rig-b .lid") == shut
   expect tab.attribute(css("#rig-b .rocker"), "transform") == "rotate(0 410 300)"
+}
+
+test "a rope hangs slack until the cork has taken it up" {
+  var attempt = Attempt(volcanoes[0])
+  attempt.apply(:move(:bell_rope, :inner_end(:a)))
+  attempt.apply(:cut(:a, 55))
+
+  // It goes taut at 37 feet, and the cork starts at 15.
+  expect pose_of(attempt.mountain, :a).slack == 22.0 * 1.5
+  while attempt.mountain.cork.height < 37 * foot { attempt.tick() }
+  expect pose_of(attempt.mountain, :a).slack == 0.0
 }

@@ -1,4 +1,4 @@
-import ../playing { ledger, open_volcano }
+import ../playing { ledger, level_of, open_volcano }
 
 import test_tabs { becomes_true, css, wait }
 
@@ -34,4 +34,18 @@ test "a thrown cork has its altitude recorded, and the next one keeps the engine
   tab.click("Fetch another cork")
   expect (tab.value("Counterweight"), tab.value("Pivot")) == ("anvil", "33")
   expect tab.count(css(".old-page")) == 0 and ledger(tab)[2] == 0
+}
+
+test "with reduced motion, the pages hold still until the verdict" with test_tabs {
+  set_time_limit(120s)
+  tab = open_volcano()
+  tab.set_reduced_motion(true)
+  tab.reload()
+  tab.click("V. The Archbishop")
+  tab.click("Hurry")
+  expect becomes_true(10s, () => tab.is_visible("Pop."))
+  wait(2s)
+  expect level_of(tab, "#drawing > g:first-child") == 0.0
+  expect becomes_true(10s, () => tab.count(css("#verdict")) == 1)
+  expect level_of(tab, "#drawing > g:first-child") > 4000.0
 }

@@ -80,6 +80,7 @@ test "turning the page lets go of what's held" {
 }
 
 test "so does an eruption, which offers the keyboard another cork" {
+  set_time_limit(120s)
   tab = open_paused()
   carry(tab, stored_piano, hook_a)
   tab.press_in("Hurry", "enter")

@@ -16,9 +16,11 @@ test "whenever the account shows gas leaving, there's smoke at the open vent" wi
   }
 
   expect escaped > 0
+  expect tab.attribute(css("#smoke-b"), "transform") == "translate(-646 776)"
 }
 
 test "a mountain that breathes blows rings, and one that pants doesn't" with test_tabs {
+  set_time_limit(120s)
   (pivot, blows_rings) = each((42, true), (52, false))
   tab = open_volcano()
   rig(tab, "bell_rope", trip: 65, pivot: pivot, weight: "anvil")

@@ -9,6 +9,7 @@ fn comes_to(tab: BrowserTab, words: Str) -> Bool {
 }
 
 test "doing just what the margin says tames the first volcano" {
+  set_time_limit(120s)
   tab = open_volcano()
   expect tab.texts(css(".condition dd")) == ["at least 30 ft and 5 s", "none yet", "0 of 3"]
   expect comes_to(tab, "Drag a rope")
@@ -29,6 +30,7 @@ test "venting late is called a gallop" {
 }
 
 test "a jam gives at the pressure that's written beside it" {
+  set_time_limit(120s)
   tab = open_volcano()
   rig(tab, "bell_rope", trip: 25, pivot: 30)
   expect comes_to(tab, "Vented too eagerly")

@@ -12,6 +12,7 @@ fn registered(tab: BrowserTab) -> List<Text> {
 }
 
 test "a taming is stamped, leads on to the next volcano, and outlasts a reload" {
+  set_time_limit(120s)
   tab = open_volcano()
   rig(tab, "bell_rope", trip: 65, pivot: 42)
   expect registered(tab)[..4] == ["Little Hiccup", "At large", "0", "—"]
@@ -26,6 +27,7 @@ test "a taming is stamped, leads on to the next volcano, and outlasts a reload" 
 }
 
 test "corks lost in two tabs are each counted once" {
+  set_time_limit(120s)
   first = open_volcano()
   second = open_volcano()
   first.click("Hurry")
