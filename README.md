@@ -37,7 +37,7 @@ The simulation is in whole numbers. The proofs cover every call that returns, an
 
 **Parts move only when something connected moves them.**
 - Proved: a lid rises only while a taut rope joins its beam to the cork. In the rule for one lever, a shut lid with a rope opens exactly when the cork is at or above its tag, and an open one with a slack rope falls. In the rule for the cork, it only moves or speeds up by its momentum or by the balance of the forces that it's given. Time never moves a pivot, a tag or a part's place.
-- Only tested: the size of those forces, that each rule is given the right ones, and that beams, ropes and the pen are drawn where they should be.
+- Only tested: the height at which a rope goes taut, the size of those forces, that each rule is given the right ones, and that beams, ropes and the pen are drawn where they should be.
 
 **Editing never resets the pressure.**
 - Proved: an edit changes the rigging and nothing else about the mountain. It never makes or loses a part, puts one where it doesn't belong, or puts two on one hook.
