@@ -1,4 +1,5 @@
 import ./parts { Place }
+import ./trials { bound_to_launch, run_to, soon_to_jam, time_when }
 import ./volcanoes { volcanoes }
 
 // Runs on, and returns the moods that it passed through.
@@ -77,4 +78,22 @@ test "ballast makes each foot of a breath take longer, as the margin says" {
   })
 
   expect ticks_per_foot[1] > ticks_per_foot[0]
+}
+
+test "a complete run doesn't tame a volcano that's about to jam" {
+  var attempt = soon_to_jam()
+  run_to(edit attempt, 65)
+  expect attempt.breathing.streak == 4
+  expect time_when(edit attempt, it => it.mood() == :jammed) == "70.5"
+  run_to(edit attempt, 300)
+  expect not attempt.was_tamed
+}
+
+test "a complete run doesn't tame a volcano that goes on to throw its cork" {
+  var attempt = bound_to_launch()
+  run_to(edit attempt, 68)
+  expect attempt.breathing.streak == 4
+  expect time_when(edit attempt, it => it.mood() == :erupted) == "254.1"
+  expect attempt.ascent?.altitude == 63_912
+  expect not attempt.was_tamed
 }

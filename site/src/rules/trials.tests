@@ -1,0 +1,51 @@
+// Attempts that several tests start from, and a way to run them on.
+import ./attempt { Attempt }
+import ./engine { Edit, Pivot, Trip }
+import ./parts { Beam, Part }
+import ./units { Count, ticks_per_second }
+import ./volcanoes { Volcano, volcanoes }
+
+pub const old_unfaithful: Volcano = volcanoes[3]
+
+pub fn rigged(volcano: Volcano, changes: [Edit]) -> Attempt {
+  var attempt = Attempt(volcano)
+  for change in changes { attempt.apply(change) }
+  attempt
+}
+
+pub fn fitting(beam: Beam, rope: Part, trip: Trip, pivot: Pivot, weight: Part? = none) -> List<Edit> {
+  var changes: List<Edit> = [:move(rope, :inner_end(beam)), :cut(beam, trip), :slide(beam, pivot)]
+  if weight is some(part) { changes.push(:move(part, :outer_end(beam))) }
+  changes
+}
+
+// Old Unfaithful completes its run at 63 seconds, and jams at 70.5.
+pub fn soon_to_jam() -> Attempt {
+  rigged(
+    old_unfaithful,
+    fitting(:a, :rubber, trip: 60, pivot: 29) + fitting(:b, :chain, trip: 60, pivot: 45, weight: :anvil),
+  )
+}
+
+// Old Unfaithful completes its run, jams, and throws its cork at 254 seconds.
+pub fn bound_to_launch() -> Attempt {
+  rigged(
+    old_unfaithful,
+    fitting(:a, :rubber, trip: 70, pivot: 36, weight: :bell) + fitting(:b, :chain, trip: 70, pivot: 41),
+  )
+}
+
+// Runs on until the mountain's clock shows this many seconds.
+pub fn run_to(edit attempt: Attempt, seconds: Count) {
+  while attempt.mountain.ticks < seconds * ticks_per_second { attempt.tick() }
+}
+
+// Runs on until something happens, and returns the mountain's time in seconds.
+pub fn time_when(edit attempt: Attempt, happens: fn(Attempt) -> Bool) -> Text {
+  for _ in 0..600 * ticks_per_second {
+    if happens(attempt) { return (F64(attempt.mountain.ticks) / F64(ticks_per_second)).to_fixed(1) }
+    attempt.tick()
+  }
+
+  "not in ten minutes"
+}
