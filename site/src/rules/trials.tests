@@ -35,6 +35,14 @@ pub fn bound_to_launch() -> Attempt {
   )
 }
 
+// Old Unfaithful completes its run at 64 seconds, and breathes on until it jams at 384.
+pub fn slow_to_jam() -> Attempt {
+  rigged(
+    old_unfaithful,
+    fitting(:a, :rubber, trip: 70, pivot: 35) + fitting(:b, :chain, trip: 70, pivot: 32, weight: :elephant),
+  )
+}
+
 // Runs on until the mountain's clock shows this many seconds.
 pub fn run_to(edit attempt: Attempt, seconds: Count) {
   while attempt.mountain.ticks < seconds * ticks_per_second { attempt.tick() }
