@@ -18,7 +18,13 @@ It's written in Stet, whose pages are experimental, and has only been tried in C
 
 The margin has ordinary controls for all of these, for a keyboard or a phone. It also has Pause and Hurry, a Professor who knows an answer, and a register that your browser keeps.
 
-Above the red line the mountain gallops. At the bottom the cork jams, and each jam in a row is harder than the last. A volcano is tamed by a few deep, slow breaths in a row, and there are six to tame.
+Above the red line the mountain gallops. At the bottom the cork jams, and each jam in a row is harder than the last. There are six volcanoes to tame, and each asks for a run of a few deep, slow breaths.
+
+Each counted breath that makes or extends that run ends in a verdict. The volcano is tamed only if the engine, left alone from that moment, would go **five more minutes** with no jam, gallop or launch. That's the limit of "It will keep": trouble that's further off isn't looked for.
+
+- If the engine wouldn't keep, the margin says whether a jam or a gallop comes first, and what to try. Nothing is earned, but the run isn't lost, and the next counted breath is judged afresh.
+- An edit that changes the engine withdraws the verdict until a counted breath has been judged again. So does the end of the run.
+- A taming stays earned, with its stamp and its "On to" button, whatever later verdicts say.
 
 The brief left these open, and this is what was decided:
 

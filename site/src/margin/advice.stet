@@ -1,11 +1,13 @@
 // What to try next.
 import ../rules/attempt { Attempt }
-import ../rules/engine { Engine }
+import ../rules/engine { Engine, trip_step }
+import ../rules/forecast { Outlook }
 import ../rules/mountain { gallop_line }
 import ../rules/parts { Beam }
 
 pub fn advice(attempt: Attempt) -> Text {
   engine = attempt.mountain.engine
+  if attempt.outlook is some(outlook) { return verdict(outlook, engine) }
   if attempt.mood() is not :erupted | :jammed and oversight(engine) is some(text) { return text }
 
   match attempt.mood() {
@@ -28,9 +30,23 @@ pub fn advice(attempt: Attempt) -> Text {
       "Deep enough, but too hasty. Ballast on the cork would slow it."
     :panting => "Too shallow. {way_to_deepen(engine)}"
     :brooding => "Watch the pen. When it reaches a tag, that lid flies open."
-    :breathing if attempt.was_tamed => "It will keep. You may meddle with it, of course."
     :breathing => "That's it. Hands off! A breath only counts if the engine takes it unaided."
   }
+}
+
+fn verdict(outlook: Outlook, engine: Engine) -> Text {
+  warning = "It breathes now, but won't keep:"
+  match outlook {
+    :keeps => "It will keep. You may meddle with it, of course."
+    :jams if has_room_above_tags(engine) =>
+      "{warning} it will jam. Raise the tags a little, or slide a pivot away from the cork."
+    :jams => "{warning} it will jam. Slide a pivot a little away from the cork."
+    :gallops => "{warning} it will gallop. Lower the tags, or slide a pivot toward the cork."
+  }
+}
+
+fn has_room_above_tags(engine: Engine) -> Bool {
+  roped_beams(engine).all(beam => engine.setting(beam).trip + trip_step < gallop_line)
 }
 
 fn roped_beams(engine: Engine) -> List<Beam> {

@@ -1,6 +1,8 @@
 import ../rules/engine { farthest_pivot, nearest_pivot }
 import ../rules/parts { Place }
-import ../rules/trials { old_unfaithful, rigged }
+import ../rules/trials {
+  bound_to_launch, old_unfaithful, rigged, run_to, soon_to_gallop, soon_to_jam,
+}
 import ../rules/units { ticks_per_second }
 import ../rules/volcanoes { volcanoes }
 
@@ -47,4 +49,38 @@ test "whatever the player does, a taming or a promise is good for five minutes" 
       if says_it_will_keep(attempt) and not had_promised { expect first_trouble(attempt) is none }
     }
   }
+}
+
+test "each counted breath of a complete run gets the verdict that waiting would give" (seed: u32) {
+  var rng = random.new(seed)
+  var attempt = rigged(old_unfaithful, old_unfaithful.answer_as_edits())
+  var has_earned_taming = false
+  for _ in 0..3 {
+    meddle(edit attempt, edit rng)
+    for _ in 0..rng.below(80 * ticks_per_second) {
+      streak_before = attempt.breathing.streak
+      attempt.tick()
+      if attempt.breathing.streak > streak_before >= 3 {
+        if first_trouble(attempt) is some(trouble) {
+          expect advice(attempt).contains("won't keep: it will {trouble}.")
+        } else {
+          expect says_it_will_keep(attempt)
+          has_earned_taming = true
+        }
+      }
+
+      expect attempt.was_tamed == has_earned_taming
+    }
+  }
+}
+
+fn advice_at(seconds: Int, take attempt: Attempt) -> Text {
+  run_to(edit attempt, seconds)
+  advice(attempt)
+}
+
+test "a warning says what to try, and doesn't send a tag up to the red line" {
+  expect advice_at(65, soon_to_jam()).contains("it will jam. Raise the tags a little")
+  expect advice_at(68, bound_to_launch()).contains("it will jam. Slide a pivot a little away")
+  expect advice_at(70, soon_to_gallop()).contains("it will gallop. Lower the tags")
 }

@@ -74,7 +74,7 @@ const on_erupting: List<Text> = [
   "There are now two moons. You are welcome.",
 ]
 
-// `rank` is the volcano's position, from 0. Breaths beyond those that tame it pass without remark.
+// `rank` is the volcano's position, from 0. Breaths beyond those it asks for pass without remark.
 pub fn remark(rank: Int, milestone: Milestone) -> Text? {
   match milestone {
     :arrived => on_arriving[rank]

@@ -1,7 +1,8 @@
 // One attempt on a volcano: the mountain, and what has been observed of it.
 import ./ascent { Ascent }
-import ./breathing { Breathing }
+import ./breathing { Breathing, shortest_breath }
 import ./engine { Edit }
+import ./forecast { Forecast, Outlook, keeping_time }
 import ./mountain { Mountain }
 import ./parts { Beam }
 import ./units { Count, Height, foot, ticks_per_second }
@@ -15,6 +16,9 @@ const stalling_time: Int = 2 * ticks_per_second
 pub const trace_length = 500
 const ticks_per_point = 6
 
+// A whole forecast would stall the page. At this rate, it's ready by the end of any full breath.
+const forecasting_per_tick: Int = keeping_time / shortest_breath + 2
+
 pub type Mood = brooding | breathing | panting | wheezing | galloping | jammed | erupted
 
 // Something that's worth a remark, the first time that it happens.
@@ -25,23 +29,25 @@ pub type Attempt {
   pub readonly mountain: Mountain,
   pub readonly breathing: Breathing,
   pub readonly was_tamed: Bool = false,
+
+  // The verdict on the engine as it stands. It lasts until an edit, or the end of the run.
+  pub readonly outlook: Outlook? = none,
   pub readonly trace: List<Height> = [],
   pub readonly milestones: List<Milestone> = [:arrived],
   pub readonly ascent: Ascent? = none,
   stalled_ticks: Count = 0,
+  forecast: Forecast,
 }
 
 pub fn Attempt.new(take volcano: Volcano) -> Attempt {
-  Attempt {
-    mountain: Mountain(volcano.nature, volcano.supplied),
-    breathing: Breathing(volcano.depth),
-    volcano,
-  }
+  begun(volcano, Mountain(volcano.nature, volcano.supplied))
 }
 
 // Another attempt with a new cork, and the engine as it was left.
-pub fn Attempt.recorked(self) -> Attempt {
-  Attempt { ..Attempt(@volcano), mountain: @mountain.recorked() }
+pub fn Attempt.recorked(self) -> Attempt { begun(@volcano, @mountain.recorked()) }
+
+fn begun(take volcano: Volcano, take mountain: Mountain) -> Attempt {
+  Attempt { breathing: Breathing(volcano.depth), forecast: Forecast(mountain), volcano, mountain }
 }
 
 pub fn Attempt.apply(edit self, change: Edit) {
@@ -50,20 +56,35 @@ pub fn Attempt.apply(edit self, change: Edit) {
   if @ascent is not none { return }
   before = copy @mountain.engine
   @mountain.apply(change)
-  if @mountain.engine != before { @breathing.assist() }
+  if @mountain.engine == before { return }
+  @breathing.assist()
+  @outlook = none
+  @forecast = Forecast(@mountain)
 }
 
 pub fn Attempt.tick(edit self) {
   @mountain.tick(blows_rings: @mood() == :breathing)
   @stalled_ticks = if @is_stalling() { @stalled_ticks + 1 } else { 0 }
   if @trouble() is not none { @breathing.spoil() }
+  streak_before = @breathing.streak
   @breathing.observe(@mountain.cork.height)
-  if @breathing.streak >= @volcano.breaths { @was_tamed = true }
+  @judge(ends_counted_breath: @breathing.streak > streak_before)
   if @milestone() is some(reached) and not @milestones.has(reached) { @milestones.push(reached) }
   if @mood() == :erupted {
     @fly()
   } else if @mountain.ticks % ticks_per_point == 0 {
     @extend_trace()
+  }
+}
+
+fn Attempt.judge(edit self, ends_counted_breath: Bool) {
+  breaths_to_go = max(0, @volcano.breaths - @breathing.streak)
+  if breaths_to_go > 0 { @outlook = none }
+  if breaths_to_go == 0 and ends_counted_breath {
+    @outlook = @forecast.outlook(@mountain)
+    if @outlook == :keeps { @was_tamed = true }
+  } else if breaths_to_go <= 1 and not @breathing.is_assisted {
+    @forecast.prepare(@mountain, effort: forecasting_per_tick)
   }
 }
 

@@ -1,5 +1,8 @@
 import ./parts { Place }
-import ./trials { bound_to_launch, run_to, soon_to_jam, time_when }
+import ./trials {
+  bound_to_launch, fitting, old_unfaithful, rigged, run_to, slow_to_jam, soon_to_gallop,
+  soon_to_jam, time_when,
+}
 import ./volcanoes { volcanoes }
 
 // Runs on, and returns the moods that it passed through.
@@ -83,7 +86,7 @@ test "ballast makes each foot of a breath take longer, as the margin says" {
 test "a complete run doesn't tame a volcano that's about to jam" {
   var attempt = soon_to_jam()
   run_to(edit attempt, 65)
-  expect attempt.breathing.streak == 4
+  expect attempt.breathing.streak == 4 and attempt.outlook == :jams
   expect time_when(edit attempt, it => it.mood() == :jammed) == "70.5"
   run_to(edit attempt, 300)
   expect not attempt.was_tamed
@@ -92,8 +95,94 @@ test "a complete run doesn't tame a volcano that's about to jam" {
 test "a complete run doesn't tame a volcano that goes on to throw its cork" {
   var attempt = bound_to_launch()
   run_to(edit attempt, 68)
-  expect attempt.breathing.streak == 4
+  expect attempt.breathing.streak == 4 and attempt.outlook == :jams
   expect time_when(edit attempt, it => it.mood() == :erupted) == "254.1"
   expect attempt.ascent?.altitude == 63_912
   expect not attempt.was_tamed
+}
+
+test "a complete run doesn't tame a volcano that's going to gallop" {
+  var attempt = soon_to_gallop()
+  expect time_when(edit attempt, it => it.breathing.streak == 4) == "69.2"
+  expect attempt.outlook == :gallops
+  expect time_when(edit attempt, it => it.mood() == :galloping) == "133.1"
+  expect attempt.outlook is none and not attempt.was_tamed
+}
+
+test "mending an engine that wouldn't keep withdraws the warning, and doesn't cost the run" {
+  var attempt = bound_to_launch()
+  run_to(edit attempt, 70)
+  for change in [Edit.slide(:a, 40), :slide(:b, 39), :move(:anvil, :outer_end(:b))] {
+    attempt.apply(change)
+    expect attempt.outlook is none and attempt.breathing.streak == 4
+  }
+
+  expect time_when(edit attempt, it => it.outlook is not none) == "88.5"
+  expect attempt.was_tamed
+}
+
+test "spoiling an engine withdraws the promise, but not the taming" {
+  var attempt = rigged(old_unfaithful, old_unfaithful.answer_as_edits())
+  run_to(edit attempt, 65)
+  for change in old_unfaithful.answer_as_edits() { attempt.apply(change) }
+  expect attempt.outlook == :keeps
+  for change in [
+    Edit.move(:bell, :stores), :cut(:a, 60), :slide(:a, 29), :cut(:b, 60), :slide(:b, 45),
+  ] {
+    attempt.apply(change)
+    expect attempt.outlook is none
+  }
+
+  expect time_when(edit attempt, it => it.outlook == :keeps or it.mood() == :jammed) == "120.2"
+  expect attempt.mood() == :jammed and attempt.was_tamed
+}
+
+test "a jam that was too far off to deny a taming is warned of once it's within five minutes" {
+  var attempt = slow_to_jam()
+  expect time_when(edit attempt, it => it.was_tamed) == "64.1"
+  expect time_when(edit attempt, it => it.outlook != :keeps) == "85.4"
+  expect attempt.outlook == :jams
+  expect time_when(edit attempt, it => it.mood() == :jammed) == "384.5"
+  expect attempt.was_tamed
+}
+
+test "a promise ends with its run, and one more full breath doesn't bring it back" {
+  var attempt = rigged(
+    old_unfaithful,
+    fitting(:a, :chain, trip: 70, pivot: 31, weight: :elephant)
+      + fitting(:b, :rubber, trip: 70, pivot: 26),
+  )
+  run_to(edit attempt, 100)
+  expect attempt.outlook == :keeps
+  expect time_when(edit attempt, it => it.mood() == :panting) == "109.5"
+  expect attempt.outlook is none
+  _ = time_when(edit attempt, it => it.mood() == :breathing)
+  expect attempt.breathing.streak == 1 and attempt.outlook is none and attempt.was_tamed
+}
+
+test "the Professor's answers tame their volcanoes as soon as the run is complete" {
+  (rank, seconds) = each((0, "48.8"), (1, "47.9"), (2, "53.6"), (3, "62.6"), (5, "58.5"))
+  var attempt = rigged(volcanoes[rank], volcanoes[rank].answer_as_edits())
+  expect time_when(edit attempt, it => it.was_tamed) == seconds
+  expect attempt.breathing.streak == volcanoes[rank].breaths
+}
+
+test "a new cork is judged afresh, and not by what was foreseen for the last" {
+  var attempt = slow_to_jam()
+  run_to(edit attempt, 90)
+  expect attempt.outlook == :jams
+  attempt = attempt.recorked()
+  _ = time_when(edit attempt, it => it.outlook is not none)
+  expect attempt.outlook == :keeps and attempt.breathing.streak == 4
+}
+
+test "verdicts leave the mountain just as it would have been with nobody to judge it" {
+  var attempt = each(soon_to_jam(), soon_to_gallop(), slow_to_jam())
+  var unjudged = copy attempt.mountain
+  for _ in 0..100 * ticks_per_second {
+    unjudged.tick(blows_rings: attempt.mood() == :breathing)
+    attempt.tick()
+  }
+
+  expect attempt.mountain == unjudged
 }

@@ -13,7 +13,13 @@ pub fn rigged(volcano: Volcano, changes: [Edit]) -> Attempt {
   attempt
 }
 
-pub fn fitting(beam: Beam, rope: Part, trip: Trip, pivot: Pivot, weight: Part? = none) -> List<Edit> {
+pub fn fitting(
+  beam: Beam,
+  rope: Part,
+  trip: Trip,
+  pivot: Pivot,
+  weight: Part? = none,
+) -> List<Edit> {
   var changes: List<Edit> = [:move(rope, :inner_end(beam)), :cut(beam, trip), :slide(beam, pivot)]
   if weight is some(part) { changes.push(:move(part, :outer_end(beam))) }
   changes
@@ -23,7 +29,8 @@ pub fn fitting(beam: Beam, rope: Part, trip: Trip, pivot: Pivot, weight: Part? =
 pub fn soon_to_jam() -> Attempt {
   rigged(
     old_unfaithful,
-    fitting(:a, :rubber, trip: 60, pivot: 29) + fitting(:b, :chain, trip: 60, pivot: 45, weight: :anvil),
+    fitting(:a, :rubber, trip: 60, pivot: 29)
+      + fitting(:b, :chain, trip: 60, pivot: 45, weight: :anvil),
   )
 }
 
@@ -31,7 +38,8 @@ pub fn soon_to_jam() -> Attempt {
 pub fn bound_to_launch() -> Attempt {
   rigged(
     old_unfaithful,
-    fitting(:a, :rubber, trip: 70, pivot: 36, weight: :bell) + fitting(:b, :chain, trip: 70, pivot: 41),
+    fitting(:a, :rubber, trip: 70, pivot: 36, weight: :bell)
+      + fitting(:b, :chain, trip: 70, pivot: 41),
   )
 }
 
@@ -39,7 +47,17 @@ pub fn bound_to_launch() -> Attempt {
 pub fn slow_to_jam() -> Attempt {
   rigged(
     old_unfaithful,
-    fitting(:a, :rubber, trip: 70, pivot: 35) + fitting(:b, :chain, trip: 70, pivot: 32, weight: :elephant),
+    fitting(:a, :rubber, trip: 70, pivot: 35)
+      + fitting(:b, :chain, trip: 70, pivot: 32, weight: :elephant),
+  )
+}
+
+// Old Unfaithful completes its run at 69 seconds, and gallops at 133.
+pub fn soon_to_gallop() -> Attempt {
+  rigged(
+    old_unfaithful,
+    fitting(:a, :chain, trip: 80, pivot: 48)
+      + fitting(:b, :rubber, trip: 70, pivot: 41, weight: :elephant),
   )
 }
 
@@ -48,10 +66,14 @@ pub fn run_to(edit attempt: Attempt, seconds: Count) {
   while attempt.mountain.ticks < seconds * ticks_per_second { attempt.tick() }
 }
 
-// Runs on until something happens, and returns the mountain's time in seconds.
+// Runs on until something happens, and returns the mountain's time to the nearest tenth of a second.
 pub fn time_when(edit attempt: Attempt, happens: fn(Attempt) -> Bool) -> Text {
   for _ in 0..600 * ticks_per_second {
-    if happens(attempt) { return (F64(attempt.mountain.ticks) / F64(ticks_per_second)).to_fixed(1) }
+    if happens(attempt) {
+      tenths = (attempt.mountain.ticks * 10 + ticks_per_second / 2) / ticks_per_second
+      return "{tenths / 10}.{tenths % 10}"
+    }
+
     attempt.tick()
   }
 

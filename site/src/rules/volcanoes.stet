@@ -6,7 +6,7 @@ import ./units { Count }
 
 pub data Rigging { rope: Part, weight: Part, pivot: Pivot, trip: Trip }
 
-// It's tamed by `breaths` in a row, each `depth` feet deep. `answer` has a rigging for each beam.
+// It asks for `breaths` in a row, each `depth` feet deep. `answer` has a rigging for each beam.
 pub data Volcano {
   key numeral: Text,
   name: Text,
