@@ -20,6 +20,17 @@ pub fn rig(tab: BrowserTab, rope: Str, trip: Int, pivot: Int, weight: Str = "not
   tab.type("Counterweight", weight)
 }
 
+// Rigs Old Unfaithful before the clock starts, so that it completes its run and later jams.
+pub fn open_doomed_volcano() -> BrowserTab {
+  tab = open_volcano("IV. Old Unfaithful")
+  tab.click("Pause")
+  rig(tab, "rubber", trip: 70, pivot: 36, weight: "bell")
+  tab.click("Beam B")
+  rig(tab, "chain", trip: 70, pivot: 41)
+  tab.click("Run")
+  tab
+}
+
 // How far down the page an element's transform moves it.
 pub fn level_of(tab: BrowserTab, selector: Str) -> F64 {
   transform = tab.attribute(css(selector), "transform") else panic("it has no transform")

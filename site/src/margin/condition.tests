@@ -1,6 +1,6 @@
-import ../playing { open_volcano, rig }
+import ../playing { open_doomed_volcano, open_volcano, rig }
 
-import test_tabs { BrowserTab, becomes_true, css }
+import test_tabs { BrowserTab, becomes_true, css, wait }
 
 with test_tabs
 
@@ -21,6 +21,27 @@ test "doing just what the margin says tames the first volcano" {
   expect comes_to(tab, "Hands off!")
   expect comes_to(tab, "2 of 3") and tab.count(css(".blown")) == 2
   expect comes_to(tab, "It will keep.") and tab.has_text(css(".condition"), "3 of 3")
+}
+
+test "the margin's verdict is on the engine as it stands, but a taming stays earned" {
+  set_time_limit(120s)
+  tab = open_doomed_volcano()
+  rewards = css("#stamp, .onward, nav .tamed")
+  wait(70s)
+  expect tab.texts(css("#advice"))
+    == ["It breathes now, but won't keep: it will jam. Slide a pivot a little away from the cork."]
+
+  rig(tab, "chain", trip: 70, pivot: 39, weight: "anvil")
+  tab.click("Beam A")
+  tab.type("Pivot", "40")
+  expect tab.has_text(css("#advice"), "Hands off!") and tab.has_text(css(".condition"), "4 of 4")
+  wait(18s)
+  expect tab.count(rewards) == 0
+  wait(1s)
+  expect tab.has_text(css("#advice"), "It will keep.") and tab.count(rewards) == 3
+
+  tab.type("Pivot", "29")
+  expect tab.has_text(css("#advice"), "Hands off!") and tab.count(rewards) == 3
 }
 
 test "venting late is called a gallop" {

@@ -1,6 +1,6 @@
-import ../playing { open_volcano, rig }
+import ../playing { open_doomed_volcano, open_volcano, rig }
 
-import test_tabs { BrowserTab, becomes_true, css }
+import test_tabs { BrowserTab, becomes_true, css, wait }
 
 with test_tabs
 
@@ -24,6 +24,17 @@ test "a taming is stamped, leads on to the next volcano, and outlasts a reload" 
   tab.reload()
   expect tab.texts(css("nav .tamed")) == ["I"]
   expect registered(tab)[..6] == ["Little Hiccup", "Tamed", "0", "—", "Mount Grumble", "At large"]
+}
+
+test "an engine that won't keep earns nothing, and only its launch is registered" {
+  set_time_limit(120s)
+  tab = open_doomed_volcano()
+  wait(68s)
+  expect tab.has_text(css(".condition"), "4 of 4")
+  expect tab.count(css("#stamp, .onward, nav .tamed")) == 0
+  tab.click("Hurry")
+  wait(63s)
+  expect registered(tab)[12..16] == ["Old Unfaithful", "At large", "1", "63,912 feet"]
 }
 
 test "corks lost in two tabs are each counted once" {
