@@ -186,3 +186,8 @@ test "verdicts leave the mountain just as it would have been with nobody to judg
 
   expect attempt.mountain == unjudged
 }
+
+test "the Professor's answer doesn't jam The Archbishop on its first breath" {
+  var attempt = rigged(volcanoes[4], volcanoes[4].answer_as_edits())
+  expect attempt.watch(20) == [:brooding, :breathing]
+}
