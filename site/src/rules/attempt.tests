@@ -23,7 +23,7 @@ fn hiccup(changes: [Edit]) -> Attempt {
   attempt
 }
 
-test "every volcano is tamed by its own parts, and goes on breathing for five minutes" {
+test "every volcano is tamed by its own parts with no trouble, and breathes for five minutes more" {
   volcano = volcanoes[each(0..volcanoes.size)]
   var attempt = Attempt(volcano)
   for change in volcano.answer_as_edits() { attempt.apply(change) }
@@ -32,7 +32,7 @@ test "every volcano is tamed by its own parts, and goes on breathing for five mi
     expect attempt.mountain.engine.part_at(:outer_end(Beam.all[i])) == rigging.weight
   }
 
-  _ = attempt.watch(75)
+  expect attempt.watch(75) == [:brooding, :breathing]
   expect attempt.was_tamed
   expect attempt.watch(300) == [:breathing]
 }
