@@ -50,7 +50,7 @@ The simulation is in whole numbers. The proofs cover every call that returns, an
 - Only tested: that the page's controls and drags make just those edits.
 
 **Every volcano can be tamed with the parts supplied.**
-- Only tested: each is run with the Professor's answer, is tamed, and breathes for five more minutes. Each is also tamed with no pause, at one edit a second. Nothing in the simulation is random, so those runs are the same every time.
+- Only tested: each is rigged with the Professor's answer before the clock starts, is tamed within 75 seconds with no jam or gallop on the way, and breathes for five more minutes. Each is also tamed with no pause, at one edit a second. Nothing in the simulation is random, so those runs are the same every time.
 
 It's also proved that a breath only counts if it was measured as deep and slow enough, and wasn't marked as assisted or spoiled, and that a launch never removes a taming from the register. Measuring and marking the breaths, saving the register, the advice and the flight are only tested.
 

@@ -98,7 +98,7 @@ pub const volcanoes: List<Volcano> = [
     breaths: 4,
     answer: [
       Rigging { rope: :chain, weight: :piano, pivot: 30, trip: 70 },
-      Rigging { rope: :bell_rope, weight: :whale, pivot: 30, trip: 70 },
+      Rigging { rope: :bell_rope, weight: :whale, pivot: 34, trip: 70 },
       Rigging { rope: :hawser, weight: :elephant, pivot: 30, trip: 70 },
     ],
   },
