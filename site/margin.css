@@ -88,7 +88,7 @@ nav button.tamed { border-color: var(--green-ink); box-shadow: 0 0 0 2px var(--p
 }
 
 .mood-breathing { --mood: var(--green-ink) }
-.mood-panting, .mood-wheezing { --mood: #8f5a0a }
+.mood-panting, .mood-wheezing, .condition.doomed { --mood: #8f5a0a }
 .mood-galloping, .mood-jammed, .mood-erupted { --mood: var(--red-ink) }
 .condition h3 { color: var(--mood); font-size: 1.2rem; font-style: italic }
 

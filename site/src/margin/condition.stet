@@ -17,8 +17,9 @@ table headline(mood: Mood) -> Str {
 
 pub view Condition() {
   live mood = game.attempt.mood()
+  live is_doomed = game.attempt.outlook is some(:jams | :gallops)
 
-  <section class="condition mood-{@mood.name}" aria-label="Condition">
+  <section class="condition mood-{@mood.name}" class.doomed={@is_doomed} aria-label="Condition">
     <div role="status">
       <h3>{headline(@mood)}</h3>
       <p id="advice">{advice(game.attempt)}</p>

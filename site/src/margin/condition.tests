@@ -28,6 +28,7 @@ test "the margin's verdict is on the engine as it stands, but a taming stays ear
   tab = open_doomed_volcano()
   rewards = css("#stamp, .onward, nav .tamed")
   wait(70s)
+  expect tab.count(css(".condition.doomed")) == 1
   expect tab.texts(css("#advice"))
     == ["It breathes now, but won't keep: it will jam. Slide a pivot a little away from the cork."]
 
@@ -39,6 +40,7 @@ test "the margin's verdict is on the engine as it stands, but a taming stays ear
   expect tab.count(rewards) == 0
   wait(1s)
   expect tab.has_text(css("#advice"), "It will keep.") and tab.count(rewards) == 3
+  expect tab.count(css(".condition.doomed")) == 0
 
   tab.type("Pivot", "29")
   expect tab.has_text(css("#advice"), "Hands off!") and tab.count(rewards) == 3
