@@ -187,6 +187,24 @@ test "verdicts leave the mountain just as it would have been with nobody to judg
   expect attempt.mountain == unjudged
 }
 
+test "no tick runs the forecast on by more than a second, even to give a verdict" {
+  volcano = volcanoes[each(0..volcanoes.size)]
+  var attempt = rigged(volcano, volcano.answer_as_edits())
+
+  // The second verdict follows an edit, so it needs a new forecast.
+  for _ in 0..2 {
+    while attempt.outlook is none {
+      foreseen = max(attempt.forecast.ahead.ticks, attempt.mountain.ticks)
+      attempt.tick()
+      expect attempt.forecast.ahead.ticks - foreseen <= ticks_per_second
+    }
+
+    attempt.apply(:cut(:a, 90))
+    attempt.apply(:cut(:a, volcano.answer[0].trip))
+    expect attempt.outlook is none
+  }
+}
+
 test "the Professor's answer doesn't jam The Archbishop on its first breath" {
   var attempt = rigged(volcanoes[4], volcanoes[4].answer_as_edits())
   expect attempt.watch(20) == [:brooding, :breathing]

@@ -8,7 +8,7 @@ pub const keeping_time: Int = 5 * 60 * ticks_per_second
 pub type Outlook = keeps | jams | gallops
 
 // The copy stops at its first trouble. It knows nothing of edits, so each calls for a new forecast.
-pub type Forecast { ahead: Mountain }
+pub type Forecast { pub readonly ahead: Mountain }
 
 pub fn Forecast.new(take mountain: Mountain) -> Forecast { Forecast { ahead: mountain } }
 
