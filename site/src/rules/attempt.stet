@@ -53,6 +53,10 @@ fn begun(take volcano: Volcano, take mountain: Mountain) -> Attempt {
 pub fn Attempt.apply(edit self, change: Edit) {
   claim identical(@mountain.gas, old @mountain.gas) and @mountain.cork == old @mountain.cork
 
+  // Changing the engine withdraws the verdict, but costs neither the run nor a taming.
+  claim @outlook == if @mountain.engine == old @mountain.engine { old @outlook } else { none }
+  claim @breathing.streak == old @breathing.streak and @was_tamed == old @was_tamed
+
   if @ascent is not none { return }
   before = copy @mountain.engine
   @mountain.apply(change)
@@ -62,7 +66,20 @@ pub fn Attempt.apply(edit self, change: Edit) {
   @forecast = Forecast(@mountain)
 }
 
+spec fn ends_judged_breath(earlier: Attempt, later: Attempt) -> Bool {
+  later.breathing.streak > earlier.breathing.streak
+    and later.breathing.streak >= later.volcano.breaths
+}
+
 pub fn Attempt.tick(edit self) {
+  // Only a judged breath brings a new verdict, and only a good verdict tames the volcano.
+  claim if ends_judged_breath(old self, self) {
+    @outlook is not none and @was_tamed == (old @was_tamed or @outlook == :keeps)
+  } else {
+    @was_tamed == old @was_tamed
+      and @outlook == if @breathing.streak < @volcano.breaths { none } else { old @outlook }
+  }
+
   @mountain.tick(blows_rings: @mood() == :breathing)
   @stalled_ticks = if @is_stalling() { @stalled_ticks + 1 } else { 0 }
   if @trouble() is not none { @breathing.spoil() }
@@ -78,6 +95,8 @@ pub fn Attempt.tick(edit self) {
 }
 
 fn Attempt.judge(edit self, ends_counted_breath: Bool) {
+  claim identical(@mountain, old @mountain) and @breathing == old @breathing
+
   breaths_to_go = max(0, @volcano.breaths - @breathing.streak)
   if breaths_to_go > 0 { @outlook = none }
   if breaths_to_go == 0 and ends_counted_breath {
