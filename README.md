@@ -49,6 +49,14 @@ The simulation is in whole numbers. The proofs cover every call that returns, an
 - Proved: an edit changes the rigging and nothing else about the mountain. It never makes or loses a part, puts one where it doesn't belong, or puts two on one hook.
 - Only tested: that the page's controls and drags make just those edits.
 
+**An engine that "will keep" goes five minutes with no jam, gallop or launch.**
+- Proved: there's a verdict after each counted breath that makes or extends the run, and no new one at any other time. A volcano becomes tamed exactly when a verdict says that it will keep. An edit that changes the engine withdraws the verdict, and neither an edit nor time undoes a taming.
+- Only tested: that the verdict is right, and that the margin gives it. Engines and edits are drawn at random, and what the margin says is compared with what five minutes of waiting brings.
+
+**Giving a verdict changes nothing in the mountain.** It comes from a copy, which is run ahead a little at a time during the breath, so that the page doesn't stall.
+- Proved: the step that runs the copy and gives the verdict leaves the whole mountain as it was, with its gas, pressure, cork and clock.
+- Only tested: that no tick runs the copy on by more than a second.
+
 **Every volcano can be tamed with the parts supplied.**
 - Only tested: each is rigged with the Professor's answer before the clock starts, is tamed within 75 seconds with no jam or gallop on the way, and breathes for five more minutes. Each is also tamed with no pause, at one edit a second. Nothing in the simulation is random, so those runs are the same every time.
 
