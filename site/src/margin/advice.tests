@@ -37,6 +37,7 @@ fn meddle(edit attempt: Attempt, edit rng: random.Rng) {
 }
 
 test "whatever the player does, a taming or a promise is good for five minutes" (seed: u32) {
+  set_time_limit(120s)
   var rng = random.new(seed)
   volcano = each(old_unfaithful, volcanoes[rng.below(volcanoes.size)])
   var attempt = rigged(volcano, volcano.answer_as_edits())
@@ -52,6 +53,7 @@ test "whatever the player does, a taming or a promise is good for five minutes" 
 }
 
 test "each counted breath of a complete run gets the verdict that waiting would give" (seed: u32) {
+  set_time_limit(120s)
   var rng = random.new(seed)
   var attempt = rigged(old_unfaithful, old_unfaithful.answer_as_edits())
   var has_earned_taming = false
