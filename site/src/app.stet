@@ -8,8 +8,21 @@ import ./margin/contents { Contents, Heading }
 import ./margin/preface { Preface }
 import ./margin/remarks { Remarks }
 import ./margin/tools { Tools }
+import ./rules/engine { Engine }
+import ./rules/gas { Gas }
+import ./rules/mountain { Mountain }
 
 import widgets/tooltips
+
+// The gas only starts again with another volcano or a new cork, and no control or drag asks for
+// either.
+claim never uses Gas.new except [game.exhibit, game.visit, game.recork]
+claim never uses game.visit except [Contents, Preface, Condition]
+claim never uses game.recork except [Condition]
+
+// Every edit goes through game.apply, and only the clock moves the mountain on.
+claim never uses Engine.apply except [game.exhibit, game.apply]
+claim never uses Mountain.tick except [game.exhibit, game.keep_time]
 
 view Page() {
   <main class="light notebook" on.keydown.escape={hand.cancel()}>

@@ -46,7 +46,17 @@ fn exhibit() -> Attempt {
   shown
 }
 
+pub fn is_open(volcano: Volcano) -> Bool {
+  not @is_exhibition and volcano.numeral == @attempt.volcano.numeral
+}
+
 pub fn visit(volcano: Volcano) {
+  // Asking for the volcano that's already open doesn't start it again.
+  claim if not old @is_exhibition and volcano.numeral == old @attempt.volcano.numeral {
+    identical(@attempt, old @attempt)
+  }
+
+  if is_open(volcano) { return }
   @is_exhibition = false
   @attempt = Attempt(volcano)
   @chosen_beam = :a
@@ -54,18 +64,38 @@ pub fn visit(volcano: Volcano) {
 }
 
 pub fn recork() {
+  // There's no new cork until the old one has gone.
+  claim if old @attempt.mountain.cork.seating != :gone { identical(@attempt, old @attempt) }
+
   if not @has_erupted { return }
   @attempt = @attempt.recorked()
   @pace = :steady
 }
 
-pub fn set_pace(pace: Pace) { @pace = pace }
+pub fn set_pace(pace: Pace) {
+  claim identical(@attempt, old @attempt)
 
-pub fn show_sheet(sheet: Sheet?) { @sheet = sheet }
+  @pace = pace
+}
 
-pub fn choose(beam: Beam) { @chosen_beam = beam }
+pub fn show_sheet(sheet: Sheet?) {
+  claim identical(@attempt, old @attempt)
+
+  @sheet = sheet
+}
+
+pub fn choose(beam: Beam) {
+  claim identical(@attempt, old @attempt)
+
+  @chosen_beam = beam
+}
 
 pub fn apply(change: Edit) {
+  // It's still the same attempt, on the same mountain.
+  claim @attempt.mountain.is_rerigged(old @attempt.mountain)
+  claim @attempt.volcano == old @attempt.volcano and @attempt.was_tamed == old @attempt.was_tamed
+  claim @attempt.breathing.streak == old @attempt.breathing.streak
+
   @attempt.apply(change)
   match change {
     :slide(beam, _) | :cut(beam, _) => choose(beam)

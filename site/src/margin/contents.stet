@@ -5,15 +5,14 @@ import ../rules/volcanoes { volcanoes }
 pub view Contents() {
   <nav aria-label="Volcanoes">
     for volcano in volcanoes {
-      is_open = not game.is_exhibition and volcano.numeral == game.attempt.volcano.numeral
       is_tamed = game.records.about(volcano.name).is_tamed
       <button
         class="plain"
         class.tamed={is_tamed}
         data-tip={if is_tamed { "{volcano.name}, tamed" } else { volcano.name }}
         aria-label="{volcano.numeral}. {volcano.name}"
-        aria-current={is_open}
-        on.click={if not is_open { game.visit(volcano) }}
+        aria-current={game.is_open(volcano)}
+        on.click={game.visit(volcano)}
       >
         {volcano.numeral}
       </button>

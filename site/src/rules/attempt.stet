@@ -38,6 +38,10 @@ pub type Attempt {
   stalled_ticks: Count = 0,
   forecast: Forecast,
 }
+  claim if @ascent is not none { @mountain.cork.seating == :gone }
+
+  // Only time changes the gas, the cork or a lid.
+  claim every pub method except [tick] { @mountain.is_rerigged(old @mountain) }
 
 pub fn Attempt.new(take volcano: Volcano) -> Attempt {
   begun(volcano, Mountain(volcano.nature, volcano.supplied))
@@ -108,6 +112,8 @@ fn Attempt.judge(edit self, ends_counted_breath: Bool) {
 }
 
 fn Attempt.fly(edit self) {
+  proved require @mountain.cork.seating == :gone
+
   if edit @ascent is some(ascent) {
     ascent.ticks += 1
   } else {

@@ -60,8 +60,13 @@ pub fn Mountain.lever(self, beam: Beam) -> Lever {
   }
 }
 
+// Nothing but the engine is different: not the gas, the cork, a lid or the clock.
+pub spec fn Mountain.is_rerigged(self, earlier: Mountain) -> Bool {
+  identical(self, Mountain { ..earlier, engine: @engine })
+}
+
 pub fn Mountain.apply(edit self, change: Edit) {
-  claim identical(self, Mountain { ..old self, engine: @engine })
+  claim @is_rerigged(old self)
   claim @pressure() == old @pressure()
 
   @engine.apply(change)
@@ -69,6 +74,7 @@ pub fn Mountain.apply(edit self, change: Edit) {
 
 pub fn Mountain.tick(edit self, blows_rings: Bool) {
   claim identical(@engine, old @engine)
+  claim if old @cork.seating == :gone { @cork == old @cork }
 
   // A lid rises only while a taut rope joins its beam to the cork.
   claim every beam: Beam {
