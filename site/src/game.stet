@@ -96,6 +96,11 @@ pub fn apply(change: Edit) {
   claim @attempt.volcano == old @attempt.volcano and @attempt.was_tamed == old @attempt.was_tamed
   claim @attempt.breathing.streak == old @attempt.breathing.streak
 
+  // While the cork is in, the edit is made.
+  claim if @attempt.mountain.cork.seating != :gone {
+    @attempt.mountain.engine.is_edited(old @attempt.mountain.engine, change)
+  }
+
   @attempt.apply(change)
   match change {
     :slide(beam, _) | :cut(beam, _) => choose(beam)

@@ -56,6 +56,9 @@ fn begun(take volcano: Volcano, take mountain: Mountain) -> Attempt {
 
 pub fn Attempt.apply(edit self, change: Edit) {
   claim identical(@mountain.gas, old @mountain.gas) and @mountain.cork == old @mountain.cork
+  claim if @mountain.cork.seating != :gone {
+    @mountain.engine.is_edited(old @mountain.engine, change)
+  }
 
   // Changing the engine withdraws the verdict, but costs neither the run nor a taming.
   claim @outlook == if @mountain.engine == old @mountain.engine { old @outlook } else { none }

@@ -69,7 +69,32 @@ pub fn Engine.accepts(self, part: Part, place: Place) -> Bool {
   is_built and @places.has(part) and suits(part.kind, place)
 }
 
+// The edit has been made, and nothing else in the engine has moved.
+pub spec fn Engine.is_edited(self, earlier: Engine, change: Edit) -> Bool {
+  (every part: Part { @places.get(part) == earlier.place_after(change, part) })
+    and (every beam: Beam { @setting(beam) == earlier.setting_after(change, beam) })
+}
+
+spec fn Engine.place_after(self, change: Edit, part: Part) -> Place? {
+  if change is :move(moved, to) and @accepts(moved, to) {
+    if part == moved { return to }
+    if to != :stores and @places.get(part) == to { return @places.get(moved) }
+  }
+
+  @places.get(part)
+}
+
+spec fn Engine.setting_after(self, change: Edit, beam: Beam) -> Setting {
+  match change {
+    :slide(slid, pivot) if slid == beam => Setting { ..@setting(beam), pivot }
+    :cut(cut, trip) if cut == beam => Setting { ..@setting(beam), trip }
+    else => @setting(beam)
+  }
+}
+
 pub fn Engine.apply(edit self, change: Edit) {
+  claim @is_edited(old self, change)
+
   // No edit makes a part or loses one.
   claim every part: Part { @places.has(part) == old @places.has(part) }
 

@@ -66,7 +66,7 @@ pub spec fn Mountain.is_rerigged(self, earlier: Mountain) -> Bool {
 }
 
 pub fn Mountain.apply(edit self, change: Edit) {
-  claim @is_rerigged(old self)
+  claim @is_rerigged(old self) and @engine.is_edited(old @engine, change)
   claim @pressure() == old @pressure()
 
   @engine.apply(change)
