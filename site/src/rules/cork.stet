@@ -26,14 +26,26 @@ pub type Cork {
 pub fn Cork.new() -> Cork { Cork {} }
 
 // The pressure that would just hold it up. The throat resists more, the farther out it gets.
-pub fn Cork.burden(self, ballast: Tons) -> Count { (cork_tons + ballast) * ton + @height / 25 }
+pub fn Cork.burden(self, ballast: Tons) -> Count {
+  // That's its own forty tons and the ballast, and up to forty more at the top of the throat.
+  claim result == (40 + ballast) * ton + 40 * ton * @height / throat_length
+
+  (cork_tons + ballast) * ton + @height / 25
+}
 
 // The pressure that it would take to free it from a jam.
 pub fn Cork.breaking_pressure(self, ballast: Tons) -> Count {
   @burden(ballast) + grip_per_jam * (@jams + 1)
 }
 
-pub fn Cork.tick(edit self, forces: Forces) {
+// The cork after one tick under these forces.
+pub fn Cork.pushed(self, forces: Forces) -> Cork {
+  var cork = self
+  cork.tick(forces)
+  cork
+}
+
+fn Cork.tick(edit self, forces: Forces) {
   // Only the gas lifts it, and only its burden and its ropes bring it down.
   spec push = forces.pressure - old @burden(forces.ballast) - forces.load
   claim if @height > old @height { old @speed > 0 or push > 0 }

@@ -41,7 +41,12 @@ pub fn Engine.new(beam_count: BeamCount, supplied: [Part]) -> Engine {
   Engine { beam_count, places, settings: [Setting {}; 4] }
 }
 
-pub fn Engine.beams(self) -> List<Beam> { Beam.all.filter(beam => Int(beam) < @beam_count) }
+pub fn Engine.beams(self) -> List<Beam> {
+  claim result.size == @beam_count
+  claim every i, beam in result { Int(beam) == i }
+
+  Beam.all.filter(beam => Int(beam) < @beam_count)
+}
 
 pub fn Engine.setting(self, beam: Beam) -> Setting { @settings[Int(beam)] }
 
@@ -58,7 +63,15 @@ pub fn Engine.part_at(self, place: Place) -> Part? {
   none
 }
 
-pub fn Engine.tons_at(self, place: Place) -> Tons { @part_at(place)?.tons else 0 }
+pub fn Engine.tons_at(self, place: Place) -> Tons {
+  claim if place != :stores {
+    every part, other in @places { other != place or result == part.tons }
+  }
+
+  claim if every _, other in @places { other != place } { result == 0 }
+
+  @part_at(place)?.tons else 0
+}
 
 pub fn Engine.accepts(self, part: Part, place: Place) -> Bool {
   is_built = match place {

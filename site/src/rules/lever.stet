@@ -20,6 +20,9 @@ pub data Lever { rope: Part?, setting: Setting, imbalance: Imbalance }
 
 // How far the cork has risen past the point where the rope goes taut. It's negative for slack.
 pub fn Lever.pull(self, height: Height) -> Int {
+  // A rope goes taut as far below its tag as it can stretch.
+  claim (result > 0) == (@rope is some(tied) and height + tied.give * foot > @setting.trip * foot)
+
   rope = @rope else return 0
   height - (@setting.trip - rope.give) * foot
 }
@@ -41,6 +44,11 @@ pub fn Lever.next_lift(self, lift: Lift, height: Height) -> Lift {
   claim if lift == 0 and @rope?.kind == :rope { (result > 0) == (height >= @setting.trip * foot) }
   claim if lift > 0 and @pull(height) <= 0 { result < lift }
 
+  // The rope never hauls a lid higher than the beam's two arms allow.
+  claim if result > lift {
+    result * @setting.pivot <= @pull(height) * (100 - @setting.pivot)
+  }
+
   if @is_stuck(lift, height) { return 0 }
   @reach(height).clamp(lift - @imbalance * closing_speed_per_ton, lift + opening_speed)
 }
@@ -48,6 +56,11 @@ pub fn Lever.next_lift(self, lift: Lift, height: Height) -> Lift {
 // The force with which the rope drags on the cork.
 pub fn Lever.load(self, lift: Lift, height: Height) -> Count {
   claim if @rope is none or @pull(height) <= 0 { result == 0 }
+
+  // A rope that's holding a lid open bears its weight, through the beam and the tackle.
+  claim if 0 < lift <= @reach(height) {
+    result == @imbalance * tackle * (100 - @setting.pivot) / @setting.pivot
+  }
 
   rope = @rope else return 0
   if @reach(height) == 0 or @reach(height) < lift { return 0 }

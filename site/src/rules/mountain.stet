@@ -42,8 +42,15 @@ fn corked(take nature: Nature, take engine: Engine) -> Mountain {
   Mountain { nature, engine, gas, cork }
 }
 
+// Boyle's law, for this much gas in the chamber and the throat below the cork.
+spec fn Mountain.pressure_of(self, gas: Int) -> Int {
+  gas * chamber_size / (chamber_size + @cork.height)
+}
+
 // The pressure, as the force that it puts on the cork.
 pub fn Mountain.pressure(self) -> Count {
+  claim result == @pressure_of(@gas.inside)
+
   @gas.inside * chamber_size / (chamber_size + @cork.height)
 }
 
@@ -53,6 +60,15 @@ pub fn Mountain.ballast(self) -> Tons { @engine.tons_at(:cork_top) }
 
 // A departing cork parts its ropes.
 pub fn Mountain.lever(self, beam: Beam) -> Lever {
+  claim every part: Part {
+    (result.rope == part)
+      == (@engine.places.get(part) == :inner_end(beam) and @cork.seating != :gone)
+  }
+
+  claim result.setting == @engine.setting(beam)
+  claim result.imbalance + @engine.tons_at(:outer_end(beam))
+    == @nature.vents.get(Int(beam))?.lid_tons
+
   Lever {
     rope: if @cork.seating == :gone { none } else { @engine.part_at(:inner_end(beam)) },
     setting: @engine.setting(beam),
@@ -72,9 +88,44 @@ pub fn Mountain.apply(edit self, change: Edit) {
   @engine.apply(change)
 }
 
+// Where a lid will be after the next tick. One with no beam stays as it is.
+spec fn Mountain.next_lift(self, beam: Beam) -> Lift {
+  if Int(beam) >= @engine.beam_count { return @lift(beam) }
+  @lever(beam).next_lift(@lift(beam), @cork.height)
+}
+
+spec fn Mountain.drag(self, beam: Beam) -> Int {
+  if Int(beam) >= @engine.beam_count { return 0 }
+  @lever(beam).load(@next_lift(beam), @cork.height)
+}
+
+// The cork gets the pressure of this much gas, the weight that stands on it, the drag of each rope
+// and the mountain's shaking. Nothing else touches it.
+spec fn Mountain.pushes_cork_to(self, cork: Cork, gas: Int) -> Bool {
+  pressure = @pressure_of(gas)
+  load = @drag(:a) + @drag(:b) + @drag(:c) + @drag(:d)
+  if not (0 <= pressure <= Int.max_value() and 0 <= load <= Int.max_value()) { return false }
+  forces = Forces { pressure, ballast: @engine.tons_at(:cork_top), load, shaking: @temper }
+  @cork.pushed(forces) returns _ and cork == @cork.pushed(forces)
+}
+
 pub fn Mountain.tick(edit self, blows_rings: Bool) {
+  spec inflow = old @nature.inflow(@ticks, @temper)
+  claim @gas.entered == old @gas.entered + inflow
+  claim (old self).pushes_cork_to(@cork, old @gas.inside + inflow)
+  claim every beam: Beam { @lift(beam) == (old self).next_lift(beam) }
   claim identical(@engine, old @engine)
   claim if old @cork.seating == :gone { @cork == old @cork }
+
+  // A cork that isn't already rising only rises if the gas outweighs it and its ballast. With no
+  // taut rope to drag on it, one that isn't already sinking only sinks if the gas is too weak.
+  spec surplus = (old self).pressure_of(old @gas.inside + inflow) - old @cork.burden(@ballast())
+  claim if @cork.height > old @cork.height { old @cork.speed > 0 or surplus > 0 }
+  claim if @cork.height < old @cork.height {
+    old @cork.speed < 0 or surplus < 0 or any beam: Beam {
+      Int(beam) < @engine.beam_count and (old self).lever(beam).pull(old @cork.height) > 0
+    }
+  }
 
   // A lid rises only while a taut rope joins its beam to the cork.
   claim every beam: Beam {
@@ -99,10 +150,20 @@ pub fn Mountain.tick(edit self, blows_rings: Bool) {
   @gas.admit(@nature.inflow(@ticks, @temper))
   pressure = @pressure()
   var load: Count = 0
-  for beam in @engine.beams() { load += @work(beam, pressure) }
+  for done, beam in @engine.beams() {
+    invariant identical(self, Mountain { ..old self, gas: @gas, lifts: @lifts })
+    invariant load
+      == Beam.all.sum(other => if Int(other) < done { (old self).drag(other) } else { 0 })
+    invariant every other: Beam {
+      @lift(other) == if Int(other) < done { (old self).next_lift(other) } else { old @lift(other) }
+    }
+
+    load += @work(beam, pressure)
+  }
+
   if @cork.seating == :gone { @gas.release(crater, @gas.inside.ceil_div(60)) }
 
-  @cork.tick(Forces { pressure, ballast: @ballast(), load, shaking: @temper })
+  @cork = @cork.pushed(Forces { pressure, ballast: @ballast(), load, shaking: @temper })
   @temper = next_temper(@temper, @cork)
   @gas.drift(@ticks, blows_rings)
   @ticks += 1
