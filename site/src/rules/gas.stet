@@ -35,6 +35,8 @@ pub fn Gas.admit(edit self, amount: Count) {
 pub fn Gas.release(edit self, outlet: Outlet, wanted: Count) {
   claim @entered == old @entered and @inside == max(0, old @inside - wanted)
   claim @plumes[outlet].jet - old @plumes[outlet].jet == old @inside - @inside
+  claim @plumes[outlet].is_fed(old @plumes[outlet])
+  claim every other: Outlet { other == outlet or @plumes[other] == old @plumes[other] }
 
   amount = min(wanted, @inside)
   @inside -= amount
@@ -43,6 +45,10 @@ pub fn Gas.release(edit self, outlet: Outlet, wanted: Count) {
 
 pub fn Gas.drift(edit self, now: Count, blows_rings: Bool) {
   claim @entered == old @entered and @inside == old @inside
+  claim every outlet: Outlet {
+    @plumes[outlet].escaped == old @plumes[outlet].escaped
+      and @plumes[outlet].shows_all_since(old @plumes[outlet], now)
+  }
 
   for edit plume in @plumes { plume.drift(now, blows_rings) }
 }

@@ -1,7 +1,7 @@
 // A volcano with its cork and its engine, from one tick to the next.
 import ./cork { Cork, Forces }
 import ./engine { Edit, Engine }
-import ./gas { Gas, crater }
+import ./gas { Gas, Outlet, crater }
 import ./lever { Lever, Lift }
 import ./nature { Nature }
 import ./parts { Beam, Part, Tons }
@@ -26,6 +26,9 @@ pub type Mountain {
   lifts: [Lift; 4] = [0; 4],
 }
   claim @engine.beam_count == @nature.vents.size
+
+  // Gas never leaves by a vent that the mountain doesn't have, where no smoke would be drawn.
+  claim every vent in @engine.beam_count..4 { @lifts[vent] == 0 and @gas.plumes[vent].escaped == 0 }
 
 pub fn Mountain.new(nature: Nature, supplied: [Part]) -> Mountain {
   corked(nature, Engine(nature.vents.size, supplied))
@@ -142,6 +145,17 @@ pub fn Mountain.tick(edit self, blows_rings: Bool) {
     }
   }
 
+  // Nor does any get past the cork.
+  claim if old @cork.seating != :gone {
+    @gas.plumes[crater].escaped == old @gas.plumes[crater].escaped
+  }
+
+  // What does escape is fresh smoke at its own opening, by the clock that the page draws it by.
+  claim @ticks == old @ticks + 1
+  claim every outlet: Outlet {
+    @gas.plumes[outlet].shows_all_since(old @gas.plumes[outlet], old @ticks)
+  }
+
   // With the cork in and every lid shut, all that enters stays inside.
   claim if old @cork.seating != :gone and every beam: Beam { @lift(beam) == 0 } {
     @gas.inside - old @gas.inside == @gas.entered - old @gas.entered
@@ -156,6 +170,11 @@ pub fn Mountain.tick(edit self, blows_rings: Bool) {
       == Beam.all.sum(other => if Int(other) < done { (old self).drag(other) } else { 0 })
     invariant every other: Beam {
       @lift(other) == if Int(other) < done { (old self).next_lift(other) } else { old @lift(other) }
+    }
+
+    invariant every outlet: Outlet { @gas.plumes[outlet].is_fed(old @gas.plumes[outlet]) }
+    invariant every outlet: Outlet {
+      outlet < done or @gas.plumes[outlet] == old @gas.plumes[outlet]
     }
 
     load += @work(beam, pressure)

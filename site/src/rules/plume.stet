@@ -23,6 +23,19 @@ pub fn Plume.new() -> Plume {
   Plume {}
 }
 
+// All the gas that has escaped since `earlier` has joined the jet, and the puffs are as they were.
+pub spec fn Plume.is_fed(self, earlier: Plume) -> Bool {
+  @jet == earlier.jet + @escaped - earlier.escaped and @puffs == earlier.puffs
+}
+
+// The jet that `earlier` had, with all that has escaped since, is still the jet or else a puff
+// that was born just now. And no puff has gone that's less than five seconds old.
+pub spec fn Plume.shows_all_since(self, earlier: Plume, now: Int) -> Bool {
+  due = earlier.jet + @escaped - earlier.escaped
+  (@jet == due or (@puffs.last() is some(newest) and newest.gas == due and newest.born == now))
+    and every puff in earlier.puffs { now - puff.born >= 5 * ticks_per_second or @puffs.has(puff) }
+}
+
 pub fn Plume.receive(edit self, gas: Count) {
   claim @escaped == old @escaped + gas and @jet == old @jet + gas
 
@@ -37,6 +50,7 @@ pub fn Plume.drift(edit self, now: Count, blows_rings: Bool) {
   // A jet only goes by becoming a puff, and no puff goes before there has been time to see it.
   claim @jet == old @jet or @puffs.last()?.gas == old @jet
   claim every puff in old @puffs { now - puff.born >= 5 * ticks_per_second or @puffs.has(puff) }
+  claim @shows_all_since(old self, now)
 
   @fade(now)
   if @jet == 0 {
