@@ -16,6 +16,8 @@ const chamber_size: Int = 100 * foot
 pub const worst_temper = 2000
 const startled_temper = 400
 
+const most_beams = 4
+
 pub type Mountain {
   pub readonly nature: Nature,
   pub readonly engine: Engine,
@@ -23,12 +25,14 @@ pub type Mountain {
   pub readonly cork: Cork,
   pub readonly temper: Count = 0,
   pub readonly ticks: Count = 0,
-  lifts: [Lift; 4] = [0; 4],
+  lifts: [Lift; most_beams] = [0; most_beams],
 }
   claim @engine.beam_count == @nature.vents.size
 
   // Gas never leaves by a vent that the mountain doesn't have, where no smoke would be drawn.
-  claim every vent in @engine.beam_count..4 { @lifts[vent] == 0 and @gas.plumes[vent].escaped == 0 }
+  claim every vent in @engine.beam_count..most_beams {
+    @lifts[vent] == 0 and @gas.plumes[vent].escaped == 0
+  }
 
 pub fn Mountain.new(nature: Nature, supplied: [Part]) -> Mountain {
   corked(nature, Engine(nature.vents.size, supplied))
@@ -97,26 +101,84 @@ spec fn Mountain.next_lift(self, beam: Beam) -> Lift {
   @lever(beam).next_lift(@lift(beam), @cork.height)
 }
 
-spec fn Mountain.drag(self, beam: Beam) -> Int {
-  if Int(beam) >= @engine.beam_count { return 0 }
-  @lever(beam).load(@next_lift(beam), @cork.height)
+// The drag of the first `count` beams' ropes in the next tick.
+spec fn Mountain.drag(self, count: Int) -> Int {
+  Beam.all.sum(beam => if Int(beam) < min(count, @engine.beam_count) {
+    @lever(beam).load(@next_lift(beam), @cork.height)
+  } else {
+    0
+  })
 }
 
 // The cork gets the pressure of this much gas, the weight that stands on it, the drag of each rope
 // and the mountain's shaking. Nothing else touches it.
 spec fn Mountain.pushes_cork_to(self, cork: Cork, gas: Int) -> Bool {
   pressure = @pressure_of(gas)
-  load = @drag(:a) + @drag(:b) + @drag(:c) + @drag(:d)
+  load = @drag(most_beams)
   if not (0 <= pressure <= Int.max_value() and 0 <= load <= Int.max_value()) { return false }
   forces = Forces { pressure, ballast: @engine.tons_at(:cork_top), load, shaking: @temper }
   @cork.pushed(forces) returns _ and cork == @cork.pushed(forces)
 }
 
+// The gas that this pressure would drive under the first `count` lids in the next tick.
+spec fn Mountain.outflow(self, count: Int, pressure: Int) -> Int {
+  Beam.all.sum(beam => if Int(beam) < min(count, @engine.beam_count) {
+    pressure * @next_lift(beam) * @nature.vents[Int(beam)].bore / 1_000_000_000
+  } else {
+    0
+  })
+}
+
+// How much of this gas the vents and the crater leave inside.
+spec fn Mountain.retained(self, gas: Int) -> Int {
+  left = max(0, gas - @outflow(most_beams, @pressure_of(gas)))
+  if @cork.seating == :gone { left - left.ceil_div(60) } else { left }
+}
+
+// This is what a tick makes of `earlier`, whatever has become of the smoke.
+pub spec fn Mountain.follows(self, earlier: Mountain) -> Bool {
+  opaque
+
+  if not (earlier.nature.inflow(earlier.ticks, earlier.temper) returns _) { return false }
+  gas = earlier.gas.inside + earlier.nature.inflow(earlier.ticks, earlier.temper)
+  identical(@nature, earlier.nature)
+    and identical(@engine, earlier.engine)
+    and (every beam: Beam { @lift(beam) == earlier.next_lift(beam) })
+    and @gas.inside == earlier.retained(gas)
+    and earlier.pushes_cork_to(@cork, gas)
+    and next_temper(earlier.temper, @cork) returns _
+    and @temper == next_temper(earlier.temper, @cork)
+    and @ticks == earlier.ticks + 1
+}
+
+// They're the same in everything but the gas that has already left them.
+pub spec fn Mountain.is_like(self, other: Mountain) -> Bool {
+  identical(@nature, other.nature)
+    and identical(@engine, other.engine)
+    and (every beam: Beam { @lift(beam) == other.lift(beam) })
+    and @gas.inside == other.gas.inside
+    and @cork == other.cork
+    and @temper == other.temper
+    and @ticks == other.ticks
+}
+
+// The smoke has no say in what happens next, so a copy that blows no rings keeps in step.
+pub proof fn stay_alike(one: Mountain, other: Mountain, next: Mountain, other_next: Mountain) {
+  require one.is_like(other), next.follows(one), other_next.follows(other)
+  claim next.is_like(other_next)
+
+  prove every beam: Beam { one.next_lift(beam) == other.next_lift(beam) }
+  prove one.drag(most_beams) == other.drag(most_beams)
+
+  gas = one.gas.inside + one.nature.inflow(one.ticks, one.temper)
+  prove one.retained(gas) == other.retained(gas)
+}
+
 pub fn Mountain.tick(edit self, blows_rings: Bool) {
+  claim @follows(old self)
+
   spec inflow = old @nature.inflow(@ticks, @temper)
   claim @gas.entered == old @gas.entered + inflow
-  claim (old self).pushes_cork_to(@cork, old @gas.inside + inflow)
-  claim every beam: Beam { @lift(beam) == (old self).next_lift(beam) }
   claim identical(@engine, old @engine)
   claim if old @cork.seating == :gone { @cork == old @cork }
 
@@ -163,29 +225,52 @@ pub fn Mountain.tick(edit self, blows_rings: Bool) {
 
   @gas.admit(@nature.inflow(@ticks, @temper))
   pressure = @pressure()
+  spec filled = self
+  prove every beam: Beam { filled.next_lift(beam) == (old self).next_lift(beam) }
+  load = @work_beams(pressure)
+  prove load == (old self).drag(most_beams)
+  prove filled.outflow(most_beams, pressure) == (old self).outflow(most_beams, pressure)
+  if @cork.seating == :gone { @gas.release(crater, @gas.inside.ceil_div(60)) }
+  prove @gas.inside == (old self).retained(filled.gas.inside)
+
+  @cork = @cork.pushed(Forces { pressure, ballast: @ballast(), load, shaking: @temper })
+  prove (old self).pushes_cork_to(@cork, filled.gas.inside)
+  @temper = next_temper(@temper, @cork)
+  @gas.drift(@ticks, blows_rings)
+  @ticks += 1
+}
+
+// Works every beam, and returns the drag of all their ropes.
+fn Mountain.work_beams(edit self, pressure: Count) -> Count {
+  claim @has_worked(most_beams, old self, pressure) and result == (old self).drag(most_beams)
+
   var load: Count = 0
   for done, beam in @engine.beams() {
-    invariant identical(self, Mountain { ..old self, gas: @gas, lifts: @lifts })
-    invariant load
-      == Beam.all.sum(other => if Int(other) < done { (old self).drag(other) } else { 0 })
-    invariant every other: Beam {
-      @lift(other) == if Int(other) < done { (old self).next_lift(other) } else { old @lift(other) }
-    }
-
-    invariant every outlet: Outlet { @gas.plumes[outlet].is_fed(old @gas.plumes[outlet]) }
-    invariant every outlet: Outlet {
-      outlet < done or @gas.plumes[outlet] == old @gas.plumes[outlet]
-    }
+    invariant @has_worked(done, old self, pressure) and load == (old self).drag(done)
 
     load += @work(beam, pressure)
   }
 
-  if @cork.seating == :gone { @gas.release(crater, @gas.inside.ceil_div(60)) }
+  load
+}
 
-  @cork = @cork.pushed(Forces { pressure, ballast: @ballast(), load, shaking: @temper })
-  @temper = next_temper(@temper, @cork)
-  @gas.drift(@ticks, blows_rings)
-  @ticks += 1
+// The first `count` beams have moved their lids and let out their gas, and that's all.
+spec fn Mountain.has_worked(self, count: Int, earlier: Mountain, pressure: Int) -> Bool {
+  identical((@nature, @engine), (earlier.nature, earlier.engine))
+    and (@cork, @temper, @ticks) == (earlier.cork, earlier.temper, earlier.ticks)
+    and @gas.entered == earlier.gas.entered
+    and @gas.inside == max(0, earlier.gas.inside - earlier.outflow(count, pressure))
+    and @gas.plumes[crater] == earlier.gas.plumes[crater]
+    and every beam: Beam {
+      (plume, was) = (@gas.plumes[Int(beam)], earlier.gas.plumes[Int(beam)])
+      if Int(beam) < count {
+        @lift(beam) == earlier.next_lift(beam)
+          and plume.is_fed(was)
+          and (@lift(beam) > 0 or plume.escaped == was.escaped)
+      } else {
+        @lift(beam) == earlier.lift(beam) and plume == was
+      }
+    }
 }
 
 // Moves one lid and lets gas out under it. Returns the drag of its rope on the cork.
