@@ -2,8 +2,8 @@
 import ./ascent { Ascent }
 import ./breathing { Breathing, shortest_breath }
 import ./engine { Edit }
-import ./forecast { Forecast, Outlook, keeping_time }
-import ./mountain { Mountain }
+import ./forecast { Forecast, Outlook, comes_true, keeping_time }
+import ./mountain { Mountain, gallop_line }
 import ./parts { Beam }
 import ./units { Count, Height, foot, ticks_per_second }
 import ./volcanoes { Volcano }
@@ -39,6 +39,9 @@ pub type Attempt {
   forecast: Forecast,
 }
   claim if @ascent is not none { @mountain.cork.seating == :gone }
+
+  // The forecast is never left over from another engine or another cork.
+  claim @forecast.is_for(@mountain)
 
   // Only time changes the gas, the cork or a lid.
   claim every pub method except [tick] { @mountain.is_rerigged(old @mountain) }
@@ -86,6 +89,23 @@ pub fn Attempt.tick(edit self) {
     @was_tamed == old @was_tamed
       and @outlook == if @breathing.streak < @volcano.breaths { none } else { old @outlook }
   }
+
+  // Each verdict is what five minutes of leaving this mountain alone would bring.
+  claim if ends_judged_breath(old self, self) and @outlook is some(outlook) {
+    comes_true(outlook, @mountain, 5 * 60 * ticks_per_second)
+  }
+
+  // While a promise has time to run, the player sees no jam, gallop or launch.
+  claim every left in 1..=keeping_time {
+    if comes_true(:keeps, old @mountain, left) {
+      comes_true(:keeps, @mountain, left - 1)
+        and @mood() is not :jammed | :galloping | :erupted
+        and 0 < @mountain.cork.height <= gallop_line * foot
+    }
+  }
+
+  // The mountain moves on by just one tick, and its account of the gas carries on.
+  claim @mountain.follows(old @mountain) and @mountain.gas.entered >= old @mountain.gas.entered
 
   @mountain.tick(blows_rings: @mood() == :breathing)
   @stalled_ticks = if @is_stalling() { @stalled_ticks + 1 } else { 0 }

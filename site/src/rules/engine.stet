@@ -108,6 +108,9 @@ spec fn Engine.setting_after(self, change: Edit, beam: Beam) -> Setting {
 pub fn Engine.apply(edit self, change: Edit) {
   claim @is_edited(old self, change)
 
+  // The parts stay in their order, so `==` is enough to tell that nothing has changed.
+  claim if self == old self { identical(self, old self) }
+
   // No edit makes a part or loses one.
   claim every part: Part { @places.has(part) == old @places.has(part) }
 
@@ -124,6 +127,7 @@ fn Engine.move(edit self, part: Part, to: Place) {
 
   if not @accepts(part, to) { return }
   from = @places[part]
+  if from == to { return }
   if to != :stores and @part_at(to) is some(other) { @places[other] = from }
   @places[part] = to
 }
