@@ -11,6 +11,7 @@ import ./margin/tools { Tools }
 import ./rules/engine { Engine }
 import ./rules/gas { Gas }
 import ./rules/mountain { Mountain }
+import ./rules/records { Records }
 
 import widgets/tooltips
 
@@ -23,6 +24,9 @@ claim never uses game.recork except [Condition]
 // Every edit goes through game.apply, and only the clock moves the mountain on.
 claim never uses Engine.apply except [game.exhibit, game.apply]
 claim never uses Mountain.tick except [game.exhibit, game.keep_time]
+
+// Only a volcano that has been judged to keep goes into the register as tamed.
+claim never uses Records.note_taming except [game.register_taming]
 
 view Page() {
   <main class="light notebook" on.keydown.escape={hand.cancel()}>

@@ -114,10 +114,17 @@ fn tick() {
   @attempt.tick()
   if @is_exhibition { return }
   name = @attempt.volcano.name
-  if @attempt.was_tamed and not was_tamed { @saved.change(it => it.note_taming(name)) }
+  if @attempt.was_tamed and not was_tamed { register_taming(name) }
   if @attempt.ascent is some(ascent) and not had_erupted {
     @saved.change(it => it.note_launch(name, ascent.altitude))
   }
+}
+
+fn register_taming(name: Text) {
+  proved require @attempt.was_tamed and @attempt.outlook == :keeps
+  proved require name == @attempt.volcano.name and not @is_exhibition
+
+  @saved.change(it => it.note_taming(name))
 }
 
 task keep_time {

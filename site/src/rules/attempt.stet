@@ -4,7 +4,7 @@ import ./breathing { Breathing, shortest_breath }
 import ./engine { Edit }
 import ./forecast { Forecast, Outlook, comes_true, keeping_time }
 import ./mountain { Mountain, gallop_line }
-import ./parts { Beam }
+import ./parts { Beam, Part }
 import ./units { Count, Height, foot, ticks_per_second }
 import ./volcanoes { Volcano }
 
@@ -47,11 +47,23 @@ pub type Attempt {
   claim every pub method except [tick] { @mountain.is_rerigged(old @mountain) }
 
 pub fn Attempt.new(take volcano: Volcano) -> Attempt {
+  claim not result.was_tamed and result.outlook is none
+  claim result.volcano == volcano and result.mountain.nature == volcano.nature
+  claim every part: Part {
+    result.mountain.engine.places.has(part) == volcano.supplied.has(part)
+  }
+
   begun(volcano, Mountain(volcano.nature, volcano.supplied))
 }
 
 // Another attempt with a new cork, and the engine as it was left.
-pub fn Attempt.recorked(self) -> Attempt { begun(@volcano, @mountain.recorked()) }
+pub fn Attempt.recorked(self) -> Attempt {
+  claim not result.was_tamed and result.outlook is none
+  claim result.volcano == @volcano and result.mountain.nature == @mountain.nature
+  claim identical(result.mountain.engine, @mountain.engine)
+
+  begun(@volcano, @mountain.recorked())
+}
 
 fn begun(take volcano: Volcano, take mountain: Mountain) -> Attempt {
   Attempt { breathing: Breathing(volcano.depth), forecast: Forecast(mountain), volcano, mountain }

@@ -13,6 +13,7 @@ pub fn Records.about(self, name: Str) -> Record { @by_volcano.get(name) else Rec
 
 pub fn Records.note_taming(edit self, name: Str) {
   claim @about(name) == Record { ..old @about(name), is_tamed: true }
+  claim every other: Text { other == name or @about(other) == (old self).about(other) }
 
   @by_volcano.get_or_insert(name, Record {}).is_tamed = true
 }
