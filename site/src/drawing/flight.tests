@@ -1,4 +1,6 @@
 import ../playing { ledger, level_of, open_volcano }
+import ../rules/parts { Beam }
+import ./linkage { frame_of }
 
 import test_tabs { becomes_true, css, wait }
 
@@ -13,6 +15,16 @@ test "a harder throw goes higher, and through more of the notebook" {
   expect (violent.altitude, violent.pages()) == (102_000, Experiment.all.size)
 }
 
+test "every vent stays in view for as long as the mountain runs, however far the cork is going" {
+  (altitude, pages) = each((0, 3), (15_000, 4), (30_000, 5), (900_000, 6))
+  var ascent = Ascent { altitude }
+  expect ascent.pages() == pages
+  while not ascent.has_left_mountain() {
+    ascent.ticks += 1
+    expect Beam.all.all(beam => frame_of(beam).mouth().y + distance_flown(ascent) < page_height)
+  }
+}
+
 test "a thrown cork has its altitude recorded, and the next one keeps the engine" with test_tabs {
   tab = open_volcano()
   tab.type("Counterweight", "anvil")
@@ -24,7 +36,7 @@ test "a thrown cork has its altitude recorded, and the next one keeps the engine
   wait(6.4s)
   expect 6100 < feet(tab.texts(css("#altimeter"))[0]) < 6600
   wait(6.6s)
-  expect tab.count(css("#smoke-crater .smoke")) > 0 and ledger(tab)[1] < 10_000
+  expect tab.count(css("#smoke-crater .smoke")) > 0 and ledger(tab) == [187_513, 12_401, 175_112]
 
   // About 84 tons gives 10,500 feet, and a speed of six feet a second gives 1,800 more.
   written = tab.texts(css("#verdict text"))[0]
@@ -48,4 +60,25 @@ test "with reduced motion, the pages hold still until the verdict" with test_tab
   expect level_of(tab, "#drawing > g:first-child") == 0.0
   expect becomes_true(10s, () => tab.count(css("#verdict")) == 1)
   expect level_of(tab, "#drawing > g:first-child") > 4000.0
+}
+
+test "after a launch, the caption only counts gas that can be seen leaving" with test_tabs {
+  set_time_limit(120s)
+  tab = open_volcano("V. The Archbishop")
+  expect becomes_true(20s, () => tab.is_visible("Pop."))
+  at_launch = ledger(tab)
+  while not tab.is_visible(css("#verdict")) {
+    before = ledger(tab)
+    wait(400ms)
+    if ledger(tab) != before {
+      jet = tab.bounding_box(css("#smoke-crater .smoke:last-of-type"))
+      expect jet.overlaps(tab.bounding_box(css("#drawing")))
+    }
+  }
+
+  // Most of the gas was seen to follow the cork, and the rest waits inside.
+  at_rest = ledger(tab)
+  expect at_rest[1] < at_launch[1] / 4 and at_rest[0] == at_rest[1] + at_rest[2]
+  wait(5s)
+  expect ledger(tab) == at_rest
 }

@@ -1,5 +1,5 @@
 // The flight of a cork that has been thrown.
-import ./units { Count }
+import ./units { Count, ticks_per_second }
 
 const feet_per_page = 15_000
 const ticks_per_page = 320
@@ -16,6 +16,9 @@ pub fn Ascent.new(pressure: Count, speed: Int) -> Ascent {
 pub fn Ascent.pages(self) -> Pages { min(6, 3 + @altitude / feet_per_page) }
 
 fn Ascent.duration(self) -> Int { (@pages() + 1) * ticks_per_page }
+
+// The view follows the cork, and after this long the lowest vents slide out of it.
+pub fn Ascent.has_left_mountain(self) -> Bool { @ticks >= 2 * ticks_per_second }
 
 pub fn Ascent.is_over(self) -> Bool { @ticks >= @duration() }
 

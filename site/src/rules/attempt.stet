@@ -116,10 +116,15 @@ pub fn Attempt.tick(edit self) {
     }
   }
 
-  // The mountain moves on by just one tick, and its account of the gas carries on.
-  claim @mountain.follows(old @mountain) and @mountain.gas.entered >= old @mountain.gas.entered
+  // The mountain moves on by just one tick, and its account of the gas carries on. But it waits
+  // once the view has left it, so that no gas escapes unseen.
+  claim if old @ascent is some(ascent) and ascent.has_left_mountain() {
+    identical(@mountain, old @mountain)
+  } else {
+    @mountain.follows(old @mountain) and @mountain.gas.entered >= old @mountain.gas.entered
+  }
 
-  @mountain.tick(blows_rings: @mood() == :breathing)
+  if @is_mountain_in_view() { @mountain.tick(blows_rings: @mood() == :breathing) }
   @stalled_ticks = if @is_stalling() { @stalled_ticks + 1 } else { 0 }
   if @trouble() is not none { @breathing.spoil() }
   streak_before = @breathing.streak
@@ -131,6 +136,11 @@ pub fn Attempt.tick(edit self) {
   } else if @mountain.ticks % ticks_per_point == 0 {
     @extend_trace()
   }
+}
+
+fn Attempt.is_mountain_in_view(self) -> Bool {
+  ascent = @ascent else return true
+  not ascent.has_left_mountain()
 }
 
 fn Attempt.judge(edit self, ends_counted_breath: Bool) {
