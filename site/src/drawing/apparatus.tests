@@ -1,5 +1,6 @@
 import test_tabs { becomes_true, css, wait }
 import ../rules/attempt { Attempt }
+import ../rules/trials { rigged, run_to }
 import ../rules/units { foot }
 import ../rules/volcanoes { volcanoes }
 import ../playing { level_of, open_volcano, rig }
@@ -35,4 +36,29 @@ test "a rope hangs slack until the cork has taken it up" {
   expect pose_of(attempt.mountain, :a).slack == 22.0 * 1.5
   while attempt.mountain.cork.height < 37 * foot { attempt.tick() }
   expect pose_of(attempt.mountain, :a).slack == 0.0
+}
+
+test "all four linkages stay joined up, from the cork to the lid, through a whole breath" {
+  beam = Beam.all[each(0..4)]
+  var attempt = rigged(volcanoes[5], volcanoes[5].answer_as_edits())
+  rest = pose_of(attempt.mountain, beam)
+  run_to(edit attempt, 30)
+  var highest = 0.0
+  for _ in 0..1000 {
+    attempt.tick()
+    pose = pose_of(attempt.mountain, beam)
+    feet_risen = F64(attempt.mountain.cork.height) / F64(foot) - 15.0
+    expect (rest.yard.y - pose.yard.y).is_near(1.5 * feet_risen, 0.001)
+    expect pose.rope_path().starts_with("M{pose.yard.svg()} ")
+    expect pose.rope_path().ends_with(" {pose.inner.svg()}")
+
+    // The beam is rigid, and the lid goes up by as much as its outer end goes down.
+    expect pose.pivot == rest.pivot
+    expect pose.inner.distance_to(pose.outer).is_near(rest.outer.x - rest.inner.x, 0.001)
+    expect (rest.lid.y - pose.lid.y).is_near(pose.outer.y - rest.outer.y, 0.001)
+    expect (pose.lid == rest.lid) == (attempt.mountain.lift(beam) == 0)
+    highest = max(highest, rest.lid.y - pose.lid.y)
+  }
+
+  expect highest > 15.0
 }

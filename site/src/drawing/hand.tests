@@ -1,4 +1,4 @@
-import ../playing { ledger, open_volcano }
+import ../playing { ledger, level_of, open_volcano }
 
 import test_tabs { BrowserTab, becomes_true, css, wait }
 
@@ -58,6 +58,23 @@ test "a tag moves in steps of five feet" {
   tab = open_paused()
   drag(tab, Point(370.0, 68.0), Point(370.0, 99.0))
   expect tab.texts(css(".tag")) == ["A 80 ft", "B 60 ft"]
+}
+
+test "no kind of drag loses the pressure that has built up" {
+  tab = open_volcano("III. The Two Aunts")
+  at_first = ledger(tab)
+  wait(5s)
+  tab.click("Pause")
+  before = (ledger(tab), tab.texts(css("#pressure")), level_of(tab, "#cork"))
+  expect before.0[1] > at_first[1] + 10_000
+
+  drag(tab, stored_piano, hook_a)
+  drag(tab, stored_hawser, stored_hawser)
+  drag(tab, Point(410.0, 325.0), Point(350.0, 325.0))
+  drag(tab, Point(262.0, 68.0), Point(262.0, 99.0))
+  expect ["Rope", "Opens at", "Pivot", "Counterweight"].map(control => tab.value(control))
+    == ["hawser", "60", "40", "piano"]
+  expect (ledger(tab), tab.texts(css("#pressure")), level_of(tab, "#cork")) == before
 }
 
 test "Escape leaves a carried part where it was" {
