@@ -96,3 +96,15 @@ test "the least gas makes a cloud that can be seen, and more never makes a small
   expect radius(Int(gas) + 1) >= radius(gas) >= 13.0
   expect radius(10_000) > 2.0 * radius(1)
 }
+
+const style_sheet: [u8] = embed "../../drawing.css"
+
+// A page test reads attributes, so it wouldn't notice a style that overrides one.
+test "the style sheet paints the smoke, and leaves its opacity alone" {
+  rules = style_sheet.utf8_lossy().split('}').list().filter(rule => rule.contains(".smoke"))
+  expect not rules.is_empty()
+  for rule in rules {
+    expect rule.contains("fill: ")
+    expect not ["opacity", "none", "transparent"].any(word => rule.contains(word))
+  }
+}
