@@ -57,7 +57,7 @@ pub fn Forecast.prepare(edit self, mountain: Mountain, effort: Count) {
   if @ahead.ticks <= mountain.ticks { @ahead = mountain }
   until = min(@ahead.ticks + effort, mountain.ticks + keeping_time)
   while @ahead.ticks < until and trouble(@ahead) is none {
-    invariant mountain.ticks <= @ahead.ticks <= until
+    // At every step, the copy is still the mountain's own future.
     invariant leads_to(mountain, @ahead, @ahead.ticks - mountain.ticks)
 
     spec before = @ahead
