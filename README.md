@@ -32,26 +32,32 @@ The brief left these open, and this is what was decided:
 - Opening another volcano, or fetching a new cork after a launch, starts a new attempt with its own gas. A new cork keeps the engine as you left it. Nothing else starts the pressure again.
 - The engine on the opening screen can be played with, but nothing is recorded of it.
 - Time stops while the register or the Professor's letter is open, and while the tab is hidden.
+- Two seconds after a launch, as the view follows the cork away, the mountain and its caption stop too. Whatever gas is left stays inside, so none escapes off the screen.
 
 ## The rules that it keeps
 
-The simulation is in whole numbers. The proofs cover every call that returns, and don't cover overflow, which would stop the clock and not give a wrong figure.
+The simulation is in whole numbers. The proofs cover every call that returns, and don't cover overflow, which would stop the clock and not give a wrong figure. Those about the page's own state rest on Stet's experimental model of a page. No proof says what's drawn.
 
 **All the gas stays inside or visibly escapes.**
-- Proved: what has entered always equals what's inside plus what has escaped. None gets past a shut lid, and with the cork in and every lid shut, it all stays inside. Escaping gas joins the jet at its opening, a jet only goes by becoming a puff, and no puff is dropped until it's five seconds old.
-- Only tested: that the page draws that smoke at the right vent, and shows the right figures.
+- Proved: each tick's inflow is counted, and what has entered always equals what's inside plus what has escaped. None gets past a shut lid or the cork, or leaves by a vent that the mountain doesn't have. All that leaves an opening in a tick is in the jet there, or in a puff born in that tick, and no puff is dropped until it's five seconds old. Once the flight counts as having left the mountain, the mountain doesn't change.
+- Only tested: that the page shows the right figures, and draws a jet at the right one of the four lids, or at the crater. That a puff or a ring is large and opaque enough to see for four seconds, which is watched at one vent. That every vent is still in view when the mountain stops after a launch.
+- Not checked: that nothing is drawn on top of the smoke.
 
 **Parts move only when something connected moves them.**
-- Proved: a lid rises only while a taut rope joins its beam to the cork. In the rule for one lever, a shut lid with a rope opens exactly when the cork is at or above its tag, and an open one with a slack rope falls. In the rule for the cork, it only moves or speeds up by its momentum or by the balance of the forces that it's given. Time never moves a pivot, a tag or a part's place.
-- Only tested: the height at which a rope goes taut, the size of those forces, that each rule is given the right ones, and that beams, ropes and the pen are drawn where they should be.
+- Proved of the lids: each moves by its own beam's rope, tag, pivot and counterweight. A rope goes taut as far below its tag as it can stretch. A lid rises only while a taut rope joins its beam to the cork, and no higher than the beam's arms allow. A shut lid with a rope opens exactly when the cork is at or above its tag, and an open one with a slack rope falls.
+- Proved of the cork: the mountain hands it the pressure of the gas that's inside, the weight that stands on it, the sum of its ropes' drags and the mountain's shaking, and nothing else. Apart from its momentum, it only rises if the gas outweighs its burden, and only sinks if the gas doesn't or a rope is taut. A slack rope doesn't drag, and one that holds a lid open bears that lid's weight, less the counterweight, through the beam and tackle.
+- Proved of the rest: time never moves a pivot, a tag or a part's place.
+- Only tested: how fast the cork and the lids move, how much a rope drags while it's stretching, how hard a jam holds, and that beams, ropes and the pen are drawn where they should be.
 
 **Editing never resets the pressure.**
-- Proved: an edit changes the rigging and nothing else about the mountain. It never makes or loses a part, puts one where it doesn't belong, or puts two on one hook.
-- Only tested: that the page's controls and drags make just those edits.
+- Proved: the page's one function for edits changes the rigging and nothing else about the mountain, and keeps the volcano, the run and any taming. While the cork is in, it makes just the edit that it's given. No edit makes or loses a part, puts one where it doesn't belong, or puts two on one hook. Choosing a beam, a pace or a loose sheet leaves the attempt alone. So does asking for the volcano that's open, or for a new cork while the old one is in.
+- Checked by the compiler, for every handler and task: each edit goes through that function, and only the clock moves the mountain on. New gas is only made for another volcano or a new cork, and neither the workbench nor the drawing can ask for those. The function that builds the opening screen's engine is let off all three.
+- Only tested: that each control and drag asks for the right edit. A new function in game.stet could still replace the attempt with a copy that it had kept, or with the opening screen's, so it would need a claim of its own.
 
 **An engine that "will keep" goes five minutes with no jam, gallop or launch.**
-- Proved: there's a verdict after each counted breath that makes or extends the run, and no new one at any other time. A volcano becomes tamed exactly when a verdict says that it will keep. An edit that changes the engine withdraws the verdict, and neither an edit nor time undoes a taming.
-- Only tested: that the verdict is right, and that the margin gives it. Engines and edits are drawn at random, and what the margin says is compared with what five minutes of waiting brings.
+- Proved: every verdict is what the real mountain would do in the next five minutes, if its engine were left as it now stands. After "It will keep", the cork stays off the bottom and doesn't pass the red line for all of that time. After a warning, a jam or else a gallop or launch does come in that time, and the warning names whichever is first.
+- Proved too: there's a verdict after each counted breath that makes or extends the run, and no new one at any other time. A volcano becomes tamed exactly when a verdict says that it will keep. An edit that changes the engine withdraws the verdict, and neither an edit nor time undoes a taming. A taming is only entered in the register on that verdict, under that volcano's name, and never from the opening screen.
+- Only tested: that the margin puts the verdict into the right words. Engines and edits are drawn at random, and what the margin says is compared with what five minutes of waiting brings.
 
 **Giving a verdict changes nothing in the mountain.** It comes from a copy, which is run ahead a little at a time during the breath, so that the page doesn't stall.
 - Proved: the step that runs the copy and gives the verdict leaves the whole mountain as it was, with its gas, pressure, cork and clock.
@@ -60,11 +66,11 @@ The simulation is in whole numbers. The proofs cover every call that returns, an
 **Every volcano can be tamed with the parts supplied.**
 - Only tested: each is rigged with the Professor's answer before the clock starts, is tamed within 75 seconds with no jam or gallop on the way, and breathes for five more minutes. Each is also tamed with no pause, at one edit a second. Nothing in the simulation is random, so those runs are the same every time.
 
-It's also proved that a breath only counts if it was measured as deep and slow enough, and wasn't marked as assisted or spoiled, and that a launch never removes a taming from the register. Measuring and marking the breaths, saving the register, the advice and the flight are only tested.
+It's also proved that a breath only counts if it was measured as deep and slow enough, and wasn't marked as assisted or spoiled, and that neither a launch nor another taming removes a taming from the register. Measuring and marking the breaths, saving the register, the advice and the flight are only tested.
 
 ## The code
 
-In site/src, rules/ has the simulation and its claims, with no vars or views. game.stet has the state and the clock, drawing/ has the SVG and the dragging, and margin/ has the words and controls.
+In site/src, rules/ has the simulation and its claims, with no vars or views. game.stet has the state and the clock, app.stet says which code may change them, drawing/ has the SVG and the dragging, and margin/ has the words and controls.
 
 It uses Stet's look, tabs, dialog, tooltips, icons and data_table. These parts were left:
 
