@@ -1,6 +1,6 @@
-import ../playing { ledger, open_volcano }
+import ../playing { ledger, open_volcano, rig }
 
-import test_tabs { css, wait }
+import test_tabs { becomes_true, css, wait }
 
 test "the mountain waits while the Professor's letter is read" with test_tabs {
   tab = open_volcano("III. The Two Aunts")
@@ -15,4 +15,21 @@ test "the mountain waits while the Professor's letter is read" with test_tabs {
   expect ledger(tab) == [52_900, 52_900, 0]
   wait(1s)
   expect 52_900 < ledger(tab)[0] < 56_000
+}
+
+test "the letter tames Old Unfaithful for someone who had tried ballast" with test_tabs {
+  set_time_limit(120s)
+  tab = open_volcano("IV. Old Unfaithful")
+  tab.click("Pause")
+  tab.type("Ballast on cork", "elephant")
+  tab.click("Ask the Professor")
+  forbids_ballast = tab.has_text(css("dialog"), "No ballast")
+  tab.click("Close")
+
+  rig(tab, "rubber", trip: 70, pivot: 40, weight: "bell")
+  tab.click("Beam B")
+  rig(tab, "chain", trip: 70, pivot: 39, weight: "anvil")
+  if forbids_ballast { tab.type("Ballast on cork", "nothing") }
+  tab.click("Hurry")
+  expect becomes_true(25s, () => tab.count(css("#stamp")) == 1)
 }
