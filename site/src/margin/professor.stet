@@ -18,7 +18,7 @@ pub view Professor(on.close) {
         </li>
       }
     </ul>
-    <p>"There are other ways, but they are not mine."</p>
+    <p>"No ballast on the cork. There are other ways, but they are not mine."</p>
     <footer><button autofocus on.click={on.close()}>"Close"</button></footer>
   </dialog.Dialog>
 }

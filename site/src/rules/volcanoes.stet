@@ -28,6 +28,11 @@ pub fn Volcano.answer_as_edits(self) -> List<Edit> {
     changes.push(:cut(beam, rigging.trip))
   }
 
+  for part in @supplied {
+    is_used = @answer.any(rigging => rigging.rope == part or rigging.weight == part)
+    if not is_used { changes.push(:move(part, :stores)) }
+  }
+
   changes
 }
 
