@@ -1,7 +1,7 @@
 import ../rules/engine { farthest_pivot, nearest_pivot }
 import ../rules/parts { Place }
 import ../rules/trials {
-  bound_to_launch, old_unfaithful, rigged, run_to, soon_to_gallop, soon_to_jam,
+  bound_to_launch, old_unfaithful, rigged, run_for, run_to, soon_to_gallop, soon_to_jam, time_when,
 }
 import ../rules/units { ticks_per_second }
 import ../rules/volcanoes { volcanoes }
@@ -85,4 +85,35 @@ test "a warning says what to try, and doesn't send a tag up to the red line" {
   expect advice_at(65, soon_to_jam()).contains("it will jam. Raise the tags a little")
   expect advice_at(68, bound_to_launch()).contains("it will jam. Slide a pivot a little away")
   expect advice_at(70, soon_to_gallop()).contains("it will gallop. Lower the tags")
+}
+
+// Looks at the margin once a minute, and does what it says about a wheeze.
+fn heed_margin(edit attempt: Attempt) {
+  engine = copy attempt.mountain.engine
+  for _ in 0..4 {
+    run_for(edit attempt, 60)
+    _ = time_when(edit attempt, it => it.was_tamed or it.mood() is :wheezing | :erupted)
+    if attempt.was_tamed or attempt.mood() != :wheezing { return }
+    if advice(attempt).contains("Pause, lower the tags 15 ft, run 2 s, pause, and put them back.") {
+      for beam in engine.beams() { attempt.apply(:cut(beam, engine.setting(beam).trip - 15)) }
+      run_for(edit attempt, 2)
+      for beam in engine.beams() { attempt.apply(:cut(beam, engine.setting(beam).trip)) }
+    } else {
+      expect advice(attempt).contains("Slide a pivot toward the cork")
+      for beam in engine.beams() {
+        pivot = attempt.mountain.engine.setting(beam).pivot
+        attempt.apply(:slide(beam, max(nearest_pivot, pivot - 3)))
+      }
+    }
+  }
+}
+
+test "someone who takes the Professor's answer while the Aunts wheeze is told how to start them" {
+  aunts = volcanoes[2]
+  var attempt = rigged(aunts, aunts.answer_as_edits() + [:slide(:a, 45), :slide(:b, 45)])
+  run_to(edit attempt, 60)
+  expect attempt.mood() == :wheezing
+  for change in aunts.answer_as_edits() { attempt.apply(change) }
+  heed_margin(edit attempt)
+  expect attempt.was_tamed
 }

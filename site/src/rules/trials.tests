@@ -66,6 +66,10 @@ pub fn run_to(edit attempt: Attempt, seconds: Count) {
   while attempt.mountain.ticks < seconds * ticks_per_second { attempt.tick() }
 }
 
+pub fn run_for(edit attempt: Attempt, seconds: Count) {
+  for _ in 0..seconds * ticks_per_second { attempt.tick() }
+}
+
 // Runs on until something happens, and returns the mountain's time to the nearest tenth of a
 // second.
 pub fn time_when(edit attempt: Attempt, happens: fn(Attempt) -> Bool) -> Text {
