@@ -1,4 +1,4 @@
-import ../rules/engine { farthest_pivot, nearest_pivot }
+import ../rules/engine { farthest_pivot, nearest_pivot, trip_step }
 import ../rules/parts { Place }
 import ../rules/trials {
   bound_to_launch, old_unfaithful, rigged, run_for, run_to, soon_to_gallop, soon_to_jam, time_when,
@@ -115,5 +115,36 @@ test "someone who takes the Professor's answer while the Aunts wheeze is told ho
   expect attempt.mood() == :wheezing
   for change in aunts.answer_as_edits() { attempt.apply(change) }
   heed_margin(edit attempt)
+  expect attempt.was_tamed
+}
+
+test "the Professor and the margin tame any volcano, however late they're heeded" (seed: u32) {
+  set_time_limit(120s)
+  var rng = random.new(seed)
+  volcano = volcanoes[rng.below(volcanoes.size)]
+  var attempt = rigged(volcano, volcano.answer_as_edits())
+  meddle(edit attempt, edit rng)
+  (pivot, trip) = (farthest_pivot - rng.below(35), 70 - rng.below(5) * trip_step)
+  for beam in attempt.mountain.engine.beams() {
+    attempt.apply(:slide(beam, pivot))
+    attempt.apply(:cut(beam, trip))
+  }
+
+  run_for(edit attempt, rng.below(60))
+  seconds_an_edit = rng.below(3)
+  for change in volcano.answer_as_edits() {
+    if attempt.mood() == :erupted { attempt = attempt.recorked() }
+    attempt.apply(change)
+    run_for(edit attempt, seconds_an_edit)
+  }
+
+  heed_margin(edit attempt)
+
+  // The answer may have come too late for this cork, but it does for the next.
+  if attempt.mood() == :erupted {
+    attempt = attempt.recorked()
+    run_for(edit attempt, 75)
+  }
+
   expect attempt.was_tamed
 }
