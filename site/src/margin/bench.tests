@@ -43,3 +43,13 @@ test "a smaller volcano opens on a beam that it has" {
   expect tab.texts(css("[role=tab][aria-selected=true]")) == ["Beam A"]
   expect tab.value("Counterweight") == "nothing"
 }
+
+test "arrowing past a rope that's on another beam leaves it there" {
+  tab = open_volcano("III. The Two Aunts")
+  tab.type("Rope", "hawser")
+  tab.click("Beam B")
+  tab.press_in("Rope", "down")
+  tab.press("down")
+  expect tab.value("Rope") == "bell_rope"
+  expect tab.count(css("#rig-a #fitted-hawser")) == 1
+}
