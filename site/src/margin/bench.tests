@@ -1,5 +1,6 @@
-import test_tabs { css, wait }
+import test_tabs { BrowserTab, css, wait }
 import ../playing { ledger, open_volcano }
+import ../rules/engine { Engine }
 
 with test_tabs
 
@@ -52,4 +53,47 @@ test "arrowing past a rope that's on another beam leaves it there" {
   tab.press("down")
   expect tab.value("Rope") == "bell_rope"
   expect tab.count(css("#rig-a #fitted-hawser")) == 1
+}
+
+type Hook = rope(Beam) | counterweight(Beam) | ballast
+
+fn draws(tab: BrowserTab, part: Part, place: Place) -> Bool {
+  selector = match place {
+    :stores => "#stored-{part.name}:not(.in-use)"
+    :cork_top => "#cork #fitted-{part.name}"
+    :inner_end(beam) | :outer_end(beam) => "#rig-{beam.name} #fitted-{part.name}"
+  }
+
+  tab.count(css(selector)) == 1
+}
+
+test "only the option where the arrow keys stop counts" (visits: [(Hook, [Bool; 6]); 6]) {
+  set_time_limit(120s)
+  tab = open_volcano("VI. Her Immensity")
+  tab.click("Pause")
+  var wanted = Engine(4, Part.all)
+  for (hook, goes_up) in visits {
+    (beam, label, place) = match hook {
+      :rope(beam) => (beam, "Rope", Place.inner_end(beam))
+      :counterweight(beam) => (beam, "Counterweight", Place.outer_end(beam))
+      :ballast => (Beam.a, "Ballast on cork", Place.cork_top)
+    }
+
+    tab.click("Beam {beam.letter}")
+    tab.focus(label)
+    for is_up in goes_up {
+      tab.press(if is_up { "up" } else { "down" })
+    }
+
+    expect tab.is_focused(label)
+    expect tab.texts(css("[role=tab][aria-selected=true]")) == ["Beam {beam.letter}"]
+
+    if Part.from_name(tab.value(label)) is some(chosen) {
+      wanted.apply(:move(chosen, place))
+    } else if wanted.part_at(place) is some(removed) {
+      wanted.apply(:move(removed, :stores))
+    }
+
+    for part, home in wanted.places { expect draws(tab, part, home) }
+  }
 }
