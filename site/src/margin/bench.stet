@@ -2,7 +2,7 @@
 import widgets/tabs
 import ../game
 import ../rules/engine {
-  farthest_pivot, highest_trip, leverage, lowest_trip, nearest_pivot, trip_step,
+  Edit, Engine, farthest_pivot, highest_trip, leverage, lowest_trip, nearest_pivot, trip_step,
 }
 import ../rules/parts { Beam, Part, Place }
 
@@ -56,20 +56,46 @@ view BeamControls(beam: Beam) {
   <PartChoice label="Counterweight" place={:outer_end(beam)}/>
 }
 
+// The edit that takes a choice back, provided that the engine is still as the choice left it.
+data Undo { change: Edit, engine: Engine }
+
 view PartChoice(label: Str, place: Place) {
   live fitted = game.engine.part_at(place)
 
+  // The arrow keys choose every option that they pass, even a part that's at work elsewhere. So
+  // until the focus leaves, each choice replaces the one before it.
+  var undo: Undo? = none
+
   fn fit(name: Str) {
+    take_back()
     if Part.from_name(name) is some(part) {
-      game.apply(:move(part, place))
+      move(part, place)
     } else if @fitted is some(part) {
-      game.apply(:move(part, :stores))
+      move(part, :stores)
+    }
+  }
+
+  fn move(part: Part, to: Place) {
+    change = match @fitted {
+      some(earlier) => Edit.move(earlier, place)
+      none => Edit.move(part, game.engine.places[part])
+    }
+
+    game.apply(:move(part, to))
+    @undo = Undo { change, engine: game.engine }
+  }
+
+  fn take_back() {
+    if @undo.take() is some(undo) and undo.engine == game.engine {
+      shown = game.chosen_beam
+      game.apply(undo.change)
+      game.choose(shown)
     }
   }
 
   <label class="control">
     {label}
-    <select value={@fitted?.name else "nothing"} on.change={fit(value)}>
+    <select value={@fitted?.name else "nothing"} on.change={fit(value)} on.blur={@undo = none}>
       <option value="nothing">"None"</option>
       for part in Part.all if game.engine.accepts(part, place) {
         <option value={part.name}>"{part.label}, {part.detail()}{whereabouts(part, place)}"</option>

@@ -1,6 +1,5 @@
 import test_tabs { BrowserTab, css, wait }
 import ../playing { ledger, open_volcano }
-import ../rules/engine { Engine }
 
 with test_tabs
 
