@@ -1,6 +1,8 @@
 import test_tabs { BrowserTab, css, wait }
 import ../playing { ledger, open_volcano }
 
+import random
+
 with test_tabs
 
 test "no control changes the gas or the pressure, and nor does the open volcano's own button" {
@@ -54,8 +56,6 @@ test "arrowing past a rope that's on another beam leaves it there" {
   expect tab.count(css("#rig-a #fitted-hawser")) == 1
 }
 
-type Hook = rope(Beam) | counterweight(Beam) | ballast
-
 fn draws(tab: BrowserTab, part: Part, place: Place) -> Bool {
   selector = match place {
     :stores => "#stored-{part.name}:not(.in-use)"
@@ -66,22 +66,24 @@ fn draws(tab: BrowserTab, part: Part, place: Place) -> Bool {
   tab.count(css(selector)) == 1
 }
 
-test "only the option where the arrow keys stop counts" (visits: [(Hook, [Bool; 6]); 6]) {
+test "only the option where the arrow keys stop counts" {
   set_time_limit(120s)
+  var rng = random.new(each(1, 2, 3))
   tab = open_volcano("VI. Her Immensity")
   tab.click("Pause")
   var wanted = Engine(4, Part.all)
-  for (hook, goes_up) in visits {
-    (beam, label, place) = match hook {
-      :rope(beam) => (beam, "Rope", Place.inner_end(beam))
-      :counterweight(beam) => (beam, "Counterweight", Place.outer_end(beam))
-      :ballast => (Beam.a, "Ballast on cork", Place.cork_top)
-    }
+  for _ in 0..20 {
+    beam = Beam.all[rng.below(4)]
+    (label, place) = [
+      ("Rope", Place.inner_end(beam)),
+      ("Counterweight", Place.outer_end(beam)),
+      ("Ballast on cork", Place.cork_top),
+    ][rng.below(3)]
 
     tab.click("Beam {beam.letter}")
     tab.focus(label)
-    for is_up in goes_up {
-      tab.press(if is_up { "up" } else { "down" })
+    for _ in 0..=rng.below(7) {
+      tab.press(if rng.below(3) == 0 { "up" } else { "down" })
     }
 
     expect tab.is_focused(label)
