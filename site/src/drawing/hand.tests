@@ -1,6 +1,6 @@
 import ../playing { ledger, level_of, open_volcano }
 
-import test_tabs { BrowserTab, becomes_true, css, wait }
+import test_tabs { BrowserTab, becomes_true, css, open_tab, wait }
 
 with test_tabs
 
@@ -117,4 +117,14 @@ test "a second finger doesn't take over a drag, and an interrupted touch drops n
   expect tab.count(css("#carried")) == 1
   tab.cancel_touch()
   expect tab.count(css("#carried, .in-use")) == 0
+}
+
+test "a tag can be dragged while a smoke ring is passing it" {
+  tab = open_tab("/")
+  tab.set_frame_rate(5)
+  wait(3s)
+  tab.click("Pause")
+  expect tab.bounding_box(css("#smoke-c .ring")).overlaps(tab.bounding_box(css("#tag-c")))
+  drag(tab, Point(478.0, 80.0), Point(478.0, 110.0))
+  expect tab.texts(css("#tag-c")) == ["C 50 ft"]
 }
