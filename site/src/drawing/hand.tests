@@ -128,3 +128,24 @@ test "a tag can be dragged while a smoke ring is passing it" {
   drag(tab, Point(478.0, 80.0), Point(478.0, 110.0))
   expect tab.texts(css("#tag-c")) == ["C 50 ft"]
 }
+
+// This fails the test if anything else is in the way.
+fn point_at_middle(tab: BrowserTab, selector: Str) {
+  box = tab.bounding_box(css(selector))
+  tab.point_at(css(selector), box.width / 2.0, box.height / 2.0)
+}
+
+test "nothing comes between the pointer and a tag, a pivot or a weight, through a whole breath" {
+  set_time_limit(120s)
+  tab = open_tab("/")
+  tab.set_frame_rate(5)
+  for _ in 0..22 {
+    wait(400ms)
+    weights = ["#fitted-piano", "#fitted-bell", "#fitted-elephant", "#fitted-whale"]
+    for handle in weights { expect point_at_middle(tab, handle) succeeds }
+    for beam in Beam.all {
+      expect point_at_middle(tab, "#tag-{beam.name}") succeeds
+      expect point_at_middle(tab, "#rig-{beam.name} .carriage") succeeds
+    }
+  }
+}
