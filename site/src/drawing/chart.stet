@@ -34,7 +34,6 @@ pub view Chart() {
     y = level(game.engine.setting(beam).trip)
     <path class="trip-line beam-{beam.name}" d="M{tag_x(Int(beam))} {y}H{left}"/>
   }
-  for beam in game.engine.beams() { <Tag beam={beam}/> }
   <text class="small pale" x={tag_x(0) + 140.0} y="21">
     "Each lid opens when the pen reaches its tag"
   </text>
@@ -65,7 +64,7 @@ view Roller(x: F64) {
   <rect class="paper" x={x - 8.0} y="28" width="16" height="176" rx="4"/>
 }
 
-view Tag(beam: Beam) {
+pub view Tag(beam: Beam) {
   live trip = game.engine.setting(beam).trip
   live x = tag_x(Int(beam))
 

@@ -7,7 +7,7 @@ import ./annotations { Principle, Stamp }
 import ./apparatus { Gantry, Rig }
 import ./carrying { Carried, Vacancies }
 import ./chamber { Chamber }
-import ./chart { Chart, Pen }
+import ./chart { Chart, Pen, Tag }
 import ./flight { EarlierPages, FlyingCork, distance_flown }
 import ./hand
 import ./ink { Point, translate }
@@ -70,6 +70,8 @@ view Works(mountain: Mountain) {
     <Rock/>
     <Chamber mountain={mountain}/>
     <Smoke mountain={mountain}/>
+    // All that can be grasped comes after the smoke, which would otherwise take the press.
+    for beam in game.engine.beams() { <Tag beam={beam}/> }
     if mountain.cork.seating != :gone {
       <g id="cork" transform={translate(Point(0.0, -drawn(mountain.cork.height)))}>
         <Pen/>
