@@ -108,3 +108,16 @@ test "the style sheet paints the smoke, and leaves its opacity alone" {
     expect not ["opacity", "none", "transparent"].any(word => rule.contains(word))
   }
 }
+
+test "with reduced motion, the cork doesn't stay in front of the crater's jet" with test_tabs {
+  set_time_limit(120s)
+  tab = open_volcano()
+  tab.set_reduced_motion(true)
+  tab.reload()
+  tab.click("V. The Archbishop")
+  expect becomes_true(20s, () => tab.is_visible("Pop."))
+  wait(1s)
+  jet = tab.bounding_box(css("#smoke-crater .jet"))
+  expect tab.count(css(".cork")) == 0
+    or not tab.bounding_boxes(css(".cork")).any(cork => cork.overlaps(jet))
+}
