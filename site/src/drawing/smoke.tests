@@ -1,8 +1,8 @@
-import ../playing { ledger, open_volcano, rig }
+import ../playing { ledger, level_of, open_volcano, rig }
 import ../rules/parts { Beam }
 import ./layout { page_width }
 
-import test_tabs { BoundingBox, BrowserTab, becomes_true, css, wait }
+import test_tabs { BoundingBox, BrowserTab, becomes_true, css, open_tab, wait }
 
 // Where the browser has really put something, in the drawing's own units.
 fn as_drawn(tab: BrowserTab, selector: Str) -> BoundingBox {
@@ -120,4 +120,49 @@ test "with reduced motion, the cork doesn't stay in front of the crater's jet" w
   jet = tab.bounding_box(css("#smoke-crater .jet"))
   expect tab.count(css(".cork")) == 0
     or not tab.bounding_boxes(css(".cork")).any(cork => cork.overlaps(jet))
+}
+
+// This fails the test if anything but smoke is on top, at a point that's clear of the lid's cord.
+fn point_into(tab: BrowserTab, opening: Str, cloud: BoundingBox) {
+  column = tab.bounding_box(css(opening))
+  at = middle(cloud) + Point(cloud.width / 4.0, 0.0) - Point(column.x, column.y)
+  tab.point_at(css(opening), at.x, at.y)
+}
+
+test "nothing covers the jet under any lid that has popped" with test_tabs {
+  set_time_limit(120s)
+  tab = open_tab("/")
+  tab.set_frame_rate(5)
+  var seen = Set<Beam>()
+  for _ in 0..45 {
+    wait(200ms)
+    for beam in Beam.all {
+      lift = frame_of(beam).mouth().y - level_of(tab, "#rig-{beam.name} .lid")
+      jet = css("#smoke-{beam.name} .jet")
+      if lift > 10.0 and tab.count(jet) == 1 {
+        point_into(tab, "#smoke-{beam.name}", tab.bounding_box(jet))
+        seen.add(beam)
+      }
+    }
+  }
+
+  expect seen.size == 4
+}
+
+test "nothing covers the crater's jet once the cork has leapt clear" with test_tabs {
+  set_time_limit(120s)
+  tab = open_volcano()
+  tab.set_reduced_motion(each(false, true))
+  tab.reload()
+  tab.click("V. The Archbishop")
+  expect becomes_true(20s, () => tab.is_visible("Pop."))
+
+  // No pointer reaches the drawing now, so this looks at every shape that's drawn later.
+  later = ":is(#smoke-crater, .shaken, #drawing > g) ~ * :is(path, rect, circle), figcaption"
+  for _ in 0..8 {
+    wait(200ms)
+    heart = middle(tab.bounding_box(css("#smoke-crater .smoke:last-of-type")))
+    spot = BoundingBox { x: heart.x, y: heart.y, width: 1.0, height: 1.0 }
+    expect not tab.bounding_boxes(css(later)).any(shape => shape.overlaps(spot))
+  }
 }
