@@ -50,7 +50,8 @@ pub view Figure() {
           <EarlierPages ascent={ascent} volcano_name={game.attempt.volcano.name}/>
         }
       </g>
-      if @ascent is some(ascent) {
+      // A cork that was held at the start of its flight would hide the gas that's following it.
+      if @ascent is some(ascent) and (ascent.is_over() or not @avoids_motion) {
         <FlyingCork ascent={ascent} ballast={game.engine.part_at(:cork_top)}/>
       }
       <Carried mountain={@mountain}/>

@@ -60,6 +60,7 @@ test "with reduced motion, the pages hold still until the verdict" with test_tab
   expect level_of(tab, "#drawing > g:first-child") == 0.0
   expect becomes_true(10s, () => tab.count(css("#verdict")) == 1)
   expect level_of(tab, "#drawing > g:first-child") > 4000.0
+  expect tab.is_visible("GRAND CRU")
 }
 
 test "after a launch, the caption only counts gas that can be seen leaving" with test_tabs {
