@@ -83,7 +83,7 @@ view Works(mountain: Mountain) {
     for beam in game.engine.beams() { <Rig mountain={mountain} beam={beam}/> }
     if @is_stamped { <Stamp/> }
     <Omens mountain={mountain}/>
-    <Vacancies mountain={mountain}/>
+    if mountain.cork.seating != :gone { <Vacancies mountain={mountain}/> }
   </g>
 }
 
