@@ -4,6 +4,7 @@
   gap: 0.7rem;
   padding: 0.9rem 1.25rem 0;
   overflow-y: auto;
+  scroll-padding-bottom: 5rem; /* This keeps the focus clear of the footer. */
   border-left: 4px double #c0523f99;
   background: #fbf6e6c4;
 }
@@ -114,6 +115,7 @@ nav button.tamed { border-color: var(--green-ink); box-shadow: 0 0 0 2px var(--p
 
 /* Loose sheets */
 dialog { border: 4px double var(--ink); color: var(--ink); background: var(--clean-paper) }
+dialog h2:focus { outline: none } /* It has the focus so that a long sheet opens at its top. */
 dialog.register { width: min(42rem, 100vw - 2rem); max-width: none }
 .letter-sheet p { font-style: italic }
 .letter-sheet b { color: var(--beam) }

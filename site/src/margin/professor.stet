@@ -8,7 +8,7 @@ import widgets/dialog
 
 pub view Professor(on.close) {
   <dialog.Dialog class="letter-sheet" aria-label="The Professor's reply" on.close={on.close()}>
-    <h2>"The Professor replies"</h2>
+    <h2 tabindex="-1" autofocus>"The Professor replies"</h2>
     <p>"My dear colleague, {game.attempt.volcano.name} is elementary."</p>
     <ul>
       for i, rigging in game.attempt.volcano.answer key i {
@@ -21,6 +21,6 @@ pub view Professor(on.close) {
     </ul>
     <p>"No ballast on the cork. There are other ways, but they are not mine."</p>
     <p>"P.S. If it was wheezing already, it will want a jolt. {jolt}"</p>
-    <footer><button autofocus on.click={on.close()}>"Close"</button></footer>
+    <footer><button on.click={on.close()}>"Close"</button></footer>
   </dialog.Dialog>
 }

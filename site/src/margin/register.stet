@@ -30,8 +30,8 @@ pub view Register(on.close) {
   live table = data_table.table(@lines, line => line.volcano, @columns)
 
   <dialog.Dialog class="register" aria-label="The Register" on.close={on.close()}>
-    <h2>"Register of Tamings and Ascents"</h2>
+    <h2 tabindex="-1" autofocus>"Register of Tamings and Ascents"</h2>
     <data_table.Table table={@table} label="Volcanoes and their corks"/>
-    <footer><button autofocus on.click={on.close()}>"Close"</button></footer>
+    <footer><button on.click={on.close()}>"Close"</button></footer>
   </dialog.Dialog>
 }
