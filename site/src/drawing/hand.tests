@@ -96,6 +96,17 @@ test "turning the page lets go of what's held" {
   expect tab.value("Counterweight") == "nothing"
 }
 
+test "so does leaving the opening screen for the volcano that it shows" {
+  tab = open_tab("/")
+  tab.click("Pause")
+  carry(tab, Point(262.0, 83.0), Point(262.0, 98.0))
+  tab.press_in("VI. Her Immensity", "enter")
+  wait(100ms)
+  tab.point_at(css("#drawing"), 262.0, 113.0)
+  tab.pointer_up()
+  expect tab.value("Opens at") == "80"
+}
+
 test "so does an eruption, which offers the keyboard another cork" {
   set_time_limit(120s)
   tab = open_paused()
