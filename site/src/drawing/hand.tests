@@ -1,4 +1,5 @@
 import ../playing { ledger, level_of, open_volcano }
+import ../rules/volcanoes { volcanoes }
 
 import test_tabs { BrowserTab, becomes_true, css, open_tab, wait }
 
@@ -117,6 +118,24 @@ test "so does an eruption, which offers the keyboard another cork" {
   tab.press("enter")
   tab.pointer_up()
   expect tab.value("Counterweight") == "nothing"
+}
+
+test "no kind of drag outlasts the opening screen, whichever volcano is opened" {
+  set_time_limit(120s)
+  volcano = volcanoes[each(0..volcanoes.size)]
+  (tag, pivot, anvil) = (Point(262.0, 83.0), Point(326.0, 325.0), Point(0.0, 1000.0))
+  tab = open_tab("/")
+  for handle in [tag, pivot, anvil] {
+    tab.click("Pause")
+    carry(tab, handle, Point(0.0, 200.0))
+    tab.press_in("{volcano.numeral}. {volcano.name}", "enter")
+    wait(100ms)
+    tab.point_at(css("#drawing"), 0.0, 330.0)
+    tab.pointer_up()
+    expect ["Opens at", "Pivot", "Ballast on cork"].map(control => tab.value(control))
+      == ["80", "55", "nothing"]
+    tab.reload()
+  }
 }
 
 test "a second finger doesn't take over a drag, and an interrupted touch drops nothing" {
