@@ -61,7 +61,7 @@ task cancel_on_leaving {
 
 // In the middle of a drag, the cork may go, or the keyboard may turn the page.
 task cancel_on_upheaval {
-  restart on game.attempt.volcano.numeral, game.has_erupted
+  restart on game.is_exhibition, game.attempt.volcano.numeral, game.has_erupted
 
   cancel()
 }
