@@ -53,3 +53,10 @@ test "a damaged register is started afresh" {
   tab.reload()
   expect registered(tab)[..4] == ["Little Hiccup", "At large", "0", "—"]
 }
+
+test "a register with no room for another lost cork doesn't stop the clock" {
+  tab = open_volcano("V. The Archbishop")
+  full = `{"by_volcano":{"The Archbishop":{"corks_lost":9223372036854775807}}}`
+  tab.store(:local, "cork-engine-records", full)
+  expect becomes_true(20s, () => tab.is_visible("Pop."))
+}
