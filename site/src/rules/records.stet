@@ -3,6 +3,9 @@ import ./units { Count }
 
 import json { Json }
 
+// The browser may hand back any figures at all.
+must not panic
+
 pub data Record { is_tamed: Bool = false, corks_lost: Count = 0, highest: Count = 0 }
 pub Record is Json
 
