@@ -28,6 +28,6 @@ pub fn Records.note_launch(edit self, name: Str, altitude: Count) {
   claim every other: Text { @about(other).is_tamed == (old self).about(other).is_tamed }
 
   edit record = @by_volcano.get_or_insert(name, Record {})
-  record.corks_lost += 1
+  record.corks_lost = record.corks_lost.saturating_add(1)
   record.highest = max(record.highest, altitude)
 }
