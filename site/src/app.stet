@@ -28,6 +28,9 @@ claim never uses Mountain.tick except [game.exhibit, game.keep_time]
 // Only a volcano that has been judged to keep goes into the register as tamed.
 claim never uses Records.note_taming except [game.register_taming]
 
+// Nothing but a taming or a launch writes to the register.
+claim never uses Storage.set except [game.register_taming, game.register_launch]
+
 view Page() {
   <main class="light notebook" on.keydown.escape={hand.cancel()}>
     <Figure/>

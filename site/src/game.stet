@@ -3,7 +3,7 @@ import ./rules/attempt { Attempt }
 import ./rules/engine { Edit }
 import ./rules/parts { Beam }
 import ./rules/records { Records }
-import ./rules/units { ticks_per_second }
+import ./rules/units { Count, ticks_per_second }
 import ./rules/volcanoes { Volcano, volcanoes }
 
 import storage
@@ -30,7 +30,7 @@ pub var sheet: Sheet? = none
 // The beam whose controls are on the bench. It follows whichever was last touched.
 pub var chosen_beam = Beam.a
 
-live saved = storage.slot("cork-engine-records", Records {})
+live saved = storage.slot("cork-engine-records", Records())
 
 pub live records = @saved.value
 pub live has_erupted = @attempt.ascent is not none
@@ -114,10 +114,18 @@ fn tick() {
   @attempt.tick()
   if @is_exhibition { return }
   name = @attempt.volcano.name
-  if @attempt.was_tamed and not was_tamed { register_taming(name) }
-  if @attempt.ascent is some(ascent) and not had_erupted {
-    @saved.change(it => it.note_launch(name, ascent.altitude))
+  if @attempt.was_tamed and not was_tamed {
+    register_taming(name)
+  } else if @attempt.ascent is some(ascent) and not had_erupted {
+    register_launch(name, ascent.altitude)
   }
+}
+
+fn register_launch(name: Text, altitude: Count) {
+  proved require @attempt.ascent?.altitude == altitude
+  proved require name == @attempt.volcano.name and not @is_exhibition
+
+  @saved.change(it => it.note_launch(name, altitude))
 }
 
 fn register_taming(name: Text) {
