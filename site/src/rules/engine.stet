@@ -33,6 +33,11 @@ pub type Engine {
     }
   }
 
+  // No part is on a beam that hasn't been built, where it would be out of sight.
+  claim every _, place in @places {
+    if place is :inner_end(beam) | :outer_end(beam) { Int(beam) < @beam_count }
+  }
+
 pub fn Engine.new(beam_count: BeamCount, supplied: [Part]) -> Engine {
   claim every part: Part { result.places.has(part) == supplied.has(part) }
 
@@ -74,6 +79,16 @@ pub fn Engine.tons_at(self, place: Place) -> Tons {
 }
 
 pub fn Engine.accepts(self, part: Part, place: Place) -> Bool {
+  // Any part that was supplied can be put away, and can go wherever its kind is of use.
+  spec is_rope = @places.has(part) and part.kind == :rope
+  spec is_weight = @places.has(part) and part.kind == :weight
+  claim result == match place {
+    :stores => is_rope or is_weight
+    :cork_top => is_weight
+    :inner_end(beam) => is_rope and Int(beam) < @beam_count
+    :outer_end(beam) => is_weight and Int(beam) < @beam_count
+  }
+
   is_built = match place {
     :inner_end(beam) | :outer_end(beam) => Int(beam) < @beam_count
     :stores | :cork_top => true
