@@ -60,3 +60,11 @@ test "a register with no room for another lost cork doesn't stop the clock" {
   tab.store(:local, "cork-engine-records", full)
   expect becomes_true(20s, () => tab.is_visible("Pop."))
 }
+
+test "a register that an earlier visit saved is read back whole" {
+  tab = open_volcano()
+  saved = `{"by_volcano":{"Mount Grumble":{"is_tamed":true,"corks_lost":3,"highest":41250}}}`
+  tab.store(:local, "cork-engine-records", saved)
+  tab.reload()
+  expect registered(tab)[4..8] == ["Mount Grumble", "Tamed", "3", "41,250 feet"]
+}
