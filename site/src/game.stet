@@ -54,6 +54,8 @@ pub fn visit(volcano: Volcano) {
   // Asking for the volcano that's already open doesn't start it again.
   claim if not old @is_exhibition and volcano.numeral == old @attempt.volcano.numeral {
     identical(@attempt, old @attempt)
+  } else {
+    not @is_exhibition and @attempt.volcano == volcano and @attempt.is_new()
   }
 
   if is_open(volcano) { return }
@@ -66,6 +68,11 @@ pub fn visit(volcano: Volcano) {
 pub fn recork() {
   // There's no new cork until the old one has gone.
   claim if old @attempt.mountain.cork.seating != :gone { identical(@attempt, old @attempt) }
+
+  // Then there is, and the engine is as it was left.
+  claim if old @attempt.ascent is not none { @attempt.is_new() }
+  claim identical(@attempt.mountain.engine, old @attempt.mountain.engine)
+  claim @attempt.volcano == old @attempt.volcano
 
   if not @has_erupted { return }
   @attempt = @attempt.recorked()

@@ -46,8 +46,17 @@ pub type Attempt {
   // Only time changes the gas, the cork or a lid.
   claim every pub method except [tick] { @mountain.is_rerigged(old @mountain) }
 
+// Its cork is in, its clock hasn't started, and it has earned nothing.
+pub spec fn Attempt.is_new(self) -> Bool {
+  @mountain.cork.seating == :free
+    and @mountain.ticks == 0
+    and @breathing.streak == 0
+    and not @was_tamed
+    and @outlook is none
+}
+
 pub fn Attempt.new(take volcano: Volcano) -> Attempt {
-  claim not result.was_tamed and result.outlook is none
+  claim result.is_new()
   claim result.volcano == volcano and result.mountain.nature == volcano.nature
   claim every part: Part {
     result.mountain.engine.places.has(part) == volcano.supplied.has(part)
@@ -58,7 +67,7 @@ pub fn Attempt.new(take volcano: Volcano) -> Attempt {
 
 // Another attempt with a new cork, and the engine as it was left.
 pub fn Attempt.recorked(self) -> Attempt {
-  claim not result.was_tamed and result.outlook is none
+  claim result.is_new()
   claim result.volcano == @volcano and result.mountain.nature == @mountain.nature
   claim identical(result.mountain.engine, @mountain.engine)
 
