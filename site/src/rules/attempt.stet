@@ -88,6 +88,10 @@ pub fn Attempt.apply(edit self, change: Edit) {
   claim @outlook == if @mountain.engine == old @mountain.engine { old @outlook } else { none }
   claim @breathing.streak == old @breathing.streak and @was_tamed == old @was_tamed
 
+  // It does cost the breath that's under way.
+  claim @breathing.is_assisted
+    == (old @breathing.is_assisted or @mountain.engine != old @mountain.engine)
+
   if @ascent is not none { return }
   before = copy @mountain.engine
   @mountain.apply(change)

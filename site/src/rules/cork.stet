@@ -40,6 +40,12 @@ pub fn Cork.breaking_pressure(self, ballast: Tons) -> Count {
 
 // The cork after one tick under these forces.
 pub fn Cork.pushed(self, forces: Forces) -> Cork {
+  // A free cork jams just when it reaches the bottom, and is thrown just when it reaches the top.
+  claim if @seating == :free {
+    (result.seating == :jammed) == (result.height == 0)
+      and (result.seating == :gone) == (result.height == 100 * foot)
+  }
+
   var cork = self
   cork.tick(forces)
   cork
