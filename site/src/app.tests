@@ -1,4 +1,4 @@
-import ./playing { open_volcano }
+import ./playing { ledger, open_volcano }
 
 import test_tabs { becomes_true, css, open_tab, wait }
 
@@ -23,6 +23,29 @@ test "the page opens on a working engine, which earns the visitor nothing" with 
   tab.click("Begin with Little Hiccup")
   expect tab.texts(css("h2")) == ["I. Little Hiccup"]
   expect tab.texts(css("[aria-pressed=true]")) == ["Run"]
+}
+
+// It finds the controls by Tab, so that it also tries any that are added later.
+test "no button below the list of volcanoes turns the gas back, or swaps it" with test_tabs {
+  set_time_limit(120s)
+  tab = open_volcano()
+  wait(3s)
+  tab.press_in("VI. Her Immensity", "tab")
+  var pressed = List<Text>()
+  while tab.count(css(".margin > :not(nav) :focus, .margin > :focus")) == 1 {
+    if tab.count(css("button:focus")) == 1 {
+      pressed.push(tab.name_of(css("button:focus")))
+      entered = ledger(tab)[0]
+      tab.press("enter")
+      tab.press("escape")
+      expect ledger(tab)[0] == entered
+      wait(400ms)
+    }
+
+    tab.press("tab")
+  }
+
+  expect ["Beam A", "Pause", "Register"].all(button => pressed.has(button))
 }
 
 test "on a phone it fits, and the drawing stays in view while a control is used" with test_tabs {
