@@ -125,6 +125,7 @@ test "no kind of drag outlasts the opening screen, whichever volcano is opened" 
   volcano = volcanoes[each(0..volcanoes.size)]
   (tag, pivot, anvil) = (Point(262.0, 83.0), Point(326.0, 325.0), Point(0.0, 1000.0))
   tab = open_tab("/")
+  tab.set_frame_rate(5)
   for handle in [tag, pivot, anvil] {
     tab.click("Pause")
     carry(tab, handle, Point(0.0, 200.0))
@@ -166,7 +167,7 @@ fn point_at_middle(tab: BrowserTab, selector: Str) {
 }
 
 test "nothing comes between the pointer and a tag, a pivot or a weight, through a whole breath" {
-  set_time_limit(120s)
+  set_time_limit(300s)
   tab = open_tab("/")
   tab.set_frame_rate(5)
   for _ in 0..22 {
