@@ -9,6 +9,12 @@ It's written in Stet, whose pages are experimental, and has only been tried in C
     stet prove
     stet release        # writes the site to site/dist
 
+## Questions for the owner
+
+- **Should an engine be kept when you leave its volcano?** Now a reload, or one click on another numeral, discards the rigging and the attempt with no warning. Only the register is saved. Each volcano could keep its last engine.
+- **Should the stamp and the "On to" button follow the register?** Now they belong to the attempt, so a new cork or a return visit starts without them, though the volcano stays tamed in the register.
+- **Should a wheeze be able to outlast a sound engine?** Now it can, and the player is told to jolt it. Curing it by itself would mean changing how the lids move.
+
 ## Playing
 
 - **Drag a rope** from the stores to a beam's inner end. A stretchier one pops the lid wider.
@@ -16,23 +22,26 @@ It's written in Stet, whose pages are experimental, and has only been tried in C
 - **Slide a pivot** toward the cork to open the lid wider.
 - **Hang a weight** on the outer end to close the lid more slowly, or stand it on the cork as ballast.
 
-The margin has ordinary controls for all of these, for a keyboard or a phone. It also has Pause and Hurry, a Professor who knows an answer, and a register that your browser keeps.
+The margin has ordinary controls for all of these, for a keyboard or a phone. It also has Pause and Hurry, a Professor who knows an answer, and a register that your browser keeps. Until the focus leaves a list of parts, each choice there replaces the last, so a part that you only pass over goes back where it was.
 
 Above the red line the mountain gallops. At the bottom the cork jams, and each jam in a row is harder than the last. There are six volcanoes to tame, and each asks for a run of a few deep, slow breaths.
+
+If the lids settle ajar, the mountain wheezes, and may go on doing so even under the Professor's answer. It then needs a jolt: pause, lower the tags 15 feet, run for two seconds, pause, and put them back. That sometimes brings a jam or a gallop on the way.
 
 Each counted breath that makes or extends that run ends in a verdict. The volcano is tamed only if the engine, left alone from that moment, would go **five more minutes** with no jam, gallop or launch. That's the limit of "It will keep": trouble that's further off isn't looked for.
 
 - If the engine wouldn't keep, the margin says whether a jam or a gallop comes first, and what to try. Nothing is earned, but the run isn't lost, and the next counted breath is judged afresh.
 - An edit that changes the engine withdraws the verdict until a counted breath has been judged again. So does the end of the run.
-- A taming stays earned, with its stamp and its "On to" button, whatever later verdicts say.
+- A taming stays earned, whatever later verdicts say. For the rest of the attempt it has its "On to" button, and its stamp whenever the mountain is breathing.
 
 The brief left these open, and this is what was decided:
 
 - A breath in which you touch the engine doesn't count, though a good one doesn't end the run.
-- Opening another volcano, or fetching a new cork after a launch, starts a new attempt with its own gas. A new cork keeps the engine as you left it. Nothing else starts the pressure again.
+- Opening another volcano, or fetching a new cork after a launch, starts a new attempt with its own gas. A new cork keeps the engine as you left it. Nothing else starts the pressure again, short of a reload.
 - The engine on the opening screen can be played with, but nothing is recorded of it.
 - Time stops while the register or the Professor's letter is open, and while the tab is hidden.
 - Two seconds after a launch, as the view follows the cork away, the mountain and its caption stop too. Whatever gas is left stays inside, so none escapes off the screen.
+- With reduced motion, a thrown cork isn't drawn until it has arrived.
 
 ## The rules that it keeps
 
@@ -40,19 +49,19 @@ The simulation is in whole numbers. The proofs cover every call that returns, an
 
 **All the gas stays inside or visibly escapes.**
 - Proved: each tick's inflow is counted, and what has entered always equals what's inside plus what has escaped. None gets past a shut lid or the cork, or leaves by a vent that the mountain doesn't have. All that leaves an opening in a tick is in the jet there, or in a puff born in that tick, and no puff is dropped until it's five seconds old. Once the flight counts as having left the mountain, the mountain doesn't change.
-- Only tested: that the page shows the right figures, and draws a jet at the right one of the four lids, or at the crater. That a puff or a ring is large and opaque enough to see for four seconds, which is watched at one vent. That every vent is still in view when the mountain stops after a launch.
-- Not checked: that nothing is drawn on top of the smoke.
+- Only tested: how much gas enters, and that a jet breaks off into puffs. That the page shows the right figures, and draws a jet at the right one of the four lids, or at the crater. That a puff or a ring is large and opaque enough to see for four seconds, which is watched at one vent. That every vent is still in view when the mountain stops after a launch.
+- Only tested too: that nothing covers the jet under a lid that has popped, or the crater's once the cork has leapt clear. A lid that's barely open stands in front of its jet, and rising smoke passes behind the apparatus and the tags.
 
 **Parts move only when something connected moves them.**
 - Proved of the lids: each moves by its own beam's rope, tag, pivot and counterweight. A rope goes taut as far below its tag as it can stretch. A lid rises only while a taut rope joins its beam to the cork, and no higher than the beam's arms allow. A shut lid with a rope opens exactly when the cork is at or above its tag, and an open one with a slack rope falls.
-- Proved of the cork: the mountain hands it the pressure of the gas that's inside, the weight that stands on it, the sum of its ropes' drags and the mountain's shaking, and nothing else. Apart from its momentum, it only rises if the gas outweighs its burden, and only sinks if the gas doesn't or a rope is taut. A slack rope doesn't drag, and one that holds a lid open bears that lid's weight, less the counterweight, through the beam and tackle.
+- Proved of the cork: the mountain hands it the pressure of the gas that's inside, the weight that stands on it, the sum of its ropes' drags and the mountain's shaking, and nothing else. Apart from its momentum, it only rises if the gas outweighs its burden, and only sinks if the gas doesn't or a rope is taut. A slack rope doesn't drag, and one that holds a lid open bears that lid's weight, less the counterweight, through the beam and tackle. A free cork jams just when it reaches the bottom, and is thrown just when it reaches the top.
 - Proved of the rest: time never moves a pivot, a tag or a part's place.
 - Only tested: how fast the cork and the lids move, how much a rope drags while it's stretching, how hard a jam holds, and that beams, ropes and the pen are drawn where they should be.
 
 **Editing never resets the pressure.**
-- Proved: the page's one function for edits changes the rigging and nothing else about the mountain, and keeps the volcano, the run and any taming. While the cork is in, it makes just the edit that it's given. No edit makes or loses a part, puts one where it doesn't belong, or puts two on one hook. Choosing a beam, a pace or a loose sheet leaves the attempt alone. So does asking for the volcano that's open, or for a new cork while the old one is in.
+- Proved: the page's one function for edits changes the rigging and nothing else about the mountain, and keeps the volcano, the run and any taming. While the cork is in, it makes just the edit that it's given, and a supplied part is never refused a place that suits it. No edit makes or loses a part, puts one where it doesn't belong or on a beam that isn't there, or puts two on one hook. Choosing a beam, a pace or a loose sheet leaves the attempt alone. So does asking for the volcano that's open, or for a new cork while the old one is in. Otherwise those start a new attempt, and a new cork keeps the engine.
 - Checked by the compiler, for every handler and task: each edit goes through that function, and only the clock moves the mountain on. New gas is only made for another volcano or a new cork, and neither the workbench nor the drawing can ask for those. The function that builds the opening screen's engine is let off all three.
-- Only tested: that each control and drag asks for the right edit. A new function in game.stet could still replace the attempt with a copy that it had kept, or with the opening screen's, so it would need a claim of its own.
+- Only tested: that each control and drag asks for the right edit. A new function in game.stet could still replace the attempt with a copy that it had kept, or with the opening screen's, so it would need a claim of its own. A test presses every button below the list of volcanoes, early in an attempt, and would catch one that did that.
 
 **An engine that "will keep" goes five minutes with no jam, gallop or launch.**
 - Proved: every verdict is what the real mountain would do in the next five minutes, if its engine were left as it now stands. After "It will keep", the cork stays off the bottom and doesn't pass the red line for all of that time. After a warning, a jam or else a gallop or launch does come in that time, and the warning names whichever is first.
@@ -65,8 +74,9 @@ The simulation is in whole numbers. The proofs cover every call that returns, an
 
 **Every volcano can be tamed with the parts supplied.**
 - Only tested: each is rigged with the Professor's answer before the clock starts, is tamed within 75 seconds with no jam or gallop on the way, and breathes for five more minutes. Each is also tamed with no pause, at one edit a second. Nothing in the simulation is random, so those runs are the same every time.
+- Only tested too: his answer gives the same engine whatever was rigged before. From states of play that are drawn at random, it tames the volcano, with a jolt if it wheezes, or with a new cork if it came too late.
 
-It's also proved that a breath only counts if it was measured as deep and slow enough, and wasn't marked as assisted or spoiled, and that neither a launch nor another taming removes a taming from the register. Measuring and marking the breaths, saving the register, the advice and the flight are only tested.
+It's also proved that a breath only counts if it was measured as deep and slow enough, and wasn't marked as assisted or spoiled, and that an edit that changes the engine marks its breath as assisted. Entering a launch adds one lost cork, and no entry takes back a taming, a cork or an altitude. The compiler checks that only a taming or a launch writes to the register. Measuring the breaths and marking them as spoiled, that each taming and launch does get entered, saving the register, the advice and the flight are only tested.
 
 ## The code
 
