@@ -1,7 +1,7 @@
 import ./parts { Place }
 import ./trials {
   bound_to_launch, fitting, old_unfaithful, rigged, run_to, slow_to_jam, soon_to_gallop,
-  soon_to_jam, time_when,
+  soon_to_jam, time_when, with_pivots_at,
 }
 import ./volcanoes { volcanoes }
 
@@ -208,4 +208,13 @@ test "no tick runs the forecast on by more than a second, even to give a verdict
 test "the Professor's answer doesn't jam The Archbishop on its first breath" {
   var attempt = rigged(volcanoes[4], volcanoes[4].answer_as_edits())
   expect attempt.watch(20) == [:brooding, :breathing]
+}
+
+test "the Professor's pivots bring a mountain out of a wheeze, with no jam or gallop" {
+  (rank, pivot) = each((2, 45), (4, 50), (5, 50))
+  var attempt = with_pivots_at(pivot, volcanoes[rank])
+  expect attempt.watch(60).has(:wheezing)
+  for change in volcanoes[rank].answer_as_edits() { attempt.apply(change) }
+  expect not attempt.watch(120).any(mood => mood is :jammed | :galloping)
+  expect attempt.was_tamed
 }

@@ -61,6 +61,13 @@ pub fn soon_to_gallop() -> Attempt {
   )
 }
 
+// The Professor's answer, but with every pivot in one place.
+pub fn with_pivots_at(pivot: Pivot, volcano: Volcano) -> Attempt {
+  var attempt = rigged(volcano, volcano.answer_as_edits())
+  for beam in attempt.mountain.engine.beams() { attempt.apply(:slide(beam, pivot)) }
+  attempt
+}
+
 // Runs on until the mountain's clock shows this many seconds.
 pub fn run_to(edit attempt: Attempt, seconds: Count) {
   while attempt.mountain.ticks < seconds * ticks_per_second { attempt.tick() }
