@@ -1,9 +1,11 @@
 import ./parts { Place }
 import ./trials {
-  bound_to_launch, fitting, old_unfaithful, rigged, run_to, slow_to_jam, soon_to_gallop,
-  soon_to_jam, time_when, with_pivots_at,
+  bound_to_launch, drawn_edits, fitting, old_unfaithful, rigged, run_for, run_to, slow_to_jam,
+  soon_to_gallop, soon_to_jam, time_when, with_pivots_at,
 }
 import ./volcanoes { volcanoes }
+
+import random
 
 // Runs on, and returns the moods that it passed through.
 fn Attempt.watch(edit self, seconds: Count) -> List<Mood> {
@@ -216,5 +218,36 @@ test "the Professor's pivots bring a mountain out of a wheeze, with no jam or ga
   expect attempt.watch(60).has(:wheezing)
   for change in volcanoes[rank].answer_as_edits() { attempt.apply(change) }
   expect not attempt.watch(120).any(mood => mood is :jammed | :galloping)
+  expect attempt.was_tamed
+}
+
+test "the Professor's answer tames within two minutes of any moment, if the cork stays in" (
+  seed: u32,
+) {
+  set_time_limit(120s)
+  var rng = random.new(seed)
+  volcano = volcanoes[rng.below(volcanoes.size)]
+  var attempt = Attempt(volcano)
+  for _ in 0..=rng.below(3) {
+    for change in drawn_edits(volcano, edit rng) { attempt.apply(change) }
+    for _ in 0..rng.below(60 * ticks_per_second) { attempt.tick() }
+    if attempt.mood() == :erupted { attempt = attempt.recorked() }
+  }
+
+  seconds_an_edit = rng.below(3)
+  for change in volcano.answer_as_edits() {
+    run_for(edit attempt, seconds_an_edit)
+    if attempt.mood() == :erupted { attempt = attempt.recorked() }
+    attempt.apply(change)
+  }
+
+  run_for(edit attempt, 120)
+
+  // The answer may have come too late for this cork, but it does for the next.
+  if attempt.mood() == :erupted {
+    attempt = attempt.recorked()
+    run_for(edit attempt, 75)
+  }
+
   expect attempt.was_tamed
 }

@@ -1,9 +1,11 @@
 // Attempts that several tests start from, and a way to run them on.
 import ./attempt { Attempt }
-import ./engine { Edit, Pivot, Trip }
-import ./parts { Beam, Part }
+import ./engine { Edit, Pivot, Trip, farthest_pivot, nearest_pivot, trip_step }
+import ./parts { Beam, Part, Place }
 import ./units { Count, ticks_per_second }
 import ./volcanoes { Volcano, volcanoes }
+
+import random
 
 pub const old_unfaithful: Volcano = volcanoes[3]
 
@@ -66,6 +68,27 @@ pub fn with_pivots_at(pivot: Pivot, volcano: Volcano) -> Attempt {
   var attempt = rigged(volcano, volcano.answer_as_edits())
   for beam in attempt.mountain.engine.beams() { attempt.apply(:slide(beam, pivot)) }
   attempt
+}
+
+// Edits that make any engine whose tags are under the red line. They favor ropes that are tied on
+// and tags that are level, since most other engines just throw the cork.
+pub fn drawn_edits(volcano: Volcano, edit rng: random.Rng) -> List<Edit> {
+  var changes = volcano.answer_as_edits()
+  beams = Beam.all[..volcano.answer.size]
+  for _ in 0..rng.below(6) {
+    beam = beams[rng.below(beams.size)]
+    place = [Place.inner_end(beam), :outer_end(beam), :cork_top, :stores][rng.below(4)]
+    changes.push(:move(volcano.supplied[rng.below(volcano.supplied.size)], place))
+  }
+
+  var trip: Trip = 70
+  for beam in beams {
+    if rng.below(2) == 0 { trip = 70 - rng.below(10) * trip_step }
+    changes.push(:cut(beam, trip))
+    changes.push(:slide(beam, nearest_pivot + rng.below(farthest_pivot - nearest_pivot + 1)))
+  }
+
+  changes
 }
 
 // Runs on until the mountain's clock shows this many seconds.
