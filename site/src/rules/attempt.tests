@@ -163,9 +163,10 @@ test "a promise ends with its run, and one more full breath doesn't bring it bac
 }
 
 test "the Professor's answers tame their volcanoes as soon as the run is complete" {
-  (rank, seconds) = each((0, "48.8"), (1, "47.9"), (2, "53.6"), (3, "62.6"), (5, "58.5"))
+  (rank, ticks) = each((0, 4879), (1, 4787), (2, 5360), (3, 6255), (4, 4310), (5, 5854))
   var attempt = rigged(volcanoes[rank], volcanoes[rank].answer_as_edits())
-  expect time_when(edit attempt, it => it.was_tamed) == seconds
+  _ = time_when(edit attempt, it => it.was_tamed)
+  expect attempt.mountain.ticks == ticks
   expect attempt.breathing.streak == volcanoes[rank].breaths
 }
 
@@ -250,4 +251,20 @@ test "the Professor's answer tames within two minutes of any moment, if the cork
   }
 
   expect attempt.was_tamed
+}
+
+test "until it wheezes, a mountain moves just as it was recorded to" {
+  var rng = random.new(1)
+  var heights = 0
+  for i in 0..120 {
+    volcano = volcanoes[i % volcanoes.size]
+    var attempt = rigged(volcano, drawn_edits(volcano, edit rng))
+    while attempt.mountain.ticks < 60 * ticks_per_second
+        and attempt.mood() is not :wheezing | :erupted {
+      attempt.tick()
+      heights += attempt.mountain.cork.height
+    }
+  }
+
+  expect heights == 150_901_800_752
 }
