@@ -13,7 +13,6 @@ It's written in Stet, whose pages are experimental, and has only been tried in C
 
 - **Should an engine be kept when you leave its volcano?** Now a reload, or one click on another numeral, discards the rigging and the attempt with no warning. Only the register is saved. Each volcano could keep its last engine.
 - **Should the stamp and the "On to" button follow the register?** Now they belong to the attempt, so a new cork or a return visit starts without them, though the volcano stays tamed in the register.
-- **Should a wheeze be able to outlast a sound engine?** Now it can, and the player is told to jolt it. Curing it by itself would mean changing how the lids move.
 
 ## Playing
 
@@ -26,7 +25,7 @@ The margin has ordinary controls for all of these, for a keyboard or a phone. It
 
 Above the red line the mountain gallops. At the bottom the cork jams, and each jam in a row is harder than the last. There are six volcanoes to tame, and each asks for a run of a few deep, slow breaths.
 
-If the lids settle ajar, the mountain wheezes, and may go on doing so even under the Professor's answer. It then needs a jolt: pause, lower the tags 15 feet, run for two seconds, pause, and put them back. That sometimes brings a jam or a gallop on the way.
+If the cork stands still for two seconds over an open lid, the mountain wheezes, and each lid whose tag is above the cork starts to sink under its own weight, stretching its rope. It sinks until it's shut, or the cork reaches its tag, and so the pressure builds to a fresh pop. A sound engine breathes from there. A feeble one stalls again, and is said to wheeze from one stall to the next. If it can't even bring the cork below a tag, that lid stays open until the rigging is changed.
 
 Each counted breath that makes or extends that run ends in a verdict. The volcano is tamed only if the engine, left alone from that moment, would go **five more minutes** with no jam, gallop or launch. That's the limit of "It will keep": trouble that's further off isn't looked for.
 

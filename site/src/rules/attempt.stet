@@ -8,10 +8,6 @@ import ./parts { Beam, Part }
 import ./units { Count, Height, foot, ticks_per_second }
 import ./volcanoes { Volcano }
 
-// A cork that moves less than a foot a second for this long, over an open vent, has stalled.
-const stalling_speed: Int = foot / ticks_per_second
-const stalling_time: Int = 2 * ticks_per_second
-
 // The pen's line has this many points, a few ticks apart.
 pub const trace_length = 500
 const ticks_per_point = 6
@@ -24,6 +20,9 @@ pub type Mood = brooding | breathing | panting | wheezing | galloping | jammed |
 // Something that's worth a remark, the first time that it happens.
 pub type Milestone = arrived | fretted | galloped | jammed | erupted | breathed(Count)
 
+// Whether the engine, as it now stands, is to blame for a wheeze.
+type Trial = untried | under_way | wheezed
+
 pub type Attempt {
   pub readonly volcano: Volcano,
   pub readonly mountain: Mountain,
@@ -35,7 +34,7 @@ pub type Attempt {
   pub readonly trace: List<Height> = [],
   pub readonly milestones: List<Milestone> = [:arrived],
   pub readonly ascent: Ascent? = none,
-  stalled_ticks: Count = 0,
+  trial: Trial = :untried,
   forecast: Forecast,
 }
   claim if @ascent is not none { @mountain.cork.seating == :gone }
@@ -97,6 +96,7 @@ pub fn Attempt.apply(edit self, change: Edit) {
   @mountain.apply(change)
   if @mountain.engine == before { return }
   @breathing.assist()
+  @trial = :untried
   @outlook = none
   @forecast = Forecast(@mountain)
 }
@@ -138,10 +138,10 @@ pub fn Attempt.tick(edit self) {
   }
 
   if @is_mountain_in_view() { @mountain.tick(blows_rings: @mood() == :breathing) }
-  @stalled_ticks = if @is_stalling() { @stalled_ticks + 1 } else { 0 }
   if @trouble() is not none { @breathing.spoil() }
   streak_before = @breathing.streak
   @breathing.observe(@mountain.cork.height)
+  @trial = @next_trial()
   @judge(ends_counted_breath: @breathing.streak > streak_before)
   if @milestone() is some(reached) and not @milestones.has(reached) { @milestones.push(reached) }
   if @mood() == :erupted {
@@ -155,6 +155,19 @@ fn Attempt.is_mountain_in_view(self) -> Bool {
   ascent = @ascent else return true
   not ascent.has_left_mountain()
 }
+
+// A stall or a lid that's ajar may be left over from before the last edit, so the trial waits for
+// those to pass. After that, a wheeze counts against the engine until a breath or other trouble.
+fn Attempt.next_trial(self) -> Trial {
+  match @trial {
+    :untried if @mountain.stalled_ticks > 0 or @mountain.has_lid_ajar() => :untried
+    _ if @mountain.is_wheezing() => :wheezed
+    :wheezed if @breathing.last is none and @trouble() is none => :wheezed
+    else => :under_way
+  }
+}
+
+pub fn Attempt.is_feeble(self) -> Bool { @trial == :wheezed }
 
 fn Attempt.judge(edit self, ends_counted_breath: Bool) {
   claim identical(@mountain, old @mountain) and @breathing == old @breathing
@@ -186,6 +199,7 @@ fn Attempt.extend_trace(edit self) {
 
 pub fn Attempt.mood(self) -> Mood {
   if @trouble() is some(trouble) { return trouble }
+  if @is_feeble() or @mountain.has_lid_sinking() { return :wheezing }
   breath = @breathing.last else return :brooding
   if breath.verdict == :full { :breathing } else { :panting }
 }
@@ -206,11 +220,7 @@ fn Attempt.trouble(self) -> Mood? {
     :gone => :erupted
     :jammed => :jammed
     :free if @mountain.temper > 0 => :galloping
-    :free if @stalled_ticks >= stalling_time => :wheezing
+    :free if @mountain.is_wheezing() => :wheezing
     :free => none
   }
-}
-
-fn Attempt.is_stalling(self) -> Bool {
-  @mountain.cork.speed.abs() < stalling_speed and Beam.all.any(beam => @mountain.lift(beam) > 0)
 }

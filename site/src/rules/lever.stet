@@ -7,6 +7,9 @@ import ./units { Count, Height, foot }
 pub const full_lift: Int = 40 * foot
 pub type Lift = Int where 0 <= it <= full_lift
 
+// A lid that's sinking is stretching its rope, and so closes though the rope is taut.
+pub data Lid { lift: Lift = 0, is_sinking: Bool = false }
+
 const opening_speed = 6000
 const closing_speed_per_ton = 80
 
@@ -39,18 +42,38 @@ fn Lever.is_stuck(self, lift: Lift, height: Height) -> Bool {
   lift == 0 and height < @setting.trip * foot
 }
 
-pub fn Lever.next_lift(self, lift: Lift, height: Height) -> Lift {
-  claim if result > lift { @rope is not none and @pull(height) > 0 }
-  claim if lift == 0 and @rope?.kind == :rope { (result > 0) == (height >= @setting.trip * foot) }
-  claim if lift > 0 and @pull(height) <= 0 { result < lift }
+// While the cork is below the tag, the rope can stretch far enough for an open lid to shut.
+pub fn Lever.is_ajar(self, lift: Lift, height: Height) -> Bool {
+  lift > 0 and height < @setting.trip * foot
+}
+
+// A lid that's left ajar in a wheeze sinks under its own weight, so that it can pop
+// again.
+pub fn Lever.next_lid(self, lid: Lid, height: Height, is_wheezing: Bool) -> Lid {
+  spec is_at_tag = height >= @setting.trip * foot
+  claim if result.lift > lid.lift { @rope is not none and @pull(height) > 0 }
+  claim if lid.lift == 0 and @rope?.kind == :rope { (result.lift > 0) == is_at_tag }
+  claim if lid.lift > 0 and @pull(height) <= 0 { result.lift < lid.lift }
 
   // The rope never hauls a lid higher than the beam's two arms allow.
-  claim if result > lift {
-    result * @setting.pivot <= @pull(height) * (100 - @setting.pivot)
+  claim if result.lift > lid.lift {
+    result.lift * @setting.pivot <= @pull(height) * (100 - @setting.pivot)
   }
 
-  if @is_stuck(lift, height) { return 0 }
-  @reach(height).clamp(lift - @imbalance * closing_speed_per_ton, lift + opening_speed)
+  // Only a wheeze starts it sinking. It goes on until it's shut, or the cork is at its tag.
+  claim result.is_sinking == (lid.lift > 0 and not is_at_tag and (lid.is_sinking or is_wheezing))
+  claim if result.is_sinking { result.lift < lid.lift }
+
+  // Nothing ever brings it down faster than its own weight does.
+  claim lid.lift - result.lift <= @imbalance * closing_speed_per_ton
+
+  if @is_stuck(lid.lift, height) { return Lid {} }
+  fallen = max(0, lid.lift - @imbalance * closing_speed_per_ton)
+  if @is_ajar(lid.lift, height) and (lid.is_sinking or is_wheezing) {
+    Lid { lift: fallen, is_sinking: true }
+  } else {
+    Lid { lift: @reach(height).clamp(fallen, lid.lift + opening_speed) }
+  }
 }
 
 // The force with which the rope drags on the cork.

@@ -2,10 +2,10 @@
 import ./cork { Cork, Forces }
 import ./engine { Edit, Engine }
 import ./gas { Gas, Outlet, crater }
-import ./lever { Lever, Lift }
+import ./lever { Lever, Lid, Lift }
 import ./nature { Nature }
 import ./parts { Beam, Part, Tons }
-import ./units { Count, foot, throat_length }
+import ./units { Count, foot, throat_length, ticks_per_second }
 
 // A cork above this many feet sets the mountain galloping.
 pub const gallop_line = 75
@@ -16,6 +16,10 @@ const chamber_size: Int = 100 * foot
 pub const worst_temper = 2000
 const startled_temper = 400
 
+// A cork that moves less than a foot a second for this long, over an open vent, has stalled.
+const stalling_speed: Int = foot / ticks_per_second
+const stalling_time: Int = 2 * ticks_per_second
+
 const most_beams = 4
 
 pub type Mountain {
@@ -25,13 +29,14 @@ pub type Mountain {
   pub readonly cork: Cork,
   pub readonly temper: Count = 0,
   pub readonly ticks: Count = 0,
-  lifts: [Lift; most_beams] = [0; most_beams],
+  pub readonly stalled_ticks: Count = 0,
+  lids: [Lid; most_beams] = [Lid {}; most_beams],
 }
   claim @engine.beam_count == @nature.vents.size
 
   // Gas never leaves by a vent that the mountain doesn't have, where no smoke would be drawn.
   claim every vent in @engine.beam_count..most_beams {
-    @lifts[vent] == 0 and @gas.plumes[vent].escaped == 0
+    @lids[vent].lift == 0 and @gas.plumes[vent].escaped == 0
   }
 
 pub fn Mountain.new(nature: Nature, supplied: [Part]) -> Mountain {
@@ -61,7 +66,19 @@ pub fn Mountain.pressure(self) -> Count {
   @gas.inside * chamber_size / (chamber_size + @cork.height)
 }
 
-pub fn Mountain.lift(self, beam: Beam) -> Lift { @lifts[Int(beam)] }
+pub fn Mountain.lid(self, beam: Beam) -> Lid { @lids[Int(beam)] }
+
+pub fn Mountain.lift(self, beam: Beam) -> Lift { @lid(beam).lift }
+
+pub fn Mountain.is_wheezing(self) -> Bool {
+  @cork.seating == :free and @temper == 0 and @stalled_ticks >= stalling_time
+}
+
+pub fn Mountain.has_lid_ajar(self) -> Bool {
+  @engine.beams().any(beam => @lever(beam).is_ajar(@lift(beam), @cork.height))
+}
+
+pub fn Mountain.has_lid_sinking(self) -> Bool { @lids.any(lid => lid.is_sinking) }
 
 pub fn Mountain.ballast(self) -> Tons { @engine.tons_at(:cork_top) }
 
@@ -96,15 +113,15 @@ pub fn Mountain.apply(edit self, change: Edit) {
 }
 
 // Where a lid will be after the next tick. One with no beam stays as it is.
-spec fn Mountain.next_lift(self, beam: Beam) -> Lift {
-  if Int(beam) >= @engine.beam_count { return @lift(beam) }
-  @lever(beam).next_lift(@lift(beam), @cork.height)
+spec fn Mountain.next_lid(self, beam: Beam) -> Lid {
+  if Int(beam) >= @engine.beam_count { return @lid(beam) }
+  @lever(beam).next_lid(@lid(beam), @cork.height, @is_wheezing())
 }
 
 // The drag of the first `count` beams' ropes in the next tick.
 spec fn Mountain.drag(self, count: Int) -> Int {
   Beam.all.sum(beam => if Int(beam) < min(count, @engine.beam_count) {
-    @lever(beam).load(@next_lift(beam), @cork.height)
+    @lever(beam).load(@next_lid(beam).lift, @cork.height)
   } else {
     0
   })
@@ -123,7 +140,7 @@ spec fn Mountain.pushes_cork_to(self, cork: Cork, gas: Int) -> Bool {
 // The gas that this pressure would drive under the first `count` lids in the next tick.
 spec fn Mountain.outflow(self, count: Int, pressure: Int) -> Int {
   Beam.all.sum(beam => if Int(beam) < min(count, @engine.beam_count) {
-    pressure * @next_lift(beam) * @nature.vents[Int(beam)].bore / 1_000_000_000
+    pressure * @next_lid(beam).lift * @nature.vents[Int(beam)].bore / 1_000_000_000
   } else {
     0
   })
@@ -143,11 +160,12 @@ pub spec fn Mountain.follows(self, earlier: Mountain) -> Bool {
   gas = earlier.gas.inside + earlier.nature.inflow(earlier.ticks, earlier.temper)
   identical(@nature, earlier.nature)
     and identical(@engine, earlier.engine)
-    and (every beam: Beam { @lift(beam) == earlier.next_lift(beam) })
+    and (every beam: Beam { @lid(beam) == earlier.next_lid(beam) })
     and @gas.inside == earlier.retained(gas)
     and earlier.pushes_cork_to(@cork, gas)
     and next_temper(earlier.temper, @cork) returns _
     and @temper == next_temper(earlier.temper, @cork)
+    and @stalled_ticks == (if @is_stalling() { earlier.stalled_ticks + 1 } else { 0 })
     and @ticks == earlier.ticks + 1
 }
 
@@ -155,10 +173,11 @@ pub spec fn Mountain.follows(self, earlier: Mountain) -> Bool {
 pub spec fn Mountain.is_like(self, other: Mountain) -> Bool {
   identical(@nature, other.nature)
     and identical(@engine, other.engine)
-    and (every beam: Beam { @lift(beam) == other.lift(beam) })
+    and (every beam: Beam { @lid(beam) == other.lid(beam) })
     and @gas.inside == other.gas.inside
     and @cork == other.cork
     and @temper == other.temper
+    and @stalled_ticks == other.stalled_ticks
     and @ticks == other.ticks
 }
 
@@ -167,7 +186,7 @@ pub proof fn stay_alike(one: Mountain, other: Mountain, next: Mountain, other_ne
   require one.is_like(other), next.follows(one), other_next.follows(other)
   claim next.is_like(other_next)
 
-  prove every beam: Beam { one.next_lift(beam) == other.next_lift(beam) }
+  prove every beam: Beam { one.next_lid(beam) == other.next_lid(beam) }
   prove one.drag(most_beams) == other.drag(most_beams)
 
   gas = one.gas.inside + one.nature.inflow(one.ticks, one.temper)
@@ -226,7 +245,7 @@ pub fn Mountain.tick(edit self, blows_rings: Bool) {
   @gas.admit(@nature.inflow(@ticks, @temper))
   pressure = @pressure()
   spec filled = self
-  prove every beam: Beam { filled.next_lift(beam) == (old self).next_lift(beam) }
+  prove every beam: Beam { filled.next_lid(beam) == (old self).next_lid(beam) }
   load = @work_beams(pressure)
   prove load == (old self).drag(most_beams)
   prove filled.outflow(most_beams, pressure) == (old self).outflow(most_beams, pressure)
@@ -236,6 +255,7 @@ pub fn Mountain.tick(edit self, blows_rings: Bool) {
   @cork = @cork.pushed(Forces { pressure, ballast: @ballast(), load, shaking: @temper })
   prove (old self).pushes_cork_to(@cork, filled.gas.inside)
   @temper = next_temper(@temper, @cork)
+  @stalled_ticks = if @is_stalling() { @stalled_ticks + 1 } else { 0 }
   @gas.drift(@ticks, blows_rings)
   @ticks += 1
 }
@@ -258,17 +278,18 @@ fn Mountain.work_beams(edit self, pressure: Count) -> Count {
 spec fn Mountain.has_worked(self, count: Int, earlier: Mountain, pressure: Int) -> Bool {
   identical((@nature, @engine), (earlier.nature, earlier.engine))
     and (@cork, @temper, @ticks) == (earlier.cork, earlier.temper, earlier.ticks)
+    and @stalled_ticks == earlier.stalled_ticks
     and @gas.entered == earlier.gas.entered
     and @gas.inside == max(0, earlier.gas.inside - earlier.outflow(count, pressure))
     and @gas.plumes[crater] == earlier.gas.plumes[crater]
     and every beam: Beam {
       (plume, was) = (@gas.plumes[Int(beam)], earlier.gas.plumes[Int(beam)])
       if Int(beam) < count {
-        @lift(beam) == earlier.next_lift(beam)
+        @lid(beam) == earlier.next_lid(beam)
           and plume.is_fed(was)
           and (@lift(beam) > 0 or plume.escaped == was.escaped)
       } else {
-        @lift(beam) == earlier.lift(beam) and plume == was
+        @lid(beam) == earlier.lid(beam) and plume == was
       }
     }
 }
@@ -276,10 +297,14 @@ spec fn Mountain.has_worked(self, count: Int, earlier: Mountain, pressure: Int) 
 // Moves one lid and lets gas out under it. Returns the drag of its rope on the cork.
 fn Mountain.work(edit self, beam: Beam, pressure: Count) -> Count {
   lever = @lever(beam)
-  lift = lever.next_lift(@lift(beam), @cork.height)
-  @lifts[Int(beam)] = lift
-  @gas.release(Int(beam), pressure * lift * @nature.vents[Int(beam)].bore / 1_000_000_000)
-  lever.load(lift, @cork.height)
+  lid = lever.next_lid(@lid(beam), @cork.height, @is_wheezing())
+  @lids[Int(beam)] = lid
+  @gas.release(Int(beam), pressure * lid.lift * @nature.vents[Int(beam)].bore / 1_000_000_000)
+  lever.load(lid.lift, @cork.height)
+}
+
+fn Mountain.is_stalling(self) -> Bool {
+  -stalling_speed < @cork.speed < stalling_speed and Beam.all.any(beam => @lift(beam) > 0)
 }
 
 fn next_temper(temper: Count, cork: Cork) -> Count {
