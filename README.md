@@ -25,7 +25,7 @@ The margin has ordinary controls for all of these, for a keyboard or a phone. It
 
 Above the red line the mountain gallops. At the bottom the cork jams, and each jam in a row is harder than the last. There are six volcanoes to tame, and each asks for a run of a few deep, slow breaths.
 
-If the cork stands still for two seconds over an open lid, the mountain wheezes, and each lid whose tag is above the cork starts to sink under its own weight, stretching its rope. It sinks until it's shut, or the cork reaches its tag, and so the pressure builds to a fresh pop. A sound engine breathes from there. A feeble one stalls again, and is said to wheeze from one stall to the next. If it can't even bring the cork below a tag, that lid stays open until the rigging is changed.
+If the cork stands still for two seconds over an open lid, the mountain wheezes, and each lid whose tag is above the cork starts to sink under its own weight, stretching its rope. It sinks until it's shut, or the cork reaches its tag, and so the pressure builds to a fresh pop. A sound engine breathes from there. A feeble one stalls again, and is said to wheeze from one stall to the next. If it can't even bring the cork below a tag, that lid stays open until the rigging is changed. The margin says what to change, but it doesn't blame an engine for a wheeze that's left over from before the last edit.
 
 Each counted breath that makes or extends that run ends in a verdict. The volcano is tamed only if the engine, left alone from that moment, would go **five more minutes** with no jam, gallop or launch. That's the limit of "It will keep": trouble that's further off isn't looked for.
 
@@ -73,7 +73,7 @@ The simulation is in whole numbers. The proofs cover every call that returns, an
 
 **Every volcano can be tamed with the parts supplied.**
 - Only tested: each is rigged with the Professor's answer before the clock starts, is tamed within 75 seconds with no jam or gallop on the way, and breathes for five more minutes. Each is also tamed with no pause, at one edit a second. Nothing in the simulation is random, so those runs are the same every time.
-- Only tested too: his answer gives the same engine whatever was rigged before. From states of play that are drawn at random, it tames the volcano, with a jolt if it wheezes, or with a new cork if it came too late.
+- Only tested too: his answer gives the same engine whatever was rigged before. From states of play that are drawn at random, and with no further touch, it tames the volcano within two minutes unless the cork is thrown first.
 
 It's also proved that a breath only counts if it was measured as deep and slow enough, and wasn't marked as assisted or spoiled, and that an edit that changes the engine marks its breath as assisted. Entering a launch adds one lost cork, and no entry takes back a taming, a cork or an altitude. The compiler checks that only a taming or a launch writes to the register. Measuring the breaths and marking them as spoiled, that each taming and launch does get entered, saving the register, the advice and the flight are only tested.
 

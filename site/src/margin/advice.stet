@@ -1,13 +1,9 @@
 // What to try next.
 import ../rules/attempt { Attempt }
-import ../rules/engine { Engine, lowest_trip, trip_step }
+import ../rules/engine { Engine, trip_step }
 import ../rules/forecast { Outlook }
 import ../rules/mountain { gallop_line }
 import ../rules/parts { Beam }
-
-// Lids that have settled ajar can stay so under any rigging, until they're made to pop again.
-const jolt_feet = 15
-pub const jolt: Text = "Pause, lower the tags {jolt_feet} ft, run 2 s, pause, and put them back."
 
 pub fn advice(attempt: Attempt) -> Text {
   engine = attempt.mountain.engine
@@ -28,9 +24,9 @@ pub fn advice(attempt: Attempt) -> Text {
     :galloping =>
       "It will tire if the pen stays under the red line. Lower the tags, or slide a pivot"
         + " toward the cork."
-    :wheezing if is_worth_jolting(engine) =>
-      "The lids are ajar. {jolt} If that fails, slide a pivot toward the cork."
-    :wheezing => "The gas leaks out as fast as it comes. {way_to_deepen(engine)}"
+    :wheezing if not attempt.is_feeble() =>
+      "Wait a moment. A lid that's left ajar sinks shut under its own weight."
+    :wheezing => "It stalls with a lid open, and only leaks. {way_to_deepen(engine)}"
     :panting if attempt.breathing.is_assisted => "Now watch a breath, and see what that has done."
     :panting if attempt.breathing.last?.verdict == :hasty =>
       "Deep enough, but too hasty. Ballast on the cork would slow it."
@@ -53,13 +49,6 @@ fn verdict(outlook: Outlook, engine: Engine) -> Text {
 
 fn has_room_above_tags(engine: Engine) -> Bool {
   roped_beams(engine).all(beam => engine.setting(beam).trip + trip_step < gallop_line)
-}
-
-// Every beam is roped, and their tags are level and can be lowered.
-fn is_worth_jolting(engine: Engine) -> Bool {
-  trip = engine.setting(:a).trip
-  trip - jolt_feet >= lowest_trip
-    and roped_beams(engine).count(beam => engine.setting(beam).trip == trip) == engine.beam_count
 }
 
 fn roped_beams(engine: Engine) -> List<Beam> {

@@ -1,7 +1,8 @@
-import ../rules/engine { farthest_pivot, nearest_pivot, trip_step }
+import ../rules/engine { farthest_pivot, nearest_pivot }
 import ../rules/parts { Place }
 import ../rules/trials {
-  bound_to_launch, old_unfaithful, rigged, run_for, run_to, soon_to_gallop, soon_to_jam, time_when,
+  bound_to_launch, drawn_edits, old_unfaithful, rigged, run_for, run_to, soon_to_gallop,
+  soon_to_jam, with_pivots_at,
 }
 import ../rules/units { ticks_per_second }
 import ../rules/volcanoes { volcanoes }
@@ -87,64 +88,51 @@ test "a warning says what to try, and doesn't send a tag up to the red line" {
   expect advice_at(70, soon_to_gallop()).contains("it will gallop. Lower the tags")
 }
 
-// Looks at the margin once a minute, and does what it says about a wheeze.
-fn heed_margin(edit attempt: Attempt) {
-  engine = copy attempt.mountain.engine
-  for _ in 0..4 {
-    run_for(edit attempt, 60)
-    _ = time_when(edit attempt, it => it.was_tamed or it.mood() is :wheezing | :erupted)
-    if attempt.was_tamed or attempt.mood() != :wheezing { return }
-    if advice(attempt).contains("Pause, lower the tags 15 ft, run 2 s, pause, and put them back.") {
-      for beam in engine.beams() { attempt.apply(:cut(beam, engine.setting(beam).trip - 15)) }
-      run_for(edit attempt, 2)
-      for beam in engine.beams() { attempt.apply(:cut(beam, engine.setting(beam).trip)) }
-    } else {
-      expect advice(attempt).contains("Slide a pivot toward the cork")
-      for beam in engine.beams() {
-        pivot = attempt.mountain.engine.setting(beam).pivot
-        attempt.apply(:slide(beam, max(nearest_pivot, pivot - 3)))
-      }
-    }
+test "a feeble engine wheezes on for five minutes, and all that time the margin says what to change" {
+  var attempt = with_pivots_at(45, volcanoes[2])
+  run_to(edit attempt, 25)
+  while attempt.mountain.ticks < 300 * ticks_per_second {
+    attempt.tick()
+    expect attempt.mood() == :wheezing
+    expect advice(attempt)
+      == "It stalls with a lid open, and only leaks. Slide a pivot toward the cork"
+        + " to open its lid wider, or hang a weight to close it more slowly."
   }
+
+  expect not attempt.was_tamed
 }
 
-test "someone who takes the Professor's answer while the Aunts wheeze is told how to start them" {
-  aunts = volcanoes[2]
-  var attempt = rigged(aunts, aunts.answer_as_edits() + [:slide(:a, 45), :slide(:b, 45)])
+test "the margin doesn't wait for a lid that the cork is holding open from above its tag" {
+  var attempt = with_pivots_at(65, volcanoes[4])
+  for beam in [Beam.a, Beam.b, Beam.c] { attempt.apply(:cut(beam, 25)) }
   run_to(edit attempt, 60)
-  expect attempt.mood() == :wheezing
-  for change in aunts.answer_as_edits() { attempt.apply(change) }
-  heed_margin(edit attempt)
-  expect attempt.was_tamed
+  attempt.apply(:slide(:a, 64))
+  run_for(edit attempt, 30)
+  expect attempt.mood() == :wheezing and not attempt.mountain.has_lid_ajar()
+  expect advice(attempt).contains("Slide a pivot toward the cork")
 }
 
-test "the Professor and the margin tame any volcano, however late they're heeded" (seed: u32) {
-  set_time_limit(120s)
+// Rigs the Professor's answer in mid-game, and tells whether the margin then blames it for a
+// wheeze.
+fn blames_professor(seed: u32) -> Bool {
   var rng = random.new(seed)
   volcano = volcanoes[rng.below(volcanoes.size)]
-  var attempt = rigged(volcano, volcano.answer_as_edits())
-  meddle(edit attempt, edit rng)
-  (pivot, trip) = (farthest_pivot - rng.below(35), 70 - rng.below(5) * trip_step)
-  for beam in attempt.mountain.engine.beams() {
-    attempt.apply(:slide(beam, pivot))
-    attempt.apply(:cut(beam, trip))
+  var attempt = rigged(volcano, drawn_edits(volcano, edit rng))
+  for _ in 0..rng.below(60 * ticks_per_second) { attempt.tick() }
+  for change in volcano.answer_as_edits() { attempt.apply(change) }
+  for _ in 0..30 * ticks_per_second {
+    attempt.tick()
+    if attempt.mood() == :wheezing and not advice(attempt).contains("Wait a moment") { return true }
   }
 
-  run_for(edit attempt, rng.below(60))
-  seconds_an_edit = rng.below(3)
-  for change in volcano.answer_as_edits() {
-    if attempt.mood() == :erupted { attempt = attempt.recorked() }
-    attempt.apply(change)
-    run_for(edit attempt, seconds_an_edit)
-  }
+  false
+}
 
-  heed_margin(edit attempt)
+test "the Professor's answer isn't blamed for a wheeze that it inherits" (seed: u32) {
+  set_time_limit(120s)
+  expect not blames_professor(seed)
+}
 
-  // The answer may have come too late for this cork, but it does for the next.
-  if attempt.mood() == :erupted {
-    attempt = attempt.recorked()
-    run_for(edit attempt, 75)
-  }
-
-  expect attempt.was_tamed
+test "nor is it blamed if it's rigged in a feeble pop, or stalls just below its tags" {
+  expect not blames_professor(each(1_814_369_129, 2_241_037_413))
 }

@@ -2,7 +2,6 @@
 import ../game
 import ../rules/engine { leverage }
 import ../rules/parts { Beam }
-import ./advice { jolt }
 
 import widgets/dialog
 
@@ -20,7 +19,6 @@ pub view Professor(on.close) {
       }
     </ul>
     <p>"No ballast on the cork. There are other ways, but they are not mine."</p>
-    <p>"P.S. If it was wheezing already, it will want a jolt. {jolt}"</p>
     <footer><button on.click={on.close()}>"Close"</button></footer>
   </dialog.Dialog>
 }

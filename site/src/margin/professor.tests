@@ -10,7 +10,11 @@ test "the mountain waits while the Professor's letter is read" with test_tabs {
     "Beam B. Bell rope, opening at 70 ft. Pivot at ×2.57. Bell for a counterweight.",
   ]
 
-  expect tab.has_text(css("dialog"), "it will want a jolt. Pause, lower the tags 15 ft")
+  expect tab.texts(css("dialog p")) == [
+    "My dear colleague, The Two Aunts is elementary.",
+    "No ballast on the cork. There are other ways, but they are not mine.",
+  ]
+
   wait(1m)
   tab.press("escape")
   expect ledger(tab) == [52_900, 52_900, 0]

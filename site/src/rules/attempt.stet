@@ -3,7 +3,7 @@ import ./ascent { Ascent }
 import ./breathing { Breathing, shortest_breath }
 import ./engine { Edit }
 import ./forecast { Forecast, Outlook, comes_true, keeping_time }
-import ./mountain { Mountain, gallop_line }
+import ./mountain { Mountain, gallop_line, stalling_time }
 import ./parts { Beam, Part }
 import ./units { Count, Height, foot, ticks_per_second }
 import ./volcanoes { Volcano }
@@ -21,7 +21,7 @@ pub type Mood = brooding | breathing | panting | wheezing | galloping | jammed |
 pub type Milestone = arrived | fretted | galloped | jammed | erupted | breathed(Count)
 
 // Whether the engine, as it now stands, is to blame for a wheeze.
-type Trial = untried | under_way | wheezed
+type Trial = untried | under_way(since: Count) | wheezed
 
 pub type Attempt {
   pub readonly volcano: Volcano,
@@ -156,14 +156,17 @@ fn Attempt.is_mountain_in_view(self) -> Bool {
   not ascent.has_left_mountain()
 }
 
-// A stall or a lid that's ajar may be left over from before the last edit, so the trial waits for
-// those to pass. After that, a wheeze counts against the engine until a breath or other trouble.
+// A wheeze may be left over from before the last edit. So the trial waits for a clean start, or for
+// the lids to sink as far as they can. A whole new stall then counts against the engine, until
+// there's a breath or some other trouble.
 fn Attempt.next_trial(self) -> Trial {
+  now = @mountain.ticks
   match @trial {
-    :untried if @mountain.stalled_ticks > 0 or @mountain.has_lid_ajar() => :untried
-    _ if @mountain.is_wheezing() => :wheezed
-    :wheezed if @breathing.last is none and @trouble() is none => :wheezed
-    else => :under_way
+    :untried if @mountain.is_engine_at_rest() => :under_way(now)
+    :untried if @mood() == :wheezing and not @mountain.has_lid_ajar() => :under_way(now)
+    :under_way(since) if @mountain.is_wheezing() and now - since >= stalling_time => :wheezed
+    :wheezed if @breathing.last is not none or @mood() != :wheezing => :under_way(now)
+    else => @trial
   }
 }
 

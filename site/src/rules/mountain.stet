@@ -18,7 +18,7 @@ const startled_temper = 400
 
 // A cork that moves less than a foot a second for this long, over an open vent, has stalled.
 const stalling_speed: Int = foot / ticks_per_second
-const stalling_time: Int = 2 * ticks_per_second
+pub const stalling_time: Int = 2 * ticks_per_second
 
 const most_beams = 4
 
@@ -29,7 +29,7 @@ pub type Mountain {
   pub readonly cork: Cork,
   pub readonly temper: Count = 0,
   pub readonly ticks: Count = 0,
-  pub readonly stalled_ticks: Count = 0,
+  stalled_ticks: Count = 0,
   lids: [Lid; most_beams] = [Lid {}; most_beams],
 }
   claim @engine.beam_count == @nature.vents.size
@@ -72,6 +72,11 @@ pub fn Mountain.lift(self, beam: Beam) -> Lift { @lid(beam).lift }
 
 pub fn Mountain.is_wheezing(self) -> Bool {
   @cork.seating == :free and @temper == 0 and @stalled_ticks >= stalling_time
+}
+
+// Every lid is shut, and every rope is slack.
+pub fn Mountain.is_engine_at_rest(self) -> Bool {
+  @engine.beams().all(beam => @lift(beam) == 0 and @lever(beam).pull(@cork.height) <= 0)
 }
 
 pub fn Mountain.has_lid_ajar(self) -> Bool {
