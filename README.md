@@ -52,10 +52,10 @@ The simulation is in whole numbers. The proofs cover every call that returns, an
 - Only tested too: that nothing covers the jet under a lid that has popped, or the crater's once the cork has leapt clear. A lid that's barely open stands in front of its jet, and rising smoke passes behind the apparatus and the tags.
 
 **Parts move only when something connected moves them.**
-- Proved of the lids: each moves by its own beam's rope, tag, pivot and counterweight. A rope goes taut as far below its tag as it can stretch. A lid rises only while a taut rope joins its beam to the cork, and no higher than the beam's arms allow. A shut lid with a rope opens exactly when the cork is at or above its tag, and an open one with a slack rope falls.
+- Proved of the lids: each moves by its own beam's rope, tag, pivot and counterweight. A rope goes taut as far below its tag as it can stretch. A lid rises only while a taut rope joins its beam to the cork, and no higher than the beam's arms allow. A shut lid with a rope opens exactly when the cork is at or above its tag, and an open one with a slack rope falls. So does one whose tag is above the cork in a wheeze, until it's shut or the cork reaches the tag, and only a wheeze starts that. No lid comes down faster than its own weight brings it.
 - Proved of the cork: the mountain hands it the pressure of the gas that's inside, the weight that stands on it, the sum of its ropes' drags and the mountain's shaking, and nothing else. Apart from its momentum, it only rises if the gas outweighs its burden, and only sinks if the gas doesn't or a rope is taut. A slack rope doesn't drag, and one that holds a lid open bears that lid's weight, less the counterweight, through the beam and tackle. A free cork jams just when it reaches the bottom, and is thrown just when it reaches the top.
 - Proved of the rest: time never moves a pivot, a tag or a part's place.
-- Only tested: how fast the cork and the lids move, how much a rope drags while it's stretching, how hard a jam holds, and that beams, ropes and the pen are drawn where they should be.
+- Only tested: how fast the cork and the lids move, how much a rope drags while it's stretching, how hard a jam holds, when a stall counts as a wheeze, and that beams, ropes and the pen are drawn where they should be.
 
 **Editing never resets the pressure.**
 - Proved: the page's one function for edits changes the rigging and nothing else about the mountain, and keeps the volcano, the run and any taming. While the cork is in, it makes just the edit that it's given, and a supplied part is never refused a place that suits it. No edit makes or loses a part, puts one where it doesn't belong or on a beam that isn't there, or puts two on one hook. Choosing a beam, a pace or a loose sheet leaves the attempt alone. So does asking for the volcano that's open, or for a new cork while the old one is in. Otherwise those start a new attempt, and a new cork keeps the engine.

@@ -224,6 +224,17 @@ pub fn Mountain.tick(edit self, blows_rings: Bool) {
     }
   }
 
+  // In a wheeze, no lid stays up whose tag is above the cork. Nothing else starts one sinking.
+  claim every beam: Beam {
+    if old @is_wheezing() and old @cork.height < @engine.setting(beam).trip * foot {
+      @lift(beam) == 0 or @lift(beam) < old @lift(beam)
+    }
+  }
+
+  claim every beam: Beam {
+    if @lid(beam).is_sinking { old @lid(beam).is_sinking or old @is_wheezing() }
+  }
+
   // No gas gets past a shut lid.
   claim every beam: Beam {
     if @lift(beam) == 0 {
