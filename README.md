@@ -11,7 +11,6 @@ It's written in Stet, whose pages are experimental, and has only been tried in C
 
 ## Questions for the owner
 
-- **Should an engine be kept when you leave its volcano?** Now a reload, or one click on another numeral, discards the rigging and the attempt with no warning. Only the register is saved. Each volcano could keep its last engine.
 - **Should the stamp and the "On to" button follow the register?** Now they belong to the attempt, so a new cork or a return visit starts without them, though the volcano stays tamed in the register.
 
 ## Playing
@@ -33,11 +32,17 @@ Each counted breath that makes or extends that run ends in a verdict. The volcan
 - An edit that changes the engine withdraws the verdict until a counted breath has been judged again. So does the end of the run.
 - A taming stays earned, whatever later verdicts say. For the rest of the attempt it has its "On to" button, and its stamp whenever the mountain is breathing.
 
+Your browser keeps each volcano's engine as it was last edited, in any tab: every part's place, and every pivot and tag. The gas, the run and the verdict aren't kept.
+
+- Another tab never changes an attempt that's under way.
+- A kept engine that can't be read, or that couldn't be rigged with the volcano's own parts, beams and controls, is ignored whole, and the volcano opens bare.
+- If the browser refuses to save an engine, the margin says so, and it's kept until a reload.
+
 The brief left these open, and this is what was decided:
 
 - A breath in which you touch the engine doesn't count, though a good one doesn't end the run.
-- Opening another volcano, or fetching a new cork after a launch, starts a new attempt with its own gas. A new cork keeps the engine as you left it. Nothing else starts the pressure again, short of a reload.
-- The engine on the opening screen can be played with, but nothing is recorded of it.
+- Opening another volcano, or fetching a new cork after a launch, starts a new attempt with its own gas. Either way, the engine is as you left it. Nothing else starts the pressure again, short of a reload.
+- The engine on the opening screen can be played with, but nothing is recorded of it. It neither uses nor changes Her Immensity's kept engine.
 - Time stops while the register or the Professor's letter is open, and while the tab is hidden.
 - Two seconds after a launch, as the view follows the cork away, the mountain and its caption stop too. Whatever gas is left stays inside, so none escapes off the screen.
 - With reduced motion, a thrown cork isn't drawn until it has arrived.
@@ -58,9 +63,14 @@ The simulation is in whole numbers. The proofs cover every call that returns, an
 - Only tested: how fast the cork and the lids move, how much a rope drags while it's stretching, how hard a jam holds, when a stall counts as a wheeze, and that beams, ropes and the pen are drawn where they should be.
 
 **Editing never resets the pressure.**
-- Proved: the page's one function for edits changes the rigging and nothing else about the mountain, and keeps the volcano, the run and any taming. While the cork is in, it makes just the edit that it's given, and a supplied part is never refused a place that suits it. No edit makes or loses a part, puts one where it doesn't belong or on a beam that isn't there, or puts two on one hook. Choosing a beam, a pace or a loose sheet leaves the attempt alone. So does asking for the volcano that's open, or for a new cork while the old one is in. Otherwise those start a new attempt, and a new cork keeps the engine.
+- Proved: the page's one function for edits, which also saves the engine, changes the rigging and nothing else about the mountain, and keeps the volcano, the run and any taming. While the cork is in, it makes just the edit that it's given, and a supplied part is never refused a place that suits it. No edit makes or loses a part, puts one where it doesn't belong or on a beam that isn't there, or puts two on one hook. Choosing a beam, a pace or a loose sheet leaves the attempt alone. So does asking for the volcano that's open, or for a new cork while the old one is in. Otherwise those start a new attempt, and a new cork keeps the engine.
 - Checked by the compiler, for every handler and task: each edit goes through that function, and only the clock moves the mountain on. New gas is only made for another volcano or a new cork, and neither the workbench nor the drawing can ask for those. The function that builds the opening screen's engine is let off all three.
 - Only tested: that each control and drag asks for the right edit. A new function in game.stet could still replace the attempt with a copy that it had kept, or with the opening screen's, so it would need a claim of its own. A test presses every button below the list of volcanoes, early in an attempt, and would catch one that did that.
+
+**A volcano always opens with exactly its supplied parts, whatever the browser has saved.**
+- Proved: it opens on a new attempt with just those parts. Given a kept engine that passes the check against its parts, beams and controls, the attempt has that very engine. Otherwise it's bare.
+- Checked by the compiler: only an edit keeps an engine, and only opening a volcano fetches one. It's proved that none is kept from the opening screen, and that keeping one writes to no key but that volcano's.
+- Only tested: that every edit is kept and read back, in either of two tabs, and that the check passes what a player can rig and refuses a damaged pivot or tag.
 
 **An engine that "will keep" goes five minutes with no jam, gallop or launch.**
 - Proved: every verdict is what the real mountain would do in the next five minutes, if its engine were left as it now stands. After "It will keep", the cork stays off the bottom and doesn't pass the red line for all of that time. After a warning, a jam or else a gallop or launch does come in that time, and the warning names whichever is first.

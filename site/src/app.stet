@@ -2,6 +2,7 @@
 import ./drawing/figure { Figure }
 import ./drawing/hand
 import ./game
+import ./kept
 import ./margin/bench { Bench }
 import ./margin/condition { Condition }
 import ./margin/contents { Contents, Heading }
@@ -28,8 +29,13 @@ claim never uses Mountain.tick except [game.exhibit, game.keep_time]
 // Only a volcano that has been judged to keep goes into the register as tamed.
 claim never uses Records.note_taming except [game.register_taming]
 
-// Nothing but a taming or a launch writes to the register.
-claim never uses Storage.set except [game.register_taming, game.register_launch]
+// Nothing but a taming or a launch writes to the register, and nothing but an edit keeps an engine.
+claim never uses Storage.set except [game.register_taming, game.register_launch, kept.keep]
+claim never uses kept.keep except [game.keep_engine]
+claim never uses game.keep_engine except [game.apply]
+
+// A kept engine is only fetched as a volcano opens, so another tab can't change an attempt.
+claim never uses kept.engine_of except [game.visit]
 
 view Page() {
   <main class="light notebook" on.keydown.escape={hand.cancel()}>

@@ -1,7 +1,8 @@
 // The attempt that's on the page, and the clock that drives it.
+import ./kept
 import ./rules/attempt { Attempt }
 import ./rules/engine { Edit }
-import ./rules/parts { Beam }
+import ./rules/parts { Beam, Part }
 import ./rules/records { Records }
 import ./rules/units { Count, ticks_per_second }
 import ./rules/volcanoes { Volcano, volcanoes }
@@ -58,9 +59,16 @@ pub fn visit(volcano: Volcano) {
     not @is_exhibition and @attempt.volcano == volcano and @attempt.is_new()
   }
 
+  // A volcano opens with exactly its own parts, whatever the browser has saved.
+  claim if old @is_exhibition or volcano.numeral != old @attempt.volcano.numeral {
+    every part: Part {
+      @attempt.mountain.engine.places.has(part) == volcano.supplied.has(part)
+    }
+  }
+
   if is_open(volcano) { return }
   @is_exhibition = false
-  @attempt = Attempt(volcano)
+  @attempt = Attempt(volcano, kept: kept.engine_of(volcano))
   @chosen_beam = :a
   @pace = :steady
 }
@@ -108,12 +116,20 @@ pub fn apply(change: Edit) {
     @attempt.mountain.engine.is_edited(old @attempt.mountain.engine, change)
   }
 
+  before = copy @attempt.mountain.engine
   @attempt.apply(change)
+  if @attempt.mountain.engine != before and not @is_exhibition { keep_engine() }
   match change {
     :slide(beam, _) | :cut(beam, _) => choose(beam)
     :move(_, :inner_end(beam)) | :move(_, :outer_end(beam)) => choose(beam)
     :move(_, _) => {}
   }
+}
+
+fn keep_engine() {
+  proved require not @is_exhibition
+
+  kept.keep(@attempt.volcano, @attempt.mountain.engine)
 }
 
 fn tick() {

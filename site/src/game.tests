@@ -89,3 +89,95 @@ test "in two tabs, a volcano opens as it was last edited, and neither tab distur
     expect (rigging(other), ledger(other)) == undisturbed
   }
 }
+
+test "a second tab that only looks at a volcano, or loses a cork there, doesn't undo an edit" {
+  set_time_limit(120s)
+  (first, second) = (open_volcano("V. The Archbishop"), open_volcano("V. The Archbishop"))
+  first.click("Pause")
+  first.type("Counterweight", "whale")
+  second.type("Pivot", "55")
+  wait(11s)
+  second.click("Fetch another cork")
+  expect second.value("Counterweight") == "nothing"
+  second.click("I. Little Hiccup")
+  second.click("V. The Archbishop")
+  expect second.value("Counterweight") == "whale"
+}
+
+test "the opening screen neither changes nor uses Her Immensity's engine" {
+  set_time_limit(120s)
+  tab = open_tab("/")
+  tab.click("Pause")
+  tab.drag(css("#fitted-whale"), to: css("#stored-whale"))
+  expect tab.count(css("#fitted-whale")) == 0
+  tab.click("VI. Her Immensity")
+  expect rigging(tab) == bare(volcanoes[5])
+
+  tab.click("Beam A")
+  tab.type("Rope", "chain")
+  tab.reload()
+  expect tab.count(css("#fitted-whale")) == 1 and tab.count(css(".in-use")) == 8
+  tab.click("VI. Her Immensity")
+  expect rigging(tab) == ["chain at 80, 55, nothing", bare_beam, bare_beam, bare_beam, "nothing"]
+}
+
+test "a damaged engine is ignored whole, and costs neither the register nor another engine" {
+  set_time_limit(120s)
+  tab = open_volcano("VI. Her Immensity")
+  tab.store(:local, "cork-engine-records", `{"by_volcano":{"Mount Grumble":{"is_tamed":true}}}`)
+  tab.type("Rope", "chain")
+  tab.click("I. Little Hiccup")
+  rig(tab, "bell_rope", trip: 65, pivot: 42, weight: "anvil")
+  text = tab.stored(:local, "cork-engine-rigging-I") else panic("nothing was saved")
+
+  for (sound, damaged) in [
+    (`"anvil"`, `"whale"`),
+    (`["anvil",`, `["anvil","stores"],["whale",`),
+    (`,["anvil",{"outer_end":"a"}]`, ""),
+    (`"anvil"`, `"hippopotamus"`),
+    (`"outer_end":"a"`, `"outer_end":"b"`),
+    (`{"inner_end":"a"}`, `"cork_top"`),
+    (`"beam_count":1`, `"beam_count":2`),
+    (`"pivot":42`, `"pivot":0`),
+    (`"pivot":42,`, ""),
+    (`"pivot":55`, `"pivot":30`),
+    (`"trip":65`, `"trip":67`),
+    (`]}`, ""),
+  ] {
+    tab.store(:local, "cork-engine-rigging-I", text.replace(sound, damaged))
+    tab.reload()
+    tab.click("I. Little Hiccup")
+    expect rigging(tab) == bare(volcanoes[0])
+    expect tab.texts(css(".stored:not(.in-use) text:not(.small)")) == ["Bell rope", "Anvil"]
+    tab.click("VI. Her Immensity")
+    expect tab.value("Rope") == "chain" and tab.texts(css("nav .tamed")) == ["II"]
+  }
+}
+
+test "an engine with two weights on one hook is ignored too" {
+  tab = open_volcano("II. Mount Grumble")
+  tab.type("Counterweight", "whale")
+  tab.type("Ballast on cork", "anvil")
+  text = tab.stored(:local, "cork-engine-rigging-II") else panic("nothing was saved")
+  tab.store(:local, "cork-engine-rigging-II", text.replace(`"cork_top"`, `{"outer_end":"a"}`))
+  tab.reload()
+  tab.click("II. Mount Grumble")
+  expect rigging(tab) == bare(volcanoes[1])
+}
+
+test "an engine that the browser won't save is kept for now, and the margin says so" {
+  warning = "This browser won't save the engine, so a reload will lose it."
+  tab = open_volcano()
+  tab.set_storage_full(true)
+  tab.type("Rope", "bell_rope")
+  tab.click("II. Mount Grumble")
+  tab.click("I. Little Hiccup")
+  expect tab.value("Rope") == "bell_rope" and tab.is_visible(warning)
+
+  tab.set_storage_full(false)
+  tab.type("Pivot", "42")
+  expect not tab.is_visible(warning)
+  tab.reload()
+  tab.click("I. Little Hiccup")
+  expect rigging(tab) == ["bell_rope at 80, 42, nothing", "nothing"]
+}

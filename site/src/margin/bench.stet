@@ -1,6 +1,7 @@
 // Ordinary controls for every edit, which suit a keyboard or a small screen.
 import widgets/tabs
 import ../game
+import ../kept
 import ../rules/engine {
   Edit, Engine, farthest_pivot, highest_trip, leverage, lowest_trip, nearest_pivot, trip_step,
 }
@@ -21,6 +22,9 @@ pub view Bench() {
       <BeamControls beam={game.chosen_beam} key={game.chosen_beam}/>
     </tabs.Panel>
     <PartChoice label="Ballast on cork" place={:cork_top}/>
+    if kept.is_unsaved(game.attempt.volcano) {
+      <p class="aside" role="alert">"This browser won't save the engine, so a reload will lose it."</p>
+    }
   </section>
 }
 

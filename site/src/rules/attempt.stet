@@ -1,7 +1,7 @@
 // One attempt on a volcano: the mountain, and what has been observed of it.
 import ./ascent { Ascent }
 import ./breathing { Breathing, shortest_breath }
-import ./engine { Edit }
+import ./engine { Edit, Engine }
 import ./forecast { Forecast, Outlook, comes_true, keeping_time }
 import ./mountain { Mountain, gallop_line, stalling_time }
 import ./parts { Beam, Part }
@@ -54,14 +54,21 @@ pub spec fn Attempt.is_new(self) -> Bool {
     and @outlook is none
 }
 
-pub fn Attempt.new(take volcano: Volcano) -> Attempt {
+pub fn Attempt.new(take volcano: Volcano, kept: Engine? = none) -> Attempt {
   claim result.is_new()
   claim result.volcano == volcano and result.mountain.nature == volcano.nature
   claim every part: Part {
     result.mountain.engine.places.has(part) == volcano.supplied.has(part)
   }
 
-  begun(volcano, Mountain(volcano.nature, volcano.supplied))
+  // A kept engine is taken whole, or not at all.
+  claim if kept is some(engine) and engine.could_be_made(volcano.nature.vents.size, volcano.supplied) {
+    identical(result.mountain.engine, engine)
+  } else {
+    result.mountain.engine.is_bare()
+  }
+
+  begun(volcano, Mountain(volcano.nature, volcano.supplied, kept))
 }
 
 // Another attempt with a new cork, and the engine as it was left.

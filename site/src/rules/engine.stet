@@ -1,6 +1,8 @@
 // How the engine is rigged. This is all that a player can edit, and it knows nothing of gas.
 import ./parts { Beam, Part, Place, Tons, suits }
 
+import json { Json }
+
 // A pivot's distance from the inner end, in hundredths of the beam.
 pub const nearest_pivot = 25
 pub const farthest_pivot = 65
@@ -17,7 +19,11 @@ pub type Trip = Int where lowest_trip <= it <= highest_trip
 
 pub type BeamCount = Int where 1 <= it <= 4
 
-pub data Setting { pivot: Pivot = 55, trip: Trip = 80 }
+pub data Setting { pivot: Pivot, trip: Trip }
+pub Setting is Json
+
+const first_setting = Setting { pivot: 55, trip: 80 }
+
 pub type Edit = move(Part, Place) | slide(Beam, Pivot) | cut(Beam, Trip)
 
 pub type Engine {
@@ -38,12 +44,28 @@ pub type Engine {
     if place is :inner_end(beam) | :outer_end(beam) { Int(beam) < @beam_count }
   }
 
+pub Engine is Json { is_saved = true }
+
 pub fn Engine.new(beam_count: BeamCount, supplied: [Part]) -> Engine {
   claim every part: Part { result.places.has(part) == supplied.has(part) }
+  claim result.is_bare()
 
   var places = Map<Part, Place>()
   for part in supplied { places[part] = :stores }
-  Engine { beam_count, places, settings: [Setting {}; 4] }
+  Engine { beam_count, places, settings: [first_setting; 4] }
+}
+
+pub spec fn Engine.is_bare(self) -> Bool {
+  (every _, place in @places { place == :stores })
+    and (every beam: Beam { @setting(beam) == first_setting })
+}
+
+// Whether a player could have rigged it, given so many beams and these parts.
+pub fn Engine.could_be_made(self, beam_count: BeamCount, supplied: [Part]) -> Bool {
+  @beam_count == beam_count
+    and Part.all.all(part => @places.has(part) == supplied.has(part))
+    and @settings.all(setting => setting.trip % trip_step == 0)
+    and @settings[beam_count..].all(setting => setting == first_setting)
 }
 
 pub fn Engine.beams(self) -> List<Beam> {

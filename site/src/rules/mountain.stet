@@ -39,8 +39,12 @@ pub type Mountain {
     @lids[vent].lift == 0 and @gas.plumes[vent].escaped == 0
   }
 
-pub fn Mountain.new(nature: Nature, supplied: [Part]) -> Mountain {
-  corked(nature, Engine(nature.vents.size, supplied))
+pub fn Mountain.new(nature: Nature, supplied: [Part], kept: Engine? = none) -> Mountain {
+  beam_count = nature.vents.size
+  match kept {
+    some(engine) if engine.could_be_made(beam_count, supplied) => corked(nature, engine)
+    else => corked(nature, Engine(beam_count, supplied))
+  }
 }
 
 pub fn Mountain.recorked(self) -> Mountain { corked(@nature, @engine) }

@@ -1,4 +1,5 @@
 // The parts that an engine is built from, and the places where they can go.
+import json { Json }
 
 pub type Kind = rope | weight
 pub type Tons = Int where 0 <= it <= 18
@@ -19,6 +20,8 @@ pub table Part | label: Str     | kind: Kind | tons: Tons | give: Give {
   whale        | "Whale"        | :weight    | 18         | 0
 }
 
+pub Part is Json
+
 // Each beam works the lid of one vent.
 pub table Beam | letter: Str {
   a            | "A"
@@ -27,8 +30,11 @@ pub table Beam | letter: Str {
   d            | "D"
 }
 
+pub Beam is Json
+
 // A beam's inner end takes a rope from the cork, and its outer end takes a counterweight.
 pub type Place = stores | inner_end(Beam) | outer_end(Beam) | cork_top
+pub Place is Json
 
 pub table suits(kind: Kind, place: Place) -> Bool {
   _       | :stores       => true
