@@ -68,3 +68,20 @@ test "a register that an earlier visit saved is read back whole" {
   tab.reload()
   expect registered(tab)[4..8] == ["Mount Grumble", "Tamed", "3", "41,250 feet"]
 }
+
+test "a return to a tamed volcano leads on at once, but has to earn its own stamp" {
+  set_time_limit(120s)
+  tab = open_volcano()
+  rig(tab, "bell_rope", trip: 65, pivot: 42)
+  for reloads in [false, true] {
+    tab.click("Hurry")
+    expect becomes_true(30s, () => tab.is_visible("TAMED"))
+    if reloads { tab.reload() }
+    tab.click("II. Mount Grumble")
+    expect tab.count(css(".onward")) == 0
+    tab.click("I. Little Hiccup")
+    expect tab.is_visible("On to Mount Grumble")
+    wait(25s)
+    expect tab.is_visible("The mountain breathes") and not tab.is_visible("TAMED")
+  }
+}
