@@ -85,3 +85,23 @@ test "a return to a tamed volcano leads on at once, but has to earn its own stam
     expect tab.is_visible("The mountain breathes") and not tab.is_visible("TAMED")
   }
 }
+
+test "each volcano leads on just if the register has it as tamed, with any cork" {
+  set_time_limit(120s)
+  parity = each(0, 1)
+  tamed = volcanoes.filter(volcano => volcano.rank() % 2 == parity)
+  entries = tamed.map(volcano => `"` + volcano.name + `":{"is_tamed":true}`).join(",")
+  tab = open_volcano()
+  tab.store(:local, "cork-engine-records", `{"by_volcano":{` + entries + `}}`)
+  for rank, volcano in volcanoes {
+    var wanted = List<Text>()
+    if rank % 2 == parity and rank < 5 { wanted.push("On to {volcanoes[rank + 1].name}") }
+    tab.click("{volcano.numeral}. {volcano.name}")
+    expect tab.texts(css(".onward")) == wanted
+    tab.click("Hurry")
+    wait(10s)
+    expect tab.texts(css(".onward")) == wanted
+    tab.click("Fetch another cork")
+    expect tab.texts(css(".onward")) == wanted
+  }
+}
