@@ -9,10 +9,6 @@ It's written in Stet, whose pages are experimental, and has only been tried in C
     stet prove
     stet release        # writes the site to site/dist
 
-## Questions for the owner
-
-- **Should the stamp and the "On to" button follow the register?** Now they belong to the attempt, so a new cork or a return visit starts without them, though the volcano stays tamed in the register.
-
 ## Playing
 
 - **Drag a rope** from the stores to a beam's inner end. A stretchier one pops the lid wider.
@@ -30,7 +26,8 @@ Each counted breath that makes or extends that run ends in a verdict. The volcan
 
 - If the engine wouldn't keep, the margin says whether a jam or a gallop comes first, and what to try. Nothing is earned, but the run isn't lost, and the next counted breath is judged afresh.
 - An edit that changes the engine withdraws the verdict until a counted breath has been judged again. So does the end of the run.
-- A taming stays earned, whatever later verdicts say. For the rest of the attempt it has its "On to" button, and its stamp whenever the mountain is breathing.
+- A taming stays earned, whatever later verdicts say. For the rest of the attempt it has its stamp whenever the mountain is breathing.
+- "On to" shows whenever the register has the volcano as tamed, and there's a next one.
 
 Your browser keeps each volcano's engine as it was last edited, in any tab: every part's place, and every pivot and tag. The gas, the run and the verdict aren't kept.
 

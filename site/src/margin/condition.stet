@@ -18,6 +18,7 @@ table headline(mood: Mood) -> Str {
 pub view Condition() {
   live mood = game.attempt.mood()
   live is_doomed = game.attempt.outlook is some(:jams | :gallops)
+  live is_tamed = game.records.about(game.attempt.volcano.name).is_tamed
 
   <section class="condition mood-{@mood.name}" class.doomed={@is_doomed} aria-label="Condition">
     <div role="status">
@@ -29,7 +30,7 @@ pub view Condition() {
     } else {
       <Tally/>
     }
-    if game.attempt.was_tamed and game.attempt.volcano.next() is some(next) {
+    if @is_tamed and game.attempt.volcano.next() is some(next) {
       <button class="primary onward" on.click={game.visit(next)}>"On to {next.name}"</button>
     }
   </section>

@@ -105,3 +105,12 @@ test "each volcano leads on just if the register has it as tamed, with any cork"
     expect tab.texts(css(".onward")) == wanted
   }
 }
+
+test "a taming leads on even if the browser won't save the register" {
+  set_time_limit(120s)
+  tab = open_volcano()
+  tab.set_storage_full(true)
+  rig(tab, "bell_rope", trip: 65, pivot: 42)
+  tab.click("Hurry")
+  expect becomes_true(30s, () => tab.is_visible("On to Mount Grumble"))
+}
