@@ -83,3 +83,17 @@ test "after a launch, the caption only counts gas that can be seen leaving" with
   wait(5s)
   expect ledger(tab) == at_rest
 }
+
+test "the caption doesn't cut through POP! as the view leaves The Archbishop" with test_tabs {
+  set_time_limit(120s)
+  pop = css("text", text: "POP!")
+  tab = open_volcano("V. The Archbishop")
+  tab.resize(1400, 860)
+  expect becomes_true(20s, () => tab.count(pop) == 1)
+  tab.set_frame_rate(20)
+  for _ in 0..60 {
+    caption = tab.bounding_box(css("figcaption"))
+    expect tab.count(pop) == 0 or not tab.bounding_box(pop).overlaps(caption)
+    wait(50ms)
+  }
+}
