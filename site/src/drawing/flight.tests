@@ -97,3 +97,25 @@ test "the caption doesn't cut through POP! as the view leaves The Archbishop" wi
     wait(50ms)
   }
 }
+
+test "in any window the drawing slides out of view above the caption, and POP! is never cut"
+    with test_tabs {
+  set_time_limit(120s)
+  (width, height) = each((1400, 860), (1280, 535), (1100, 1000), (390, 760))
+  pop = css("text", text: "POP!")
+  tab = open_volcano("V. The Archbishop")
+  tab.resize(width, height)
+  tab.click("Hurry")
+  expect becomes_true(10s, () => tab.count(pop) == 1)
+  tab.click("Run")
+  tab.set_frame_rate(20)
+
+  // The element around the drawing hides whatever leaves it.
+  frame = tab.bounding_box(css(":has(> #drawing)"))
+  expect frame.y + frame.height <= tab.bounding_box(css("figcaption")).y
+  while tab.count(pop) == 1 {
+    word = tab.bounding_box(pop)
+    expect word.y + word.height <= frame.y + frame.height
+    wait(50ms)
+  }
+}
