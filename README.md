@@ -42,6 +42,7 @@ The brief left these open, and this is what was decided:
 - The engine on the opening screen can be played with, but nothing is recorded of it. It neither uses nor changes Her Immensity's kept engine.
 - Time stops while the register or the Professor's letter is open, and while the tab is hidden.
 - Two seconds after a launch, as the view follows the cork away, the mountain and its caption stop too. Whatever gas is left stays inside, so none escapes off the screen.
+- In a flight, the drawing slides out of sight just above the gas caption, and "POP!" fades before it gets there.
 - With reduced motion, a thrown cork isn't drawn until it has arrived.
 
 ## The rules that it keeps

@@ -37,10 +37,23 @@ figure {
   display: flex;
   flex-direction: column;
   align-items: center;
-  justify-content: center;
   margin: 0;
   overflow: hidden;
 }
+
+.drawing-frame {
+  display: flex;
+  flex: 1 0 auto;
+  align-items: end;
+  justify-content: center;
+  width: 100%;
+}
+
+/* In a flight, the drawing slides out of sight at a ruled line, and not behind the caption. */
+.drawing-frame:has(> .out-of-reach) { overflow: clip; border-bottom: 1px solid var(--pale-ink) }
+
+/* This takes as much spare height as the frame does, which centers the drawing and its caption. */
+figure::after { content: ""; flex: 1 }
 
 /* Only its width is set, so that it keeps its shape and the pointer's position scales exactly. */
 #drawing {

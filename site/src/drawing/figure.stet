@@ -27,40 +27,45 @@ fn as_shown(ascent: Ascent) -> Ascent {
 }
 
 pub view Figure() {
-  live mountain = game.attempt.mountain
-  live ascent = game.attempt.ascent.map(ascent => as_shown(ascent))
-
   <figure>
-    <svg
-      id="drawing"
-      class.out-of-reach={@ascent is not none}
-      viewBox="{-page_width / 2.0} 0 {page_width} {page_height}"
-      role="img"
-      aria-label="{game.attempt.volcano.name} in cross section, with its cork and engine"
-      // With this handler, the drawing goes on hearing a drag that leaves it.
-      on.pointerdown={hand.follow(event)}
-      on.pointermove={hand.follow(event)}
-      on.pointerup={hand.release(event)}
-      on.pointercancel={hand.cancel()}
-    >
-      <g transform={translate(Point(0.0, @ascent.map(distance_flown) else 0.0))}>
-        <Works mountain={@mountain}/>
-        <Stores/>
-        if @ascent is some(ascent) {
-          <EarlierPages ascent={ascent} volcano_name={game.attempt.volcano.name}/>
-        }
-      </g>
-      // A cork that was held at the start of its flight would hide the gas that's following it.
-      if @ascent is some(ascent) and (ascent.is_over() or not @avoids_motion) {
-        <FlyingCork ascent={ascent} ballast={game.engine.part_at(:cork_top)}/>
-      }
-      <Carried mountain={@mountain}/>
-    </svg>
-    <Ledger gas={@mountain.gas}/>
+    <div class="drawing-frame"><Drawing/></div>
+    <Ledger gas={game.attempt.mountain.gas}/>
   </figure>
 }
 
-view Works(mountain: Mountain) {
+view Drawing() {
+  live mountain = game.attempt.mountain
+  live ascent = game.attempt.ascent.map(ascent => as_shown(ascent))
+  live flown = @ascent.map(distance_flown) else 0.0
+
+  <svg
+    id="drawing"
+    class.out-of-reach={@ascent is not none}
+    viewBox="{-page_width / 2.0} 0 {page_width} {page_height}"
+    role="img"
+    aria-label="{game.attempt.volcano.name} in cross section, with its cork and engine"
+    // With this handler, the drawing goes on hearing a drag that leaves it.
+    on.pointerdown={hand.follow(event)}
+    on.pointermove={hand.follow(event)}
+    on.pointerup={hand.release(event)}
+    on.pointercancel={hand.cancel()}
+  >
+    <g transform={translate(Point(0.0, @flown))}>
+      <Works mountain={@mountain} flown={@flown}/>
+      <Stores/>
+      if @ascent is some(ascent) {
+        <EarlierPages ascent={ascent} volcano_name={game.attempt.volcano.name}/>
+      }
+    </g>
+    // A cork that was held at the start of its flight would hide the gas that's following it.
+    if @ascent is some(ascent) and (ascent.is_over() or not @avoids_motion) {
+      <FlyingCork ascent={ascent} ballast={game.engine.part_at(:cork_top)}/>
+    }
+    <Carried mountain={@mountain}/>
+  </svg>
+}
+
+view Works(mountain: Mountain, flown: F64) {
   live is_stamped =
     game.attempt.was_tamed and game.attempt.mood() == :breathing and not game.is_exhibition
 
@@ -82,7 +87,7 @@ view Works(mountain: Mountain) {
     }
     for beam in game.engine.beams() { <Rig mountain={mountain} beam={beam}/> }
     if @is_stamped { <Stamp/> }
-    <Omens mountain={mountain}/>
+    <Omens mountain={mountain} flown={flown}/>
     if mountain.cork.seating != :gone { <Vacancies mountain={mountain}/> }
   </g>
 }

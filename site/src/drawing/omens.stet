@@ -22,7 +22,7 @@ fn strain(mountain: Mountain) -> F64 {
   min(1.0, F64(mountain.pressure()) / F64(mountain.cork.breaking_pressure(mountain.ballast())))
 }
 
-pub view Omens(mountain: Mountain) {
+pub view Omens(mountain: Mountain, flown: F64) {
   if mountain.cork.seating == :jammed {
     <g id="jam">
       <Gloom depth={strain(mountain).powi(2).round_to(2)}/>
@@ -35,11 +35,20 @@ pub view Omens(mountain: Mountain) {
       </text>
     </g>
   } else if mountain.cork.seating == :gone {
-    <text class="alarm" transform="translate(0 860) rotate(-6) scale(4)">"POP!"</text>
+    <Pop flown={flown}/>
   } else if mountain.temper > 0 {
     <text class="alarm" y="830">
       if is_hoofbeat(mountain.ticks) { "KA-" } else { "KA-LUMPH!" }
     </text>
+  }
+}
+
+// It fades as the view follows the cork, and has gone before the foot of the drawing would cut it.
+view Pop(flown: F64) {
+  live opacity = min(1.0, (120.0 - flown) / 50.0).round_to(2)
+
+  if @opacity > 0.0 {
+    <text class="alarm" opacity={@opacity} transform="translate(0 860) rotate(-6) scale(4)">"POP!"</text>
   }
 }
 
