@@ -57,6 +57,7 @@ nav button.tamed { border-color: var(--green-ink); box-shadow: 0 0 0 2px var(--p
 .bench, .bench [role="tabpanel"] { display: grid; gap: 0.25rem; margin: 0; padding: 0 }
 .bench [role="tablist"] { margin: 0 0 0.25rem; border-color: #2b243355 }
 .bench [role="tab"] span { color: var(--beam); font-weight: bold }
+.bench [role="alert"] { margin: 0; color: var(--red-ink) }
 
 .control {
   display: grid;

@@ -48,7 +48,9 @@ view Pop(flown: F64) {
   live opacity = min(1.0, (120.0 - flown) / 50.0).round_to(2)
 
   if @opacity > 0.0 {
-    <text class="alarm" opacity={@opacity} transform="translate(0 860) rotate(-6) scale(4)">"POP!"</text>
+    <text class="alarm" opacity={@opacity} transform="translate(0 860) rotate(-6) scale(4)">
+      "POP!"
+    </text>
   }
 }
 

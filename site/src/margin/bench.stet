@@ -23,7 +23,7 @@ pub view Bench() {
     </tabs.Panel>
     <PartChoice label="Ballast on cork" place={:cork_top}/>
     if kept.is_unsaved(game.attempt.volcano) {
-      <p class="aside" role="alert">"This browser won't save the engine, so a reload will lose it."</p>
+      <p role="alert">"This browser won't save the engine, so a reload will lose it."</p>
     }
   </section>
 }

@@ -62,7 +62,8 @@ pub fn Attempt.new(take volcano: Volcano, kept: Engine? = none) -> Attempt {
   }
 
   // A kept engine is taken whole, or not at all.
-  claim if kept is some(engine) and engine.could_be_made(volcano.nature.vents.size, volcano.supplied) {
+  claim if kept is some(engine)
+      and engine.could_be_made(volcano.nature.vents.size, volcano.supplied) {
     identical(result.mountain.engine, engine)
   } else {
     result.mountain.engine.is_bare()
