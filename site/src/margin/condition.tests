@@ -81,3 +81,24 @@ test "a jam before any venting is blamed on the ballast" {
   tab.type("Ballast on cork", "whale")
   expect comes_to(tab, "The ballast has pushed it in")
 }
+
+test "the Aunts are told to slide their pivots, and that alone ends their wheeze" {
+  set_time_limit(120s)
+  tab = open_volcano("III. The Two Aunts")
+  tab.click("Pause")
+  rig(tab, "hawser", trip: 70, pivot: 45, weight: "piano")
+  tab.click("Beam B")
+  rig(tab, "bell_rope", trip: 70, pivot: 45, weight: "bell")
+  tab.click("Hurry")
+  wait(20s)
+  tab.click("Pause")
+  expect tab.is_visible("The mountain wheezes")
+  expect tab.has_text(css("#advice"), "Slide a pivot toward the cork")
+
+  tab.type("Pivot", "28")
+  tab.click("Beam A")
+  tab.type("Pivot", "32")
+  tab.click("Run")
+  expect comes_to(tab, "A lid that's left ajar sinks shut under its own weight.")
+  expect comes_to(tab, "It will keep.")
+}
