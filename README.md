@@ -87,7 +87,7 @@ It's also proved that a breath only counts if it was measured as deep and slow e
 
 ## The code
 
-In site/src, rules/ has the simulation and its claims, with no vars or views. game.stet has the state and the clock, app.stet says which code may change them, drawing/ has the SVG and the dragging, and margin/ has the words and controls.
+In site/src, rules/ has the simulation and its claims, with no vars or views. game.stet has the state and the clock, kept.stet saves the engines, app.stet says which code may change them, drawing/ has the SVG and the dragging, and margin/ has the words and controls.
 
 It uses Stet's look, tabs, dialog, tooltips, icons and data_table. These parts were left:
 

@@ -33,6 +33,7 @@ pub type Engine {
 }
   // Every part is somewhere that suits it, and only the stores hold more than one.
   claim every part, place in @places { suits(part.kind, place) }
+  // allow(slow-guard): there are only nine parts.
   claim every part, place in @places {
     every other, other_place in @places {
       part == other or place != other_place or place == :stores
