@@ -20,9 +20,11 @@ The margin has ordinary controls for all of these, for a keyboard or a phone. It
 
 Above the red line the mountain gallops. At the bottom the cork jams, and each jam in a row is harder than the last. There are six volcanoes to tame, and each asks for a run of a few deep, slow breaths.
 
-If the cork stands still for two seconds over an open lid, the mountain wheezes, and each lid whose tag is above the cork starts to sink under its own weight, stretching its rope. It sinks until it's shut, or the cork reaches its tag, and so the pressure builds to a fresh pop. A sound engine breathes from there. A feeble one stalls again, and is said to wheeze from one stall to the next. If it can't even bring the cork below a tag, that lid stays open until the rigging is changed. The margin says what to change, but it doesn't blame an engine for a wheeze that's left over from before the last edit.
+If the cork stands still for two seconds over an open lid, the mountain wheezes, and each lid whose tag is above the cork starts to sink under its own weight, stretching its rope. It sinks until it's shut, or the cork reaches its tag, and so the pressure builds to a fresh pop. A sound engine breathes from there. A feeble one stalls again, and is said to wheeze from one stall to the next. If it can't even bring the cork below a tag, that lid stays open until the rigging is changed. The margin says what to change, but it doesn't blame an engine for a wheeze that's left over from before the last edit. "The last one" reads "stalled" from a stall until the next measured breath, jam or gallop.
 
-Each counted breath that makes or extends that run ends in a verdict. The volcano is tamed only if the engine, left alone from that moment, would go **five more minutes** with no jam, gallop or launch. That's the limit of "It will keep": trouble that's further off isn't looked for.
+The drawing always shows how fast gas is entering, and whether that's above or below the mountain's average, which is its usual flow at mid-tide once it's awake. Each mountain has its own colours and a landmark.
+
+Each counted breath that makes or extends that run ends in a verdict. The volcano is tamed only if the engine, left alone from that moment, would go **five more minutes** with no jam, gallop or launch. That's the limit of "It will keep": trouble that's further off isn't looked for, and it assumes that nobody invites the Society.
 
 - If the engine wouldn't keep, the margin says whether a jam or a gallop comes first, and what to try. Nothing is earned, but the run isn't lost, and the next counted breath is judged afresh.
 - An edit that changes the engine withdraws the verdict until a counted breath has been judged again. So does the end of the run.
@@ -44,6 +46,31 @@ The brief left these open, and this is what was decided:
 - Two seconds after a launch, as the view follows the cork away, the mountain and its caption stop too. Whatever gas is left stays inside, so none escapes off the screen.
 - In a flight, the drawing slides out of sight just above the gas caption, and "POP!" fades before it gets there.
 - With reduced motion, a thrown cork isn't drawn until it has arrived.
+
+## The Society's inspection
+
+"Invite the Society" is offered while the register has the open volcano as tamed, the mountain is breathing, and no inspection is under way. It's never on the opening screen. The attempt carries on, and you may edit, pause and hurry as ever.
+
+The programme takes 120 s of the mountain's time: 10 s of notice, a 50 s surge, 10 s of ordinary gas, and a 50 s lull. These percentages of the usual gas enter, on top of any tide:
+
+| | I | II | III | IV | V | VI |
+|-|-|-|-|-|-|-|
+| Surge | 300 | 250 | 175 | 200 | 150 | 150 |
+| Lull | 50 | 40 | 40 | 40 | 30 | 40 |
+
+- The first jam or gallop fails the inspection and ends it at once.
+- Otherwise, three counted breaths that end in the surge and two that end in the lull win the medal. The score is the two tallies added. Fewer is a pass with no medal.
+- However it ends, the gas is ordinary again, and the margin gives the finding until the next invitation or attempt. Opening another volcano, or reloading, abandons it with no finding.
+- Inviting withdraws the verdict, and none is given until the inspection is over.
+- The register keeps each volcano's medal and best medal-winning score. A medal shows on the volcano's numeral and in its drawing.
+- Once a volcano is tamed, the Professor's letter has a postscript, which says what to change in his answer as the surge begins and as it ends.
+
+The ticket left these open, and this is what was decided:
+
+- Each hundredth of a second's gas is rounded down to a whole cubic foot, as a tide's is. So the Aunts' surge is 29,700 a second, and not 29,750.
+- Inviting isn't a touch, so the breath that's under way still counts. A wheeze or a shallow breath doesn't fail an inspection, and takes nothing from a tally.
+- A breath belongs to the spell whose gas was entering as it ended.
+- Medals are saved apart from the rest of the register, so that a tab that's still running the game from before medals can't write over them.
 
 ## The rules that it keeps
 
