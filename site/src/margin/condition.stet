@@ -1,7 +1,7 @@
 // How the mountain is doing, and how near it is to being tamed.
 import ../game
 import ../rules/attempt { Mood }
-import ../rules/breathing { Breath, shortest_breath }
+import ../rules/breathing { Breath, Breathing, shortest_breath }
 import ../rules/units { ticks_per_second }
 import ./advice { advice }
 
@@ -44,13 +44,18 @@ view Tally() {
     <dt>"A full breath"</dt>
     <dd>"at least {game.attempt.volcano.depth} ft and {shortest_breath / ticks_per_second} s"</dd>
     <dt>"The last one"</dt>
-    <dd>{game.attempt.breathing.last.map(breath => measurements(breath)) else "none yet"}</dd>
+    <dd>{last_breath(game.attempt.breathing)}</dd>
     <dt>"In a row"</dt>
     <dd>
       "{@taken} of {@wanted}"
       for i in 0..@wanted { <span class="tally-ring" class.blown={i < @taken}></span> }
     </dd>
   </dl>
+}
+
+fn last_breath(breathing: Breathing) -> Text {
+  if breathing.last is some(breath) { return measurements(breath) }
+  if breathing.has_stalled { "stalled" } else { "none yet" }
 }
 
 // The time is rounded down, so that a breath that's too quick never reads as long enough.

@@ -1,4 +1,7 @@
 import ../playing { open_doomed_volcano, open_volcano, rig }
+import ../rules/parts { Part }
+import ../rules/trials { run_to, time_when, with_pivots_at }
+import ../rules/volcanoes { volcanoes }
 
 import test_tabs { BrowserTab, becomes_true, css, wait }
 
@@ -94,6 +97,7 @@ test "the Aunts are told to slide their pivots, and that alone ends their wheeze
   tab.click("Pause")
   expect tab.is_visible("The mountain wheezes")
   expect tab.has_text(css("#advice"), "Slide a pivot toward the cork")
+  expect tab.texts(css(".condition dd"))[1] == "stalled"
 
   tab.type("Pivot", "28")
   tab.click("Beam A")
@@ -101,4 +105,25 @@ test "the Aunts are told to slide their pivots, and that alone ends their wheeze
   tab.click("Run")
   expect comes_to(tab, "A lid that's left ajar sinks shut under its own weight.")
   expect comes_to(tab, "It will keep.")
+}
+
+test "the last breath reads as stalled all through a feeble wheeze, and until one is measured" {
+  var attempt = with_pivots_at(45, volcanoes[2])
+  run_to(edit attempt, 25)
+  while attempt.mountain.ticks < 120 * ticks_per_second {
+    attempt.tick()
+    expect attempt.mood() == :wheezing and last_breath(attempt.breathing) == "stalled"
+  }
+
+  for change in volcanoes[2].answer_as_edits() { attempt.apply(change) }
+  _ = time_when(edit attempt, it => last_breath(it.breathing) != "stalled")
+  expect last_breath(attempt.breathing).contains(" ft in ")
+}
+
+test "a breath that's lost to a gallop isn't said to have stalled" {
+  var attempt = with_pivots_at(45, volcanoes[2])
+  run_to(edit attempt, 25)
+  for rope in [Part.hawser, Part.bell_rope] { attempt.apply(:move(rope, :stores)) }
+  _ = time_when(edit attempt, it => it.mood() == :galloping)
+  expect last_breath(attempt.breathing) == "none yet"
 }

@@ -146,7 +146,7 @@ pub fn Attempt.tick(edit self) {
   }
 
   if @is_mountain_in_view() { @mountain.tick(blows_rings: @mood() == :breathing) }
-  if @trouble() is not none { @breathing.spoil() }
+  if @trouble() is some(trouble) { @breathing.spoil(is_stall: trouble == :wheezing) }
   streak_before = @breathing.streak
   @breathing.observe(@mountain.cork.height)
   @trial = @next_trial()

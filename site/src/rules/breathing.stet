@@ -16,6 +16,9 @@ pub type Breathing {
   pub readonly last: Breath? = none,
   pub readonly streak: Count = 0,
 
+  // If there's no last breath, this tells whether it was lost to a stall.
+  pub readonly has_stalled: Bool = false,
+
   // The rest is about the breath that's under way. It has no trough until the cork turns down.
   pub readonly is_assisted: Bool = false,
   is_spoiled: Bool = false,
@@ -29,8 +32,9 @@ pub fn Breathing.new(wanted_depth: Count) -> Breathing { Breathing { wanted_dept
 // A breath in which the engine was touched earns nothing, so nobody can pump the levers by hand.
 pub fn Breathing.assist(edit self) { @is_assisted = true }
 
-pub fn Breathing.spoil(edit self) {
+pub fn Breathing.spoil(edit self, is_stall: Bool = false) {
   @is_spoiled = true
+  @has_stalled = is_stall
   @last = none
   @streak = 0
 }
@@ -62,7 +66,12 @@ fn Breathing.finish(edit self, depth: Int) {
     if verdict != :full { @streak = 0 } else if not @is_assisted { @streak += 1 }
   }
 
-  self = Breathing { wanted_depth: @wanted_depth, last: @last, streak: @streak }
+  self = Breathing {
+    wanted_depth: @wanted_depth,
+    last: @last,
+    streak: @streak,
+    has_stalled: @has_stalled,
+  }
 }
 
 fn Breathing.judge(self, depth: Int) -> Verdict {
