@@ -5,6 +5,7 @@ import ./gas { Gas, Outlet, crater }
 import ./lever { Lever, Lid, Lift }
 import ./nature { Nature }
 import ./parts { Beam, Part, Tons }
+import ./programme { Elapsed, Spell, spell_at }
 import ./units { Count, foot, throat_length, ticks_per_second }
 
 // A cork above this many feet sets the mountain galloping.
@@ -29,6 +30,9 @@ pub type Mountain {
   pub readonly cork: Cork,
   pub readonly temper: Count = 0,
   pub readonly ticks: Count = 0,
+
+  // How far the Society has got, while it's here. A forecast's copy runs the programme too.
+  pub readonly programme: Elapsed? = none,
   stalled_ticks: Count = 0,
   lids: [Lid; most_beams] = [Lid {}; most_beams],
 }
@@ -69,6 +73,11 @@ pub fn Mountain.pressure(self) -> Count {
 
   @gas.inside * chamber_size / (chamber_size + @cork.height)
 }
+
+pub fn Mountain.spell(self) -> Spell? { spell_at(try @programme) }
+
+// The gas that enters in the next tick.
+pub fn Mountain.inflow(self) -> Count { @nature.inflow(@ticks, @temper, spell: @spell()) }
 
 pub fn Mountain.lid(self, beam: Beam) -> Lid { @lids[Int(beam)] }
 
@@ -121,6 +130,12 @@ pub fn Mountain.apply(edit self, change: Edit) {
   @engine.apply(change)
 }
 
+pub fn Mountain.begin_programme(edit self) {
+  claim identical(self, Mountain { ..old self, programme: 0 })
+
+  @programme = 0
+}
+
 // Where a lid will be after the next tick. One with no beam stays as it is.
 spec fn Mountain.next_lid(self, beam: Beam) -> Lid {
   if Int(beam) >= @engine.beam_count { return @lid(beam) }
@@ -165,8 +180,8 @@ spec fn Mountain.retained(self, gas: Int) -> Int {
 pub spec fn Mountain.follows(self, earlier: Mountain) -> Bool {
   opaque
 
-  if not (earlier.nature.inflow(earlier.ticks, earlier.temper) returns _) { return false }
-  gas = earlier.gas.inside + earlier.nature.inflow(earlier.ticks, earlier.temper)
+  if not (earlier.inflow() returns _) { return false }
+  gas = earlier.gas.inside + earlier.inflow()
   identical(@nature, earlier.nature)
     and identical(@engine, earlier.engine)
     and (every beam: Beam { @lid(beam) == earlier.next_lid(beam) })
@@ -176,6 +191,7 @@ pub spec fn Mountain.follows(self, earlier: Mountain) -> Bool {
     and @temper == next_temper(earlier.temper, @cork)
     and @stalled_ticks == (if @is_stalling() { earlier.stalled_ticks + 1 } else { 0 })
     and @ticks == earlier.ticks + 1
+    and @programme == next_programme(earlier.programme, @cork, @temper)
 }
 
 // They're the same in everything but the gas that has already left them.
@@ -188,6 +204,7 @@ pub spec fn Mountain.is_like(self, other: Mountain) -> Bool {
     and @temper == other.temper
     and @stalled_ticks == other.stalled_ticks
     and @ticks == other.ticks
+    and @programme == other.programme
 }
 
 // The smoke has no say in what happens next, so a copy that blows no rings keeps in step.
@@ -198,17 +215,27 @@ pub proof fn stay_alike(one: Mountain, other: Mountain, next: Mountain, other_ne
   prove every beam: Beam { one.next_lid(beam) == other.next_lid(beam) }
   prove one.drag(most_beams) == other.drag(most_beams)
 
-  gas = one.gas.inside + one.nature.inflow(one.ticks, one.temper)
+  gas = one.gas.inside + one.inflow()
   prove one.retained(gas) == other.retained(gas)
 }
 
 pub fn Mountain.tick(edit self, blows_rings: Bool) {
   claim @follows(old self)
 
-  spec inflow = old @nature.inflow(@ticks, @temper)
+  spec inflow = old @inflow()
   claim @gas.entered == old @gas.entered + inflow
   claim identical(@engine, old @engine)
   claim if old @cork.seating == :gone { @cork == old @cork }
+
+  // Time never starts a programme. One runs on for two minutes, or until a jam or a gallop.
+  claim if old @programme is some(elapsed)
+      and elapsed + 1 < 120 * ticks_per_second
+      and @cork.seating == :free
+      and @temper == 0 {
+    @programme == elapsed + 1
+  } else {
+    @programme is none
+  }
 
   // A cork that isn't already rising only rises if the gas outweighs it and its ballast. With no
   // taut rope to drag on it, one that isn't already sinking only sinks if the gas is too weak.
@@ -262,7 +289,7 @@ pub fn Mountain.tick(edit self, blows_rings: Bool) {
     @gas.inside - old @gas.inside == @gas.entered - old @gas.entered
   }
 
-  @gas.admit(@nature.inflow(@ticks, @temper))
+  @gas.admit(@inflow())
   pressure = @pressure()
   spec filled = self
   prove every beam: Beam { filled.next_lid(beam) == (old self).next_lid(beam) }
@@ -276,6 +303,7 @@ pub fn Mountain.tick(edit self, blows_rings: Bool) {
   prove (old self).pushes_cork_to(@cork, filled.gas.inside)
   @temper = next_temper(@temper, @cork)
   @stalled_ticks = if @is_stalling() { @stalled_ticks + 1 } else { 0 }
+  @programme = next_programme(@programme, @cork, @temper)
   @gas.drift(@ticks, blows_rings)
   @ticks += 1
 }
@@ -298,7 +326,7 @@ fn Mountain.work_beams(edit self, pressure: Count) -> Count {
 spec fn Mountain.has_worked(self, count: Int, earlier: Mountain, pressure: Int) -> Bool {
   identical((@nature, @engine), (earlier.nature, earlier.engine))
     and (@cork, @temper, @ticks) == (earlier.cork, earlier.temper, earlier.ticks)
-    and @stalled_ticks == earlier.stalled_ticks
+    and (@stalled_ticks, @programme) == (earlier.stalled_ticks, earlier.programme)
     and @gas.entered == earlier.gas.entered
     and @gas.inside == max(0, earlier.gas.inside - earlier.outflow(count, pressure))
     and @gas.plumes[crater] == earlier.gas.plumes[crater]
@@ -333,4 +361,9 @@ fn next_temper(temper: Count, cork: Cork) -> Count {
   } else {
     max(0, temper - 2)
   }
+}
+
+fn next_programme(programme: Elapsed?, cork: Cork, temper: Count) -> Elapsed? {
+  elapsed = try programme
+  if cork.seating == :free and temper == 0 { Elapsed.of(elapsed + 1) } else { none }
 }

@@ -47,7 +47,7 @@ pub const volcanoes: List<Volcano> = [
     numeral: "I",
     name: "Little Hiccup",
     character: "A beginner's volcano. It has only ever destroyed the one village.",
-    nature: Nature { flow: 110, vents: [Vent { bore: 60, lid_tons: 20 }] },
+    nature: Nature { flow: 110, surge: 300, lull: 50, vents: [Vent { bore: 60, lid_tons: 20 }] },
     supplied: [:bell_rope, :anvil],
     depth: 30,
     breaths: 3,
@@ -57,7 +57,7 @@ pub const volcanoes: List<Volcano> = [
     numeral: "II",
     name: "Mount Grumble",
     character: "The stores have sent a chain, which hardly stretches, and a good deal of livestock.",
-    nature: Nature { flow: 120, vents: [Vent { bore: 70, lid_tons: 22 }] },
+    nature: Nature { flow: 120, surge: 250, lull: 40, vents: [Vent { bore: 70, lid_tons: 22 }] },
     supplied: [:chain, :anvil, :piano, :elephant, :whale],
     depth: 35,
     breaths: 3,
@@ -67,7 +67,7 @@ pub const volcanoes: List<Volcano> = [
     numeral: "III",
     name: "The Two Aunts",
     character: "Two narrow vents, pursed in disapproval. They do best when they sigh together.",
-    nature: Nature { flow: 170, vents: List.filled(2, Vent { bore: 20, lid_tons: 20 }) },
+    nature: Nature { flow: 170, surge: 175, lull: 40, vents: List.filled(2, Vent { bore: 20, lid_tons: 20 }) },
     supplied: [:hawser, :bell_rope, :anvil, :piano, :bell],
     depth: 40,
     breaths: 3,
@@ -83,6 +83,8 @@ pub const volcanoes: List<Volcano> = [
     nature: Nature {
       flow: 150,
       tide: 60,
+      surge: 200,
+      lull: 40,
       vents: [Vent { bore: 45, lid_tons: 24 }, Vent { bore: 25, lid_tons: 20 }],
     },
     supplied: [:chain, :rubber, :anvil, :bell, :elephant],
@@ -97,7 +99,7 @@ pub const volcanoes: List<Volcano> = [
     numeral: "V",
     name: "The Archbishop",
     character: "Inexhaustible hot air under very heavy lids. It must be taught to take its time.",
-    nature: Nature { flow: 400, vents: List.filled(3, Vent { bore: 36, lid_tons: 29 }) },
+    nature: Nature { flow: 400, surge: 150, lull: 30, vents: List.filled(3, Vent { bore: 36, lid_tons: 29 }) },
     supplied: [:chain, :hawser, :bell_rope, :anvil, :piano, :elephant, :whale],
     depth: 40,
     breaths: 4,
@@ -111,7 +113,7 @@ pub const volcanoes: List<Volcano> = [
     numeral: "VI",
     name: "Her Immensity",
     character: "Four vents, a tide, and all that we own. She breathes very deeply or not at all.",
-    nature: Nature { flow: 300, tide: 20, vents: List.filled(4, Vent { bore: 22, lid_tons: 25 }) },
+    nature: Nature { flow: 300, tide: 20, surge: 150, lull: 40, vents: List.filled(4, Vent { bore: 22, lid_tons: 25 }) },
     supplied: Part.all,
     depth: 50,
     breaths: 5,

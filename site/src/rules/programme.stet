@@ -1,0 +1,24 @@
+// The timetable of the Society's inspection.
+import ./units { ticks_per_second }
+
+// Each spell ends this many seconds after the invitation.
+pub table Spell | ends: Int {
+  notice        | 10
+  surge         | 60
+  interval      | 70
+  lull          | 120
+}
+
+pub const programme_length: Int = 120 * ticks_per_second
+
+// How many ticks of the programme have been run.
+pub type Elapsed = Int where 0 <= it < programme_length
+
+pub fn spell_at(elapsed: Elapsed) -> Spell {
+  // That's ten seconds of notice, a surge of fifty, ten of ordinary gas and a lull of fifty.
+  claim (result == :surge) == (10 * ticks_per_second <= elapsed < 60 * ticks_per_second)
+  claim (result == :lull) == (70 * ticks_per_second <= elapsed)
+
+  Spell.all.first_where(spell => elapsed < spell.ends * ticks_per_second)
+    else panic("the spells fill the programme")
+}
