@@ -2,9 +2,11 @@
 import ./ascent { Ascent }
 import ./breathing { Breathing, shortest_breath }
 import ./engine { Edit, Engine }
-import ./forecast { Forecast, Outlook, comes_true, keeping_time }
+import ./forecast { Forecast, Outlook, comes_true, is_calm, keeping_time }
+import ./inspection { Finding, Tallies }
 import ./mountain { Mountain, gallop_line, stalling_time }
 import ./parts { Beam, Part }
+import ./programme { Spell }
 import ./units { Count, Height, foot, ticks_per_second }
 import ./volcanoes { Volcano }
 
@@ -29,8 +31,13 @@ pub type Attempt {
   pub readonly breathing: Breathing,
   pub readonly was_tamed: Bool = false,
 
-  // The verdict on the engine as it stands. It lasts until an edit, or the end of the run.
+  // The verdict on the engine as it stands. It lasts until an edit, an invitation or the end of the
+  // run.
   pub readonly outlook: Outlook? = none,
+
+  // These two are about the latest inspection, which has no finding until it's over.
+  pub readonly tallies: Tallies = Tallies {},
+  pub readonly finding: Finding? = none,
   pub readonly trace: List<Height> = [],
   pub readonly milestones: List<Milestone> = [:arrived],
   pub readonly ascent: Ascent? = none,
@@ -42,8 +49,18 @@ pub type Attempt {
   // The forecast is never left over from another engine or another cork.
   claim @forecast.is_for(@mountain)
 
-  // Only time changes the gas, the cork or a lid.
-  claim every pub method except [tick] { @mountain.is_rerigged(old @mountain) }
+  // No inspection outlasts a jam or a gallop, and there's no verdict or finding during one.
+  claim if @mountain.programme is not none {
+    is_calm(@mountain) and @outlook is none and @finding is none
+  }
+
+  // Only time changes the gas, the cork or a lid. An invitation has its own claim to that effect.
+  claim every pub method except [tick, invite] { @mountain.is_rerigged(old @mountain) }
+
+  // Nothing else touches an inspection's tallies or its finding.
+  claim every pub method except [tick, invite] {
+    @tallies == old @tallies and @finding == old @finding
+  }
 
 // Its cork is in, its clock hasn't started, and it has earned nothing.
 pub spec fn Attempt.is_new(self) -> Bool {
@@ -52,6 +69,8 @@ pub spec fn Attempt.is_new(self) -> Bool {
     and @breathing.streak == 0
     and not @was_tamed
     and @outlook is none
+    and @mountain.programme is none
+    and @finding is none
 }
 
 pub fn Attempt.new(take volcano: Volcano, kept: Engine? = none) -> Attempt {
@@ -109,9 +128,39 @@ pub fn Attempt.apply(edit self, change: Edit) {
   @forecast = Forecast(@mountain)
 }
 
+pub fn Attempt.is_ready_for_inspection(self) -> Bool {
+  @mood() == :breathing and @mountain.programme is none
+}
+
+pub fn Attempt.invite(edit self) {
+  // The programme starts from its beginning, and the gas, cork, lids, engine and run carry on.
+  claim if old @mood() == :breathing and old @mountain.programme is none {
+    @mountain.has_begun_programme(old @mountain) and @tallies == Tallies { surge: 0, lull: 0 }
+  } else {
+    identical(self, old self)
+  }
+
+  claim @breathing == old @breathing and @was_tamed == old @was_tamed and @volcano == old @volcano
+
+  if not @is_ready_for_inspection() { return }
+  @mountain.begin_programme()
+  @tallies = Tallies {}
+  @finding = none
+  @outlook = none
+  @forecast = Forecast(@mountain)
+}
+
 spec fn ends_judged_breath(earlier: Attempt, later: Attempt) -> Bool {
   later.breathing.streak > earlier.breathing.streak
     and later.breathing.streak >= later.volcano.breaths
+    and earlier.mountain.programme is none
+}
+
+// A counted breath has just ended, between these two times in a programme.
+spec fn ends_breath_between(earlier: Attempt, later: Attempt, from: Int, to: Int) -> Bool {
+  later.breathing.streak > earlier.breathing.streak
+    and earlier.mountain.programme is some(elapsed)
+    and from * ticks_per_second <= elapsed < to * ticks_per_second
 }
 
 pub fn Attempt.tick(edit self) {
@@ -137,6 +186,22 @@ pub fn Attempt.tick(edit self) {
     }
   }
 
+  // Each counted breath that ends in the surge or the lull is tallied, and nothing else is.
+  claim @tallies.surge
+    == old @tallies.surge + (if ends_breath_between(old self, self, 10, 60) { 1 } else { 0 })
+  claim @tallies.lull
+    == old @tallies.lull + (if ends_breath_between(old self, self, 70, 120) { 1 } else { 0 })
+
+  // The first jam or gallop fails an inspection. Otherwise its finding comes after two minutes.
+  claim match old @mountain.programme {
+    none => @mountain.programme is none and @finding == old @finding
+    some(_) if @mountain.cork.seating == :jammed => @finding is some(:jammed(_))
+    some(_) if not is_calm(@mountain) => @finding is some(:galloped(_))
+    some(elapsed) if elapsed + 1 < 120 * ticks_per_second => @mountain.programme == elapsed + 1
+    some(_) if @tallies.surge < 3 or @tallies.lull < 2 => @finding == :passed
+    some(_) => @finding is some(:medal(score)) and score == @tallies.surge + @tallies.lull
+  }
+
   // The mountain moves on by just one tick, and its account of the gas carries on. But it waits
   // once the view has left it, so that no gas escapes unseen.
   claim if old @ascent is some(ascent) and ascent.has_left_mountain() {
@@ -145,12 +210,15 @@ pub fn Attempt.tick(edit self) {
     @mountain.follows(old @mountain) and @mountain.gas.entered >= old @mountain.gas.entered
   }
 
+  spell = @mountain.spell()
   if @is_mountain_in_view() { @mountain.tick(blows_rings: @mood() == :breathing) }
   if @trouble() is some(trouble) { @breathing.spoil(is_stall: trouble == :wheezing) }
   streak_before = @breathing.streak
   @breathing.observe(@mountain.cork.height)
+  ends_counted_breath = @breathing.streak > streak_before
   @trial = @next_trial()
-  @judge(ends_counted_breath: @breathing.streak > streak_before)
+  @judge(is_verdict_due: ends_counted_breath and spell is none)
+  if spell is some(inspected) { @inspect(inspected, ends_counted_breath) }
   if @milestone() is some(reached) and not @milestones.has(reached) { @milestones.push(reached) }
   if @mood() == :erupted {
     @fly()
@@ -180,16 +248,27 @@ fn Attempt.next_trial(self) -> Trial {
 
 pub fn Attempt.is_feeble(self) -> Bool { @trial == :wheezed }
 
-fn Attempt.judge(edit self, ends_counted_breath: Bool) {
+fn Attempt.judge(edit self, is_verdict_due: Bool) {
   claim identical(@mountain, old @mountain) and @breathing == old @breathing
 
   breaths_to_go = max(0, @volcano.breaths - @breathing.streak)
   if breaths_to_go > 0 { @outlook = none }
-  if breaths_to_go == 0 and ends_counted_breath {
+  if breaths_to_go == 0 and is_verdict_due {
     @outlook = @forecast.outlook(@mountain)
     if @outlook == :keeps { @was_tamed = true }
   } else if breaths_to_go <= 1 and not @breathing.is_assisted {
     @forecast.prepare(@mountain, effort: forecasting_per_tick)
+  }
+}
+
+// Takes note of a tick that was run in this spell.
+fn Attempt.inspect(edit self, spell: Spell, ends_counted_breath: Bool) {
+  if ends_counted_breath { @tallies.add_breath(spell) }
+  if @mountain.programme is not none { return }
+  @finding = match @trouble() {
+    some(:jammed) => :jammed(spell)
+    some(:galloping | :erupted) => :galloped(spell)
+    else => @tallies.finding()
   }
 }
 

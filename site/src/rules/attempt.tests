@@ -1,7 +1,7 @@
 import ./parts { Place }
 import ./trials {
-  bound_to_launch, drawn_edits, fitting, old_unfaithful, rigged, run_for, run_to, slow_to_jam,
-  soon_to_gallop, soon_to_jam, time_when, with_pivots_at,
+  bound_to_launch, drawn_edits, fitting, inspected, old_unfaithful, rigged, run_for, run_to,
+  slow_to_jam, soon_to_gallop, soon_to_jam, time_when, with_pivots_at,
 }
 import ./volcanoes { volcanoes }
 
@@ -205,6 +205,15 @@ test "no tick runs the forecast on by more than a second, even to give a verdict
     attempt.apply(:cut(:a, 90))
     attempt.apply(:cut(:a, volcano.answer[0].trip))
     expect attempt.outlook is none
+  }
+}
+
+test "nor does the first verdict after an inspection, however soon it comes" {
+  var attempt = inspected(volcanoes[each(0..volcanoes.size)])
+  while attempt.outlook is none and attempt.mood() != :erupted {
+    foreseen = max(attempt.forecast.ahead.ticks, attempt.mountain.ticks)
+    attempt.tick()
+    expect attempt.forecast.ahead.ticks - foreseen <= ticks_per_second
   }
 }
 

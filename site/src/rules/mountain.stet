@@ -130,8 +130,13 @@ pub fn Mountain.apply(edit self, change: Edit) {
   @engine.apply(change)
 }
 
+// The programme is at its start, and nothing else is different.
+pub spec fn Mountain.has_begun_programme(self, earlier: Mountain) -> Bool {
+  identical(self, Mountain { ..earlier, programme: 0 })
+}
+
 pub fn Mountain.begin_programme(edit self) {
-  claim identical(self, Mountain { ..old self, programme: 0 })
+  claim @has_begun_programme(old self)
 
   @programme = 0
 }

@@ -1,15 +1,6 @@
 import ./mountain { Mountain }
-import ./trials { rigged, run_to }
+import ./trials { inspected }
 import ./volcanoes { volcanoes }
-
-// The Professor's answer after a minute, with the programme just begun.
-fn invited(rank: Int) -> Mountain {
-  var attempt = rigged(volcanoes[rank], volcanoes[rank].answer_as_edits())
-  run_to(edit attempt, 60)
-  var mountain = attempt.mountain
-  mountain.begin_programme()
-  mountain
-}
 
 // Runs on, and returns each tick at which the cubic feet a second changed, with their new figure.
 fn changes_of_flow(edit mountain: Mountain, seconds: Int) -> List<(Int, Int)> {
@@ -25,7 +16,7 @@ fn changes_of_flow(edit mountain: Mountain, seconds: Int) -> List<(Int, Int)> {
 }
 
 test "Little Hiccup gets notice, a surge, ordinary gas and a lull, and then ordinary gas again" {
-  var mountain = invited(0)
+  var mountain = inspected(volcanoes[0]).mountain
   entered = mountain.gas.entered
   expect changes_of_flow(edit mountain, 120)
     == [(6000, 11_000), (7000, 33_000), (12_000, 11_000), (13_000, 5500)]
@@ -34,7 +25,7 @@ test "Little Hiccup gets notice, a surge, ordinary gas and a lull, and then ordi
 }
 
 test "The Archbishop's lull ends with its jam" {
-  var mountain = invited(4)
+  var mountain = inspected(volcanoes[4]).mountain
   changes = changes_of_flow(edit mountain, 120)
   expect changes.map(change => change.1) == [40_000, 60_000, 40_000, 12_000, 40_000]
   expect 14_000 < changes[4].0 < 14_100

@@ -15,6 +15,14 @@ pub fn rigged(volcano: Volcano, changes: [Edit]) -> Attempt {
   attempt
 }
 
+// The Professor's answer, with the Society invited after a minute.
+pub fn inspected(volcano: Volcano) -> Attempt {
+  var attempt = rigged(volcano, volcano.answer_as_edits())
+  run_to(edit attempt, 60)
+  attempt.invite()
+  attempt
+}
+
 pub fn fitting(
   beam: Beam,
   rope: Part,
