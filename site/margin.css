@@ -97,7 +97,7 @@ nav button.tamed { border-color: var(--green-ink); box-shadow: 0 0 0 2px var(--p
 /* It keeps its height, so that the controls below don't move as the advice changes. */
 #advice { min-height: 3lh }
 
-.condition dl {
+:is(.condition, .society) dl {
   display: grid;
   grid-template-columns: auto 1fr;
   gap: 0 0.8rem;
@@ -107,12 +107,33 @@ nav button.tamed { border-color: var(--green-ink); box-shadow: 0 0 0 2px var(--p
   font-variant-numeric: lining-nums tabular-nums;
 }
 
-.condition dt { color: var(--pale-ink); font-size: 1rem; font-style: italic; font-weight: normal }
-.condition dd { display: flex; align-items: center; gap: 0.3rem; margin: 0 }
+:is(.condition, .society) dt { color: var(--pale-ink); font-size: 1rem; font-style: italic; font-weight: normal }
+:is(.condition, .society) dd { display: flex; align-items: center; gap: 0.3rem; margin: 0 }
 .tally-ring { width: 1.35rem; height: 0.75rem; border: 1.5px dotted var(--pale-ink); border-radius: 50% }
 .tally-ring.blown { border: 3px solid var(--green-ink) }
 .condition button { width: 100%; margin-top: 0.4rem }
 .condition .onward { border-color: var(--green-ink); background: var(--green-ink) }
+
+/* The Society */
+.society { line-height: 1.3 }
+.society button { width: 100%; border-color: var(--gold-ink); background: #f3dfa6 }
+.society h3 { color: var(--tone); font-size: 1.1rem; font-style: italic }
+.society header { display: flex; align-items: baseline; justify-content: space-between; gap: 0.5rem }
+.society .pale { color: var(--pale-ink); font-style: italic }
+.society .remark { color: var(--blue-ink); font-style: italic }
+.society [role="timer"] { font-size: 1.2rem; font-variant-numeric: lining-nums tabular-nums; white-space: nowrap }
+
+#inspection, #finding {
+  --tone: var(--gold-ink);
+  padding: 0.35rem 0.7rem;
+  border: 4px double var(--tone);
+  outline: none;
+  background: var(--clean-paper);
+}
+
+#finding { margin-bottom: 0.4rem }
+#inspection.spell-surge, #finding.failed { --tone: var(--red-ink) }
+#inspection.spell-lull { --tone: var(--blue-ink) }
 
 /* Loose sheets */
 dialog { border: 4px double var(--ink); color: var(--ink); background: var(--clean-paper) }

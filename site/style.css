@@ -14,6 +14,7 @@
   --red-ink: #a8321e;
   --blue-ink: #23457f;
   --green-ink: #2c6a45;
+  --gold-ink: #80590a;
   --paper: #f7f0dc;
   --clean-paper: #fdf9ec;
   --grid: #4d8f9a1c;

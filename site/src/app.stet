@@ -8,6 +8,7 @@ import ./margin/condition { Condition }
 import ./margin/contents { Contents, Heading }
 import ./margin/preface { Preface }
 import ./margin/remarks { Remarks }
+import ./margin/society { Society }
 import ./margin/tools { Tools }
 import ./rules/engine { Engine }
 import ./rules/gas { Gas }
@@ -25,6 +26,10 @@ claim never uses game.recork except [Condition]
 // Every edit goes through game.apply, and only the clock moves the mountain on.
 claim never uses Engine.apply except [game.exhibit, game.apply]
 claim never uses Mountain.tick except [game.exhibit, game.keep_time]
+
+// The Society only comes when it's invited from the margin.
+claim never uses Mountain.begin_programme except [game.invite]
+claim never uses game.invite except [Society]
 
 // Only a volcano that has been judged to keep goes into the register as tamed.
 claim never uses Records.note_taming except [game.register_taming]
@@ -49,6 +54,7 @@ view Page() {
         <Heading/>
         <Condition/>
         if not game.has_erupted { <Bench/> }
+        <Society/>
         <Remarks/>
       }
       <Tools/>

@@ -36,6 +36,8 @@ live saved = storage.slot("cork-engine-records", Records())
 pub live records = @saved.value
 pub live has_erupted = @attempt.ascent is not none
 pub live engine = @attempt.mountain.engine
+pub live is_tamed = @records.about(@attempt.volcano.name).is_tamed
+pub live can_invite = not @is_exhibition and @is_tamed and @attempt.is_ready_for_inspection()
 
 fn exhibit() -> Attempt {
   grandest = volcanoes[volcanoes.size - 1]
@@ -85,6 +87,22 @@ pub fn recork() {
   if not @has_erupted { return }
   @attempt = @attempt.recorked()
   @pace = :steady
+}
+
+pub fn invite() {
+  // The Society comes just when it may, and finds the attempt as it was.
+  claim if not @is_exhibition
+      and old @is_tamed
+      and old @attempt.mood() == :breathing
+      and old @attempt.mountain.programme is none {
+    @attempt.mountain.has_begun_programme(old @attempt.mountain)
+      and @attempt.breathing == old @attempt.breathing
+      and @attempt.volcano == old @attempt.volcano
+  } else {
+    identical(@attempt, old @attempt)
+  }
+
+  if @can_invite { @attempt.invite() }
 }
 
 pub fn set_pace(pace: Pace) {

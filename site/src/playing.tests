@@ -1,5 +1,8 @@
 // Steps that the page's tests share.
-import test_tabs { BrowserTab, css, open_tab }
+import ./rules/parts { Beam }
+import ./rules/volcanoes { volcanoes }
+
+import test_tabs { BrowserTab, css, open_tab, wait }
 
 pub fn open_volcano(title: Str = "I. Little Hiccup") -> BrowserTab {
   tab = open_tab("/")
@@ -35,4 +38,32 @@ pub fn open_doomed_volcano() -> BrowserTab {
 pub fn level_of(tab: BrowserTab, selector: Str) -> F64 {
   transform = tab.attribute(css(selector), "transform") else panic("it has no transform")
   transform.replace(")", "").split(' ').list()[1].to_float() else panic("it isn't a translation")
+}
+
+// Opens a volcano, paused, and rigs the Professor's answer before its clock starts.
+pub fn open_answered(rank: Int) -> BrowserTab {
+  volcano = volcanoes[rank]
+  tab = open_volcano("{volcano.numeral}. {volcano.name}")
+  tab.click("Pause")
+  for i, rigging in volcano.answer {
+    tab.click("Beam {Beam.all[i].letter}")
+    rig(tab, rigging.rope.name, rigging.trip, rigging.pivot, weight: rigging.weight.name)
+  }
+
+  tab
+}
+
+// Runs a paused mountain for just this long, and pauses it again.
+pub fn play(tab: BrowserTab, time: Duration) {
+  tab.click("Run")
+  wait(time)
+  tab.click("Pause")
+}
+
+// The Professor's answer, paused at 60 seconds with the Society just invited.
+pub fn open_inspected(rank: Int) -> BrowserTab {
+  tab = open_answered(rank)
+  play(tab, 60s)
+  tab.click("Invite the Society")
+  tab
 }

@@ -32,6 +32,8 @@ pub fn advice(attempt: Attempt) -> Text {
       "Deep enough, but too hasty. Ballast on the cork would slow it."
     :panting => "Too shallow. {way_to_deepen(engine)}"
     :brooding => "Watch the pen. When it reaches a tag, that lid flies open."
+    :breathing if attempt.mountain.programme is not none =>
+      "Rerig as the gas changes, and then hands off. A breath that you touch doesn't count."
     :breathing => "That's it. Hands off! A breath only counts if the engine takes it unaided."
   }
 }

@@ -18,7 +18,6 @@ table headline(mood: Mood) -> Str {
 pub view Condition() {
   live mood = game.attempt.mood()
   live is_doomed = game.attempt.outlook is some(:jams | :gallops)
-  live is_tamed = game.records.about(game.attempt.volcano.name).is_tamed
 
   <section class="condition mood-{@mood.name}" class.doomed={@is_doomed} aria-label="Condition">
     <div role="status">
@@ -30,7 +29,7 @@ pub view Condition() {
     } else {
       <Tally/>
     }
-    if @is_tamed and game.attempt.volcano.next() is some(next) {
+    if game.is_tamed and game.attempt.volcano.next() is some(next) {
       <button class="primary onward" on.click={game.visit(next)}>"On to {next.name}"</button>
     }
   </section>

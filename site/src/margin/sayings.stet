@@ -1,5 +1,6 @@
 // The engineer's remarks. Each list grows grander as it goes, and later volcanoes start further on.
 import ../rules/attempt { Milestone }
+import ../rules/inspection { Finding }
 import ../rules/volcanoes { volcanoes }
 
 // There's one for every breath that the six volcanoes ask for.
@@ -74,6 +75,41 @@ const on_erupting: List<Text> = [
   "There are now two moons. You are welcome.",
 ]
 
+const on_failing: List<Text> = [
+  "They have left their sandwiches.",
+  "I had not known that Fellows could run.",
+  "The Aunts were not at home to callers.",
+  "Galileo, too, had trouble with a committee.",
+  "It is the Society that has been tried, and found wanting.",
+  "They came to weigh the Infinite, and have lost their hats.",
+]
+
+const on_passing: List<Text> = [
+  "“Adequate.” Shall not tell Mother.",
+  "One of them nodded. He may have been asleep.",
+  "We are to be a footnote. It will be a long one.",
+  "Newton was also thought merely promising.",
+  "Many are called satisfactory, but few are chosen.",
+  "The Sun has no medal either, and continues to rise.",
+]
+
+const on_winning: List<Text> = [
+  "It is quite heavy. Mother has it.",
+  "I shall wear it only on weekdays and Sundays.",
+  "The Society has come uphill, and on its knees.",
+  "I have consented to let the Moon keep her tides.",
+  "Canonization is, I gather, a formality.",
+  "The firmament has moved up, to make room for the medal.",
+]
+
+pub fn remark_on_finding(rank: Int, finding: Finding) -> Text {
+  match finding {
+    :jammed(_) | :galloped(_) => on_failing[rank]
+    :passed => on_passing[rank]
+    :medal(_) => on_winning[rank]
+  }
+}
+
 // `rank` is the volcano's position, from 0. Breaths beyond those it asks for pass without remark.
 pub fn remark(rank: Int, milestone: Milestone) -> Text? {
   match milestone {
@@ -92,3 +128,5 @@ expect on_breathing.size == volcanoes.sum(volcano => volcano.breaths)
 expect [on_arriving, on_fretting, on_galloping, on_jamming, on_erupting].all(
   sayings => sayings.size == volcanoes.size
 )
+
+expect [on_failing, on_passing, on_winning].all(sayings => sayings.size == volcanoes.size)

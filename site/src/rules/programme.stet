@@ -14,6 +14,11 @@ pub const programme_length: Int = 120 * ticks_per_second
 // How many ticks of the programme have been run.
 pub type Elapsed = Int where 0 <= it < programme_length
 
+pub fn Spell.next(self) -> Spell? { Spell.all.get(Int(self) + 1) }
+
+// What's left of the present spell, rounded up so that it never reads as nought.
+pub fn seconds_left(elapsed: Elapsed) -> Int { spell_at(elapsed).ends - elapsed / ticks_per_second }
+
 pub fn spell_at(elapsed: Elapsed) -> Spell {
   // That's ten seconds of notice, a surge of fifty, ten of ordinary gas and a lull of fifty.
   claim (result == :surge) == (10 * ticks_per_second <= elapsed < 60 * ticks_per_second)
