@@ -124,6 +124,9 @@ text:is(.alarm, .haloed) { stroke: var(--paper); stroke-width: 6; paint-order: s
 /* Annotations */
 .principle { stroke: var(--blue-ink) }
 .principle text { fill: var(--blue-ink); font-size: 25px; text-anchor: start }
+.ribbon { fill: var(--red-ink) }
+.gold { fill: var(--gold) }
+#medal text { font-size: 24px; letter-spacing: 0 }
 #stamp { fill: #fdf9ec88; stroke: var(--green-ink); stroke-width: 6; animation: stamp 0.3s ease-in }
 #stamp text { fill: var(--green-ink); font: bold 60px var(--font-heading); letter-spacing: 0.08em }
 

@@ -26,6 +26,7 @@ hgroup p { color: var(--pale-ink); font-style: italic; line-height: 1.3 }
 nav { display: flex; justify-content: center; gap: 0.7rem }
 
 nav button {
+  position: relative;
   width: 2.2rem;
   height: 2.2rem;
   border: 1.5px solid var(--ink);
@@ -37,6 +38,8 @@ nav button {
 nav button:hover { background: #e2b37466 }
 nav button[aria-current="true"] { color: var(--paper); background: var(--ink) }
 nav button.tamed { border-color: var(--green-ink); box-shadow: 0 0 0 2px var(--paper), 0 0 0 3.5px var(--green-ink) }
+nav .medalled svg { position: absolute; right: -0.7rem; bottom: -0.65rem; width: 1.45rem; height: 1.45rem; fill: var(--red-ink); stroke: var(--ink); stroke-width: 1.5 }
+nav .medalled circle { fill: var(--gold) }
 
 .margin > footer {
   position: sticky;
@@ -138,7 +141,7 @@ nav button.tamed { border-color: var(--green-ink); box-shadow: 0 0 0 2px var(--p
 /* Loose sheets */
 dialog { border: 4px double var(--ink); color: var(--ink); background: var(--clean-paper) }
 dialog h2:focus { outline: none } /* It has the focus so that a long sheet opens at its top. */
-dialog.register { width: min(42rem, 100vw - 2rem); max-width: none }
+dialog.register { width: min(48rem, 100vw - 2rem); max-width: none }
 .letter-sheet p { font-style: italic }
 .letter-sheet b { color: var(--beam) }
 

@@ -14,6 +14,7 @@
   --red-ink: #a8321e;
   --blue-ink: #23457f;
   --green-ink: #2c6a45;
+  --gold: #f2c23e;
   --gold-ink: #80590a;
   --paper: #f7f0dc;
   --clean-paper: #fdf9ec;

@@ -12,6 +12,7 @@ import ./margin/society { Society }
 import ./margin/tools { Tools }
 import ./rules/engine { Engine }
 import ./rules/gas { Gas }
+import ./rules/medals { Medals }
 import ./rules/mountain { Mountain }
 import ./rules/records { Records }
 
@@ -34,8 +35,14 @@ claim never uses game.invite except [Society]
 // Only a volcano that has been judged to keep goes into the register as tamed.
 claim never uses Records.note_taming except [game.register_taming]
 
-// Nothing but a taming or a launch writes to the register, and nothing but an edit keeps an engine.
-claim never uses Storage.set except [game.register_taming, game.register_launch, kept.keep]
+// Only the tick that ends an inspection enters a medal.
+claim never uses Medals.note except [game.register_medal]
+claim never uses game.register_medal except [game.tick]
+
+// Nothing but a taming, a launch or a medal writes to the register, and nothing but an edit keeps
+// an engine.
+claim never uses Storage.set
+  except [game.register_taming, game.register_launch, game.register_medal, kept.keep]
 claim never uses kept.keep except [game.keep_engine]
 claim never uses game.keep_engine except [game.apply]
 

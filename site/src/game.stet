@@ -2,6 +2,8 @@
 import ./kept
 import ./rules/attempt { Attempt }
 import ./rules/engine { Edit }
+import ./rules/forecast { is_calm }
+import ./rules/medals { Medals }
 import ./rules/parts { Beam, Part }
 import ./rules/records { Records }
 import ./rules/units { Count, ticks_per_second }
@@ -33,7 +35,12 @@ pub var chosen_beam = Beam.a
 
 live saved = storage.slot("cork-engine-records", Records())
 
+// These have their own key, since a tab that's running a build from before medals would drop them
+// from the records, and so might one that saved a lost cork at the same instant.
+live saved_medals = storage.slot("cork-engine-medals", Medals())
+
 pub live records = @saved.value
+pub live medals = @saved_medals.value
 pub live has_erupted = @attempt.ascent is not none
 pub live engine = @attempt.mountain.engine
 pub live is_tamed = @records.about(@attempt.volcano.name).is_tamed
@@ -151,6 +158,20 @@ fn keep_engine() {
 }
 
 fn tick() {
+  // A medal is entered just when two whole minutes of inspection end well, with enough breaths.
+  claim register_medal.calls.size == if not @is_exhibition
+      and old @attempt.mountain.programme == 120 * ticks_per_second - 1
+      and is_calm(@attempt.mountain)
+      and @attempt.tallies.surge >= 3
+      and @attempt.tallies.lull >= 2 {
+    1
+  } else {
+    0
+  }
+
+  claim before register_medal(_, score) { score == @attempt.tallies.surge + @attempt.tallies.lull }
+
+  had_finding = @attempt.finding is not none
   (was_tamed, had_erupted) = (@attempt.was_tamed, @attempt.ascent is not none)
   @attempt.tick()
   if @is_exhibition { return }
@@ -160,6 +181,8 @@ fn tick() {
   } else if @attempt.ascent is some(ascent) and not had_erupted {
     register_launch(name, ascent.altitude)
   }
+
+  if @attempt.finding is some(:medal(score)) and not had_finding { register_medal(name, score) }
 }
 
 fn register_launch(name: Text, altitude: Count) {
@@ -174,6 +197,13 @@ fn register_taming(name: Text) {
   proved require name == @attempt.volcano.name and not @is_exhibition
 
   @saved.change(it => it.note_taming(name))
+}
+
+fn register_medal(name: Text, score: Count) {
+  proved require @attempt.finding == :medal(score)
+  proved require name == @attempt.volcano.name and not @is_exhibition
+
+  @saved_medals.change(it => it.note(name, score))
 }
 
 task keep_time {

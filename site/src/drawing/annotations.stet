@@ -13,6 +13,17 @@ pub view Principle() {
   </g>
 }
 
+// It's pinned to the mountain's breast, above the gauge.
+pub view Medal(score: Int) {
+  <g id="medal" transform="translate(-134 596)">
+    <path class="ribbon fine" d="M-20-54h40v18L0-20L-20-36z"/>
+    <path class="paper fine" d="M-6-54h12v29l-6 5l-6-5z"/>
+    <circle class="gold" r="29"/>
+    <circle class="fine" r="23" stroke-dasharray="1 4"/>
+    <text class="branded" y="8">"{score}"</text>
+  </g>
+}
+
 pub view Stamp() {
   <g transform="translate(0 806) rotate(-7)">
     <g id="stamp">

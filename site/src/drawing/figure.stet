@@ -3,7 +3,7 @@ import ../game
 import ../rules/ascent { Ascent }
 import ../rules/gas { Gas }
 import ../rules/mountain { Mountain }
-import ./annotations { Principle, Stamp }
+import ./annotations { Medal, Principle, Stamp }
 import ./apparatus { Gantry, Rig }
 import ./carrying { Carried, Vacancies }
 import ./chamber { Chamber }
@@ -75,6 +75,7 @@ view Works(mountain: Mountain, flown: F64) {
     <Chart/>
     <Rock/>
     <Chamber mountain={mountain}/>
+    if game.medals.best_score(game.attempt.volcano.name) is some(score) { <Medal score={score}/> }
     <Smoke mountain={mountain}/>
     // All that can be grasped comes after the smoke, which would otherwise take the press.
     for beam in game.engine.beams() { <Tag beam={beam}/> }

@@ -1,4 +1,4 @@
-// The record of every volcano that's been tamed and every cork that's been lost.
+// The record of every volcano that's been tamed, every cork that's been lost and every medal.
 import ../game
 import ../rules/volcanoes { volcanoes }
 
@@ -6,7 +6,7 @@ import fields
 import extra/data_table
 import widgets/dialog
 
-data Line { volcano: Text, verdict: Text, corks_lost: Int, highest: Text }
+data Line { volcano: Text, verdict: Text, corks_lost: Int, highest: Text, medal: Text }
 Line is fields.Fields
 
 fn line_about(volcano: Str) -> Line {
@@ -16,6 +16,7 @@ fn line_about(volcano: Str) -> Line {
     verdict: if record.is_tamed { "Tamed" } else { "At large" },
     corks_lost: record.corks_lost,
     highest: if record.corks_lost == 0 { "—" } else { "{record.highest.with_commas()} feet" },
+    medal: game.medals.best_score(volcano).map(score => "Won, scoring {score}") else "—",
   }
 }
 
@@ -26,6 +27,7 @@ pub view Register(on.close) {
     data_table.column("verdict", "Verdict", sortable: false),
     data_table.column("corks_lost", "Corks lost", sortable: false, numeric: true),
     data_table.column("highest", "Greatest altitude", sortable: false, numeric: true),
+    data_table.column("medal", "Medal", sortable: false),
   ]
   live table = data_table.table(@lines, line => line.volcano, @columns)
 

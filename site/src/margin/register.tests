@@ -1,15 +1,19 @@
-import ../playing { open_doomed_volcano, open_volcano, rig }
+import ../playing { open_answered, open_doomed_volcano, open_inspected, open_volcano, play, rig }
 
 import test_tabs { BrowserTab, becomes_true, css, wait }
 
 with test_tabs
 
-fn registered(tab: BrowserTab) -> List<Text> {
+fn read_register(tab: BrowserTab, cells: Str) -> List<Text> {
   tab.click("Register")
-  cells = tab.texts(css("dialog tbody td"))
+  texts = tab.texts(css("dialog tbody {cells}"))
   tab.click("Close")
-  cells
+  texts
 }
+
+fn registered(tab: BrowserTab) -> List<Text> { read_register(tab, "td:not(:last-child)") }
+
+fn medals(tab: BrowserTab) -> List<Text> { read_register(tab, "td:last-child") }
 
 test "a taming is stamped, leads on to the next volcano, and outlasts a reload" {
   set_time_limit(120s)
@@ -113,4 +117,96 @@ test "a taming leads on even if the browser won't save the register" {
   rig(tab, "bell_rope", trip: 65, pivot: 42)
   tab.click("Hurry")
   expect becomes_true(30s, () => tab.is_visible("On to Mount Grumble"))
+}
+
+const no_medals: List<Text> = List.filled(6, "—")
+
+// Little Hiccup, paused 110 seconds from a medal with a score of 11.
+fn open_promising_inspection() -> BrowserTab {
+  tab = open_inspected(0)
+  play(tab, 10s)
+  tab.type("Pivot", "40")
+  tab
+}
+
+test "a medal is entered as the inspection ends, is shown, and outlasts a reload" {
+  set_time_limit(120s)
+  tab = open_promising_inspection()
+  play(tab, 109.8s)
+  expect medals(tab) == no_medals and tab.count(css("#medal, .medalled, #finding")) == 0
+  play(tab, 200ms)
+  expect tab.texts(css("#finding > *"))[..2]
+    == ["The Society's medal!", "8 breaths in the surge and 3 in the lull make a score of 11."]
+  expect tab.texts(css("#medal")) == ["11"] and tab.texts(css(".medalled")) == ["I"]
+
+  tab.reload()
+  expect medals(tab) == ["Won, scoring 11", "—", "—", "—", "—", "—"]
+  expect tab.count(css("#medal")) == 0 and tab.count(css(".medalled svg")) == 1
+  tab.click("I. Little Hiccup")
+  expect tab.texts(css("output"))[1] == "×1.50" and tab.texts(css("#medal")) == ["11"]
+  expect tab.count(css("#inspection, #finding")) == 0
+}
+
+test "an inspection that's abandoned has no finding and no medal" {
+  set_time_limit(120s)
+  tab = open_promising_inspection()
+  play(tab, 105s)
+  if each(false, true) { tab.reload() } else { tab.click("II. Mount Grumble") }
+  tab.click("I. Little Hiccup")
+  wait(10s)
+  expect medals(tab) == no_medals and tab.count(css("#inspection, #finding, #medal")) == 0
+}
+
+test "a failed inspection and a lost cork leave an earlier medal as it was" {
+  set_time_limit(120s)
+  tab = open_inspected(0)
+  tab.store(:local, "cork-engine-medals", `{"best_scores":{"Little Hiccup":11}}`)
+  play(tab, 10s)
+  tab.type("Rope", "nothing")
+  play(tab, 1.8s)
+  expect tab.texts(css("#finding p"))[0] == "The mountain galloped in the surge."
+  tab.click("Run")
+  expect becomes_true(30s, () => tab.is_visible("Pop."))
+  expect registered(tab)[..3] == ["Little Hiccup", "Tamed", "1"] and tab.is_visible(css("#finding"))
+  tab.click("Fetch another cork")
+  expect medals(tab)[0] == "Won, scoring 11" and tab.count(css("#inspection, #finding")) == 0
+}
+
+test "an old register takes a medal from one tab, and a lost cork from another" {
+  set_time_limit(240s)
+  saved = `{"by_volcano":{"The Two Aunts":{"is_tamed":true,"corks_lost":2,"highest":41250}}}`
+  first = open_answered(0)
+  first.store(:local, "cork-engine-records", saved)
+  expect registered(first)[8..11] == ["The Two Aunts", "Tamed", "2"] and medals(first) == no_medals
+  play(first, 60s)
+  first.click("Invite the Society")
+  play(first, 10s)
+  first.type("Pivot", "40")
+  play(first, 90s)
+
+  second = open_volcano()
+  second.type("Rope", "nothing")
+  play(first, 30s)
+  for tab in [first, second] {
+    expect registered(tab)[..3] == ["Little Hiccup", "Tamed", "1"]
+    expect registered(tab)[8..11] == ["The Two Aunts", "Tamed", "2"]
+    expect medals(tab)[..3] == ["Won, scoring 11", "—", "—"]
+  }
+
+  // This is how a tab would save the register if it were running a build from before medals.
+  second.store(:local, "cork-engine-records", saved)
+  second.reload()
+  expect medals(second)[0] == "Won, scoring 11"
+}
+
+test "the better of two scores is kept, even if this tab never heard of the other" {
+  set_time_limit(120s)
+  (other, best) = each((9, 11), (12, 12))
+  tab = open_promising_inspection()
+  saved = `{"best_scores":{"Little Hiccup":` + "{other}" + `}}`
+  tab.store(:local, "cork-engine-medals", saved, is_heard: false)
+  play(tab, 110s)
+  expect tab.has_text(css("#finding"), "a score of 11.")
+  tab.reload()
+  expect medals(tab)[0] == "Won, scoring {best}"
 }
