@@ -1,6 +1,6 @@
 // One way to tame this volcano, for someone who's stuck.
 import ../game
-import ../rules/engine { leverage }
+import ../rules/engine { Edit, leverage }
 import ../rules/parts { Beam }
 
 import widgets/dialog
@@ -19,6 +19,29 @@ pub view Professor(on.close) {
       }
     </ul>
     <p>"No ballast on the cork. There are other ways, but they are not mine."</p>
+    if game.is_tamed {
+      postscript = game.attempt.volcano.postscript
+      <p id="postscript">
+        "P.S. Should the Society call, begin from my answer. As the surge begins, "
+        <strong>{instructions(postscript.at_surge)}</strong>". As it ends, "
+        <strong>{instructions(postscript.after_surge)}</strong>"."
+      </p>
+    }
     <footer><button on.click={on.close()}>"Close"</button></footer>
   </dialog.Dialog>
+}
+
+fn instructions(changes: [Edit]) -> Text {
+  if changes.is_empty() { "change nothing" } else { changes.map(instruction).join(", and ") }
+}
+
+fn instruction(change: Edit) -> Text {
+  match change {
+    :slide(beam, pivot) => "slide {beam.letter}'s pivot to ×{leverage(pivot)}"
+    :cut(beam, trip) => "have {beam.letter} open at {trip} ft"
+    :move(part, :stores) => "send the {part.label.lower_ascii()} to the stores"
+    :move(part, :cork_top) => "stand the {part.label.lower_ascii()} on the cork"
+    :move(part, :inner_end(beam)) | :move(part, :outer_end(beam)) =>
+      "hang the {part.label.lower_ascii()} on {beam.letter} in exchange for what's there"
+  }
 }

@@ -1,6 +1,7 @@
-import ../playing { ledger, open_volcano, rig }
+import ../playing { ledger, open_answered, open_volcano, play, rig }
+import ../rules/volcanoes { volcanoes }
 
-import test_tabs { becomes_true, css, wait }
+import test_tabs { BrowserTab, becomes_true, css, wait }
 
 test "the mountain waits while the Professor's letter is read" with test_tabs {
   tab = open_volcano("III. The Two Aunts")
@@ -37,4 +38,37 @@ test "the letter tames Old Unfaithful for someone who had tried ballast" with te
   if forbids_ballast { tab.type("Ballast on cork", "nothing") }
   tab.click("Hurry")
   expect becomes_true(25s, () => tab.count(css("#stamp")) == 1)
+}
+
+fn postscript(tab: BrowserTab) -> List<Text> {
+  tab.click("Ask the Professor")
+  changes = tab.texts(css("#postscript strong"))
+  tab.click("Close")
+  changes
+}
+
+test "Old Unfaithful's letter gains a postscript as it's tamed, which wins the medal"
+    with test_tabs {
+  set_time_limit(120s)
+  tab = open_answered(3)
+  play(tab, 62.4s)
+  expect postscript(tab) == []
+  play(tab, 200ms)
+  expect postscript(tab) == ["slide B's pivot to ×2.70", "send the bell to the stores"]
+
+  tab.click("Invite the Society")
+  play(tab, 10s)
+  tab.type("Pivot", "27")
+  expect tab.texts(css("output"))[1] == "×2.70"
+  play(tab, 50s)
+  tab.click("Beam A")
+  tab.type("Counterweight", "nothing")
+  play(tab, 60s)
+  expect tab.texts(css(".medalled")) == ["IV"]
+}
+
+test "a postscript puts each change into words, in order" {
+  expect instructions(volcanoes[0].postscript.after_surge) == "change nothing"
+  expect instructions(volcanoes[4].postscript.at_surge)
+    == "hang the whale on C in exchange for what's there, and slide B's pivot to ×2.23"
 }

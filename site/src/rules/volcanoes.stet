@@ -6,6 +6,9 @@ import ./units { Count }
 
 pub data Rigging { rope: Part, weight: Part, pivot: Pivot, trip: Trip }
 
+// What to change in an answer to win the medal: as the surge begins, and as it ends.
+pub data Postscript { at_surge: List<Edit>, after_surge: List<Edit> }
+
 // It asks for `breaths` in a row, each `depth` feet deep. `answer` has a rigging for each beam.
 pub data Volcano {
   key numeral: Text,
@@ -16,6 +19,7 @@ pub data Volcano {
   depth: Count,
   breaths: Count,
   answer: List<Rigging>,
+  postscript: Postscript,
 }
 
 pub fn Volcano.answer_as_edits(self) -> List<Edit> {
@@ -52,6 +56,7 @@ pub const volcanoes: List<Volcano> = [
     depth: 30,
     breaths: 3,
     answer: [Rigging { rope: :bell_rope, weight: :anvil, pivot: 42, trip: 65 }],
+    postscript: Postscript { at_surge: [:slide(:a, 40)], after_surge: [] },
   },
   Volcano {
     numeral: "II",
@@ -62,12 +67,18 @@ pub const volcanoes: List<Volcano> = [
     depth: 35,
     breaths: 3,
     answer: [Rigging { rope: :chain, weight: :elephant, pivot: 30, trip: 65 }],
+    postscript: Postscript { at_surge: [:slide(:a, 33)], after_surge: [] },
   },
   Volcano {
     numeral: "III",
     name: "The Two Aunts",
     character: "Two narrow vents, pursed in disapproval. They do best when they sigh together.",
-    nature: Nature { flow: 170, surge: 175, lull: 40, vents: List.filled(2, Vent { bore: 20, lid_tons: 20 }) },
+    nature: Nature {
+      flow: 170,
+      surge: 175,
+      lull: 40,
+      vents: List.filled(2, Vent { bore: 20, lid_tons: 20 }),
+    },
     supplied: [:hawser, :bell_rope, :anvil, :piano, :bell],
     depth: 40,
     breaths: 3,
@@ -75,6 +86,7 @@ pub const volcanoes: List<Volcano> = [
       Rigging { rope: :hawser, weight: :piano, pivot: 32, trip: 70 },
       Rigging { rope: :bell_rope, weight: :bell, pivot: 28, trip: 70 },
     ],
+    postscript: Postscript { at_surge: [:slide(:a, 25)], after_surge: [:slide(:b, 48)] },
   },
   Volcano {
     numeral: "IV",
@@ -94,12 +106,18 @@ pub const volcanoes: List<Volcano> = [
       Rigging { rope: :rubber, weight: :bell, pivot: 40, trip: 70 },
       Rigging { rope: :chain, weight: :anvil, pivot: 39, trip: 70 },
     ],
+    postscript: Postscript { at_surge: [:slide(:b, 27)], after_surge: [:move(:bell, :stores)] },
   },
   Volcano {
     numeral: "V",
     name: "The Archbishop",
     character: "Inexhaustible hot air under very heavy lids. It must be taught to take its time.",
-    nature: Nature { flow: 400, surge: 150, lull: 30, vents: List.filled(3, Vent { bore: 36, lid_tons: 29 }) },
+    nature: Nature {
+      flow: 400,
+      surge: 150,
+      lull: 30,
+      vents: List.filled(3, Vent { bore: 36, lid_tons: 29 }),
+    },
     supplied: [:chain, :hawser, :bell_rope, :anvil, :piano, :elephant, :whale],
     depth: 40,
     breaths: 4,
@@ -108,12 +126,22 @@ pub const volcanoes: List<Volcano> = [
       Rigging { rope: :bell_rope, weight: :whale, pivot: 34, trip: 70 },
       Rigging { rope: :hawser, weight: :elephant, pivot: 30, trip: 70 },
     ],
+    postscript: Postscript {
+      at_surge: [:move(:whale, :outer_end(:c)), :slide(:b, 31)],
+      after_surge: [:move(:whale, :stores)],
+    },
   },
   Volcano {
     numeral: "VI",
     name: "Her Immensity",
     character: "Four vents, a tide, and all that we own. She breathes very deeply or not at all.",
-    nature: Nature { flow: 300, tide: 20, surge: 150, lull: 40, vents: List.filled(4, Vent { bore: 22, lid_tons: 25 }) },
+    nature: Nature {
+      flow: 300,
+      tide: 20,
+      surge: 150,
+      lull: 40,
+      vents: List.filled(4, Vent { bore: 22, lid_tons: 25 }),
+    },
     supplied: Part.all,
     depth: 50,
     breaths: 5,
@@ -123,5 +151,9 @@ pub const volcanoes: List<Volcano> = [
       Rigging { rope: :bell_rope, weight: :bell, pivot: 30, trip: 70 },
       Rigging { rope: :hawser, weight: :piano, pivot: 28, trip: 70 },
     ],
+    postscript: Postscript {
+      at_surge: [:move(:elephant, :outer_end(:d))],
+      after_surge: [:move(:elephant, :stores)],
+    },
   },
 ]
