@@ -89,6 +89,15 @@ text.letter { fill: white; font-style: normal; font-weight: bold }
 .red-line { stroke: var(--red-ink) }
 .trip-line { stroke: var(--beam); stroke-width: 1.5; stroke-dasharray: 2 8 }
 
+/* The meter */
+#meter { --tone: var(--ink) }
+#meter.flow-above { --tone: var(--red-ink) }
+#meter.flow-below { --tone: var(--blue-ink) }
+#meter :is(path, .figure, .words) { fill: var(--tone); stroke: none }
+#meter .figure { font-size: 37px; font-style: normal; font-weight: bold; font-variant-numeric: lining-nums tabular-nums; text-anchor: end }
+#meter .unit { font-size: 19px; text-anchor: start }
+#meter .words { font-size: 24px }
+
 /* Handling */
 .handle { cursor: grab }
 .handle.carriage { cursor: ew-resize }

@@ -12,6 +12,7 @@ import ./flight { EarlierPages, FlyingCork, distance_flown }
 import ./hand
 import ./ink { Point, translate }
 import ./layout { drawn, page_height, page_width }
+import ./meter { Meter }
 import ./omens { Omens, tremor }
 import ./rock { Rock }
 import ./smoke { Smoke }
@@ -77,6 +78,7 @@ view Works(mountain: Mountain, flown: F64) {
     <Chamber mountain={mountain}/>
     if game.medals.best_score(game.attempt.volcano.name) is some(score) { <Medal score={score}/> }
     <Smoke mountain={mountain}/>
+    <Meter mountain={mountain}/>
     // All that can be grasped comes after the smoke, which would otherwise take the press.
     for beam in game.engine.beams() { <Tag beam={beam}/> }
     if mountain.cork.seating != :gone {
