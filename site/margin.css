@@ -38,8 +38,16 @@ nav button {
 nav button:hover { background: #e2b37466 }
 nav button[aria-current="true"] { color: var(--paper); background: var(--ink) }
 nav button.tamed { border-color: var(--green-ink); box-shadow: 0 0 0 2px var(--paper), 0 0 0 3.5px var(--green-ink) }
-nav .medalled svg { position: absolute; right: -0.7rem; bottom: -0.65rem; width: 1.45rem; height: 1.45rem; fill: var(--red-ink); stroke: var(--ink); stroke-width: 1.5 }
-nav .medalled circle { fill: var(--gold) }
+nav .medalled svg {
+  position: absolute;
+  right: -0.7rem;
+  bottom: -0.65rem;
+  width: 1.45rem;
+  height: 1.45rem;
+  fill: var(--gold);
+  stroke: var(--ink);
+  stroke-width: 1.5;
+}
 
 .margin > footer {
   position: sticky;
