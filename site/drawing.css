@@ -37,6 +37,7 @@ text.heading { font-size: 26px; font-style: normal; font-variant: small-caps; le
 .magma { fill: #d4472a }
 .bubble { fill: #fbd87f; stroke-width: 1.2 }
 .needle { stroke: var(--red-ink); stroke-width: 3 }
+.frock-coat { fill: #3b3550 }
 
 /* The cork */
 .cork { fill: #e2b374 }

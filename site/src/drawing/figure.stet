@@ -11,6 +11,7 @@ import ./chart { Chart, Pen, Tag }
 import ./flight { EarlierPages, FlyingCork, distance_flown }
 import ./hand
 import ./ink { Point, translate }
+import ./inspectors { Inspectors }
 import ./layout { drawn, page_height, page_width }
 import ./meter { Meter }
 import ./omens { Omens, tremor }
@@ -77,6 +78,7 @@ view Works(mountain: Mountain, flown: F64) {
     <Rock/>
     <Chamber mountain={mountain}/>
     if game.medals.best_score(game.attempt.volcano.name) is some(score) { <Medal score={score}/> }
+    if mountain.programme is not none { <Inspectors/> }
     <Smoke mountain={mountain}/>
     <Meter mountain={mountain}/>
     // All that can be grasped comes after the smoke, which would otherwise take the press.

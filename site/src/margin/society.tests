@@ -10,6 +10,8 @@ fn progress(tab: BrowserTab) -> List<Text> { tab.texts(css("#inspection :is(h3, 
 
 fn finding(tab: BrowserTab) -> List<Text> { tab.texts(css("#finding > *")) }
 
+fn has_inspectors(tab: BrowserTab) -> Bool { tab.count(css("#drawing #inspectors")) == 1 }
+
 fn will_keep(tab: BrowserTab) -> Bool { tab.has_text(css("#advice"), "It will keep") }
 
 test "left alone, Little Hiccup goes through the programme, and passes with no medal" {
@@ -17,8 +19,9 @@ test "left alone, Little Hiccup goes through the programme, and passes with no m
   tab = open_answered(0)
   play(tab, 60s)
   before = ledger(tab)
-  expect will_keep(tab)
+  expect will_keep(tab) and not has_inspectors(tab)
   tab.click(invitation)
+  expect has_inspectors(tab)
   expect ledger(tab) == before and not will_keep(tab) and not tab.is_visible(invitation)
   expect progress(tab) == [
     "The notice: ordinary gas",
@@ -43,8 +46,9 @@ test "left alone, Little Hiccup goes through the programme, and passes with no m
     "3, with 2 wanted",
   ]
 
-  expect finding(tab) == [] and not will_keep(tab)
+  expect finding(tab) == [] and not will_keep(tab) and has_inspectors(tab)
   play(tab, 200ms)
+  expect not has_inspectors(tab)
   expect ledger(tab)[0] - before[0] == 2_145_000 and progress(tab) == []
   play(tab, 10s)
   expect will_keep(tab)
@@ -62,6 +66,7 @@ test "The Archbishop is found to have jammed in the lull, and can be inspected a
   expect finding(tab) == [] and progress(tab)[0] == "The lull: 30% gas"
   play(tab, 1s)
   expect finding(tab)[..2] == ["The inspection is failed", "The cork jammed in the lull."]
+  expect not has_inspectors(tab)
   entered = ledger(tab)[0]
   play(tab, 1s)
   expect ledger(tab)[0] - entered == 40_000
