@@ -28,13 +28,27 @@ text.heading { font-size: 26px; font-style: normal; font-variant: small-caps; le
 .brass { fill: #dcb04e }
 .iron { fill: #62636f }
 .tile { fill: #c9694b }
-.leaf { fill: #86a070 }
+.leaf { fill: var(--leaf) }
+
+/* Each mountain's colors */
+.volcano-0 { --rock: #d3e2a9; --stratum: #6b7a2c16; --crag: #b5c48c; --leaf: #6fa257; --magma: #ea7a2c }
+.volcano-1 { --rock: #c6c8cc; --stratum: #2f354818; --crag: #a3a7b1; --leaf: #5d7a62; --magma: #bb3a26 }
+.volcano-2 { --rock: #f2d3d6; --stratum: #a34f7014; --crag: #e3c5cf; --leaf: #a08bbd; --magma: #d9475c }
+.volcano-3 { --rock: #bfdfdc; --stratum: #1f6a8016; --crag: #93bfc0; --leaf: #4f9488; --magma: #e0602f }
+.volcano-4 { --rock: #d6c6e8; --stratum: #55308a16; --crag: #b7a2d2; --leaf: #527a55; --magma: #b8244a }
+.volcano-5 { --rock: #efcb8c; --stratum: #9a40151a; --crag: #d9a869; --leaf: #8a8f45; --magma: #d4472a }
+
+/* The landmarks */
+.crag { fill: var(--crag) }
+.masonry { fill: #efe4cc }
+.crozier { stroke: #b98a1e; stroke-width: 5 }
+.pearls { stroke: var(--clean-paper); stroke-width: 7; stroke-dasharray: 0 9 }
 
 /* The mountain */
-.rock { fill: #e0d3b8; stroke: none }
-.stratum { fill: #6b514612; stroke-width: 1.1; stroke-opacity: 0.45; stroke-dasharray: 90 7 30 5 4 6 }
+.rock { fill: var(--rock); stroke: none }
+.stratum { fill: var(--stratum); stroke-width: 1.1; stroke-opacity: 0.45; stroke-dasharray: 90 7 30 5 4 6 }
 .motes { stroke: #8a3a18; stroke-width: 4; stroke-opacity: 0.6 }
-.magma { fill: #d4472a }
+.magma { fill: var(--magma) }
 .bubble { fill: #fbd87f; stroke-width: 1.2 }
 .needle { stroke: var(--red-ink); stroke-width: 3 }
 .frock-coat { fill: #3b3550 }

@@ -12,6 +12,7 @@ import ./flight { EarlierPages, FlyingCork, distance_flown }
 import ./hand
 import ./ink { Point, translate }
 import ./inspectors { Inspectors }
+import ./landmarks { Landmark }
 import ./layout { drawn, page_height, page_width }
 import ./meter { Meter }
 import ./omens { Omens, tremor }
@@ -42,6 +43,7 @@ view Drawing() {
 
   <svg
     id="drawing"
+    class="volcano-{game.attempt.volcano.rank()}"
     class.out-of-reach={@ascent is not none}
     viewBox="{-page_width / 2.0} 0 {page_width} {page_height}"
     role="img"
@@ -76,6 +78,7 @@ view Works(mountain: Mountain, flown: F64) {
     if game.engine.beam_count == 1 { <Principle/> }
     <Chart/>
     <Rock/>
+    <Landmark rank={game.attempt.volcano.rank()}/>
     <Chamber mountain={mountain}/>
     if game.medals.best_score(game.attempt.volcano.name) is some(score) { <Medal score={score}/> }
     if mountain.programme is not none { <Inspectors/> }

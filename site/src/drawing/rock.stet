@@ -43,8 +43,8 @@ pub view Rock() {
   <path class="bold" fill="url(#grit)" d={outline()}/>
   <path class="faint" d={shading()}/>
   <Fossils/>
-  for i, x in [-592.0, -562.0, -372.0, 560.0, 590.0] key i { <Cottage x={x}/> }
-  for i, x in [-724.0, -680.0, -498.0, -290.0, -268.0, 372.0, 394.0, 498.0, 726.0] key i {
+  for i, x in [-592.0, -562.0, 560.0, 590.0] key i { <Cottage x={x}/> }
+  for i, x in [-724.0, -680.0, -290.0, -268.0, 372.0, 394.0, 498.0, 726.0] key i {
     <Pine x={x}/>
   }
 }
