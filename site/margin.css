@@ -151,6 +151,7 @@ dialog { border: 4px double var(--ink); color: var(--ink); background: var(--cle
 dialog h2:focus { outline: none } /* It has the focus so that a long sheet opens at its top. */
 dialog.register { width: min(48rem, 100vw - 2rem); max-width: none }
 .letter-sheet p { font-style: italic }
+#postscript { margin-top: 0.8rem }
 .letter-sheet b { color: var(--beam) }
 
 /* The remarks take whatever room is left, and the older ones fade off the foot of it. */

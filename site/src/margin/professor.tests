@@ -71,4 +71,5 @@ test "a postscript puts each change into words, in order" {
   expect instructions(volcanoes[0].postscript.after_surge) == "change nothing"
   expect instructions(volcanoes[4].postscript.at_surge)
     == "hang the whale on C in exchange for what's there, and slide B's pivot to ×2.23"
+  expect instructions(volcanoes[5].postscript.at_surge) == "stand the anvil on the cork"
 }

@@ -151,9 +151,6 @@ pub const volcanoes: List<Volcano> = [
       Rigging { rope: :bell_rope, weight: :bell, pivot: 30, trip: 70 },
       Rigging { rope: :hawser, weight: :piano, pivot: 28, trip: 70 },
     ],
-    postscript: Postscript {
-      at_surge: [:move(:elephant, :outer_end(:d))],
-      after_surge: [:move(:elephant, :stores)],
-    },
+    postscript: Postscript { at_surge: [:move(:anvil, :cork_top)], after_surge: [:slide(:b, 64)] },
   },
 ]
