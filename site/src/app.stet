@@ -41,8 +41,13 @@ claim never uses game.register_medal except [game.tick]
 
 // Nothing but a taming, a launch or a medal writes to the register, and nothing but an edit keeps
 // an engine.
-claim never uses Storage.set
-  except [game.register_taming, game.register_launch, game.register_medal, kept.keep]
+claim never uses Storage.set except [
+  game.register_taming,
+  game.register_launch,
+  game.register_medal,
+  kept.keep,
+]
+
 claim never uses kept.keep except [game.keep_engine]
 claim never uses game.keep_engine except [game.apply]
 

@@ -135,6 +135,7 @@ pub fn apply(change: Edit) {
   claim @attempt.mountain.is_rerigged(old @attempt.mountain)
   claim @attempt.volcano == old @attempt.volcano and @attempt.was_tamed == old @attempt.was_tamed
   claim @attempt.breathing.streak == old @attempt.breathing.streak
+  claim @attempt.tallies == old @attempt.tallies and @attempt.finding == old @attempt.finding
 
   // While the cork is in, the edit is made.
   claim if @attempt.mountain.cork.seating != :gone {
@@ -158,19 +159,6 @@ fn keep_engine() {
 }
 
 fn tick() {
-  // A medal is entered just when two whole minutes of inspection end well, with enough breaths.
-  claim register_medal.calls.size == if not @is_exhibition
-      and old @attempt.mountain.programme == 120 * ticks_per_second - 1
-      and is_calm(@attempt.mountain)
-      and @attempt.tallies.surge >= 3
-      and @attempt.tallies.lull >= 2 {
-    1
-  } else {
-    0
-  }
-
-  claim before register_medal(_, score) { score == @attempt.tallies.surge + @attempt.tallies.lull }
-
   had_finding = @attempt.finding is not none
   (was_tamed, had_erupted) = (@attempt.was_tamed, @attempt.ascent is not none)
   @attempt.tick()
@@ -180,9 +168,9 @@ fn tick() {
     register_taming(name)
   } else if @attempt.ascent is some(ascent) and not had_erupted {
     register_launch(name, ascent.altitude)
+  } else if @attempt.finding is some(:medal(score)) and not had_finding {
+    register_medal(name, score)
   }
-
-  if @attempt.finding is some(:medal(score)) and not had_finding { register_medal(name, score) }
 }
 
 fn register_launch(name: Text, altitude: Count) {

@@ -57,7 +57,10 @@ pub type Attempt {
   // Only time changes the gas, the cork or a lid. An invitation has its own claim to that effect.
   claim every pub method except [tick, invite] { @mountain.is_rerigged(old @mountain) }
 
-  // Nothing else touches an inspection's tallies or its finding.
+  // An inspection ends on the volcano that it began on.
+  claim every pub method { @volcano == old @volcano }
+
+  // Nothing but time and an invitation touches an inspection's tallies or its finding.
   claim every pub method except [tick, invite] {
     @tallies == old @tallies and @finding == old @finding
   }
@@ -101,6 +104,8 @@ pub fn Attempt.recorked(self) -> Attempt {
 }
 
 fn begun(take volcano: Volcano, take mountain: Mountain) -> Attempt {
+  proved require mountain.programme is none
+
   Attempt { breathing: Breathing(volcano.depth), forecast: Forecast(mountain), volcano, mountain }
 }
 
@@ -140,7 +145,7 @@ pub fn Attempt.invite(edit self) {
     identical(self, old self)
   }
 
-  claim @breathing == old @breathing and @was_tamed == old @was_tamed and @volcano == old @volcano
+  claim @breathing == old @breathing and @was_tamed == old @was_tamed
 
   if not @is_ready_for_inspection() { return }
   @mountain.begin_programme()
@@ -249,6 +254,7 @@ fn Attempt.next_trial(self) -> Trial {
 pub fn Attempt.is_feeble(self) -> Bool { @trial == :wheezed }
 
 fn Attempt.judge(edit self, is_verdict_due: Bool) {
+  proved require not is_verdict_due or @mountain.programme is none
   claim identical(@mountain, old @mountain) and @breathing == old @breathing
 
   breaths_to_go = max(0, @volcano.breaths - @breathing.streak)

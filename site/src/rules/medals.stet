@@ -24,7 +24,9 @@ pub fn Medals.best_score(self, name: Str) -> Count? { @best_scores.get(name) }
 
 pub fn Medals.note(edit self, name: Str, score: Count) {
   claim @best_score(name) == max(score, (old @best_score(name)) else 0)
-  claim every other: Text { other == name or @best_score(other) == (old self).best_score(other) }
+  claim every other: Text {
+    other == name or @best_score(other) == (old self).best_score(other)
+  }
 
   @best_scores[name] = max(score, @best_score(name) else 0)
 }
