@@ -69,7 +69,9 @@ The ticket left these open, and this is what was decided:
 
 - Each hundredth of a second's gas is rounded down to a whole cubic foot, as a tide's is. So the Aunts' surge is 29,700 a second, and not 29,750.
 - Inviting isn't a touch, so the breath that's under way still counts. A wheeze or a shallow breath doesn't fail an inspection, and takes nothing from a tally.
-- A breath belongs to the spell whose gas was entering as it ended.
+- A breath belongs to the spell whose gas was entering as it ended. The margin calls the 10 s of ordinary gas the interval.
+- The invitation, the countdown and the finding are below the workbench, so that no control moves as they come and go. Inviting scrolls the countdown into view.
+- The meter counts a gallop's bursts, and reads below average while a mountain wakes. In a flight it slides away with the mountain.
 - Medals are saved apart from the rest of the register, so that a tab that's still running the game from before medals can't write over them.
 
 ## The rules that it keeps
@@ -79,7 +81,7 @@ The simulation is in whole numbers. The proofs cover every call that returns, an
 **All the gas stays inside or visibly escapes.**
 - Proved: each tick's inflow is counted, and what has entered always equals what's inside plus what has escaped. None gets past a shut lid or the cork, or leaves by a vent that the mountain doesn't have. All that leaves an opening in a tick is in the jet there, or in a puff born in that tick, and no puff is dropped until it's five seconds old. Once the flight counts as having left the mountain, the mountain doesn't change.
 - Only tested: how much gas enters, and that a jet breaks off into puffs. That the page shows the right figures, and draws a jet at the right one of the four lids, or at the crater. That a puff or a ring is large and opaque enough to see for four seconds, which is watched at one vent. That every vent is still in view when the mountain stops after a launch.
-- Only tested too: that nothing covers the jet under a lid that has popped, or the crater's once the cork has leapt clear. A lid that's barely open stands in front of its jet, and rising smoke passes behind the apparatus and the tags.
+- Only tested too: that nothing covers the jet under a lid that has popped, or the crater's once the cork has leapt clear. A lid that's barely open stands in front of its jet, and rising smoke passes behind the apparatus, the tags and the meter of entering gas.
 
 **Parts move only when something connected moves them.**
 - Proved of the lids: each moves by its own beam's rope, tag, pivot and counterweight. A rope goes taut as far below its tag as it can stretch. A lid rises only while a taut rope joins its beam to the cork, and no higher than the beam's arms allow. A shut lid with a rope opens exactly when the cork is at or above its tag, and an open one with a slack rope falls. So does one whose tag is above the cork in a wheeze, until it's shut or the cork reaches the tag, and only a wheeze starts that. No lid comes down faster than its own weight brings it.
@@ -98,19 +100,32 @@ The simulation is in whole numbers. The proofs cover every call that returns, an
 - Only tested: that every edit is kept and read back, in either of two tabs, and that the check passes what a player can rig and refuses a damaged pivot or tag.
 
 **An engine that "will keep" goes five minutes with no jam, gallop or launch.**
-- Proved: every verdict is what the real mountain would do in the next five minutes, if its engine were left as it now stands. After "It will keep", the cork stays off the bottom and doesn't pass the red line for all of that time. After a warning, a jam or else a gallop or launch does come in that time, and the warning names whichever is first.
-- Proved too: there's a verdict after each counted breath that makes or extends the run, and no new one at any other time. A volcano becomes tamed exactly when a verdict says that it will keep. An edit that changes the engine withdraws the verdict, and neither an edit nor time undoes a taming. A taming is only entered in the register on that verdict, under that volcano's name, and never from the opening screen.
+- Proved: every verdict is what the real mountain would do in the next five minutes, if its engine were left as it now stands and nobody invited the Society. After "It will keep", the cork stays off the bottom and doesn't pass the red line for all of that time. After a warning, a jam or else a gallop or launch does come in that time, and the warning names whichever is first.
+- Proved too: outside an inspection there's a verdict after each counted breath that makes or extends the run, and no new one at any other time. During one there's none at all. A volcano becomes tamed exactly when a verdict says that it will keep. An edit that changes the engine withdraws the verdict, and neither an edit nor time undoes a taming. A taming is only entered in the register on that verdict, under that volcano's name, and never from the opening screen.
 - Only tested: that the margin puts the verdict into the right words. Engines and edits are drawn at random, and what the margin says is compared with what five minutes of waiting brings.
 
 **Giving a verdict changes nothing in the mountain.** It comes from a copy, which is run ahead a little at a time during the breath, so that the page doesn't stall.
 - Proved: the step that runs the copy and gives the verdict leaves the whole mountain as it was, with its gas, pressure, cork and clock.
-- Only tested: that no tick runs the copy on by more than a second.
+- Only tested: that no tick runs the copy on by more than a second, even for the first verdict after an inspection. The copy runs the Society's programme too, so that it's ready by then.
 
 **Every volcano can be tamed with the parts supplied.**
 - Only tested: each is rigged with the Professor's answer before the clock starts, is tamed within 75 seconds with no jam or gallop on the way, and breathes for five more minutes. Each is also tamed with no pause, at one edit a second. Nothing in the simulation is random, so those runs are the same every time.
 - Only tested too: his answer gives the same engine whatever was rigged before. From states of play that are drawn at random, and with no further touch, it tames the volcano within two minutes unless the cork is thrown first.
 
-It's also proved that a breath only counts if it was measured as deep and slow enough, and wasn't marked as assisted or spoiled, and that an edit that changes the engine marks its breath as assisted. Entering a launch adds one lost cork, and no entry takes back a taming, a cork or an altitude. The compiler checks that only a taming or a launch writes to the register. Measuring the breaths and marking them as spoiled, that each taming and launch does get entered, saving the register, the advice and the flight are only tested.
+**A medal is entered exactly when a whole inspection has run with no jam or gallop, and with enough counted breaths.**
+- Proved: an inspection starts just when the Society is invited to a breathing mountain that the register has as tamed, off the opening screen, with none under way. It starts from its first tick with both tallies at nought, and moves on only with the mountain's clock. The tallies are just the counted breaths that end from 10 to 60 s and from 70 to 120 s. The first jam or gallop ends it as failed. Otherwise it ends at 120 s, with the medal just if the tallies are at least three and two, and their sum as its score. No edit changes its time, tallies or finding, and a new attempt has no inspection and no finding.
+- Proved too: a medal is only entered on that finding, with that score and under that volcano's name. Entering one keeps the better of the two scores, and leaves the other volcanoes' alone. The compiler checks that nothing else enters one.
+- Only tested: that each medal that's won does get entered, saved and shown, in either of two tabs. That the margin shows the invitation, the countdown, the tallies and the finding rightly, and names the right spell for a failure.
+- Not covered: browsers have no lock on their storage, so if two windows each saved a medal within a few milliseconds, one could be lost. Saved medals that have been damaged are started afresh, as the rest of the register is.
+
+**The Society changes only how fast gas enters.**
+- Proved: an invitation starts the programme and changes nothing else in the mountain, or in the run. All that's proved above of the gas, the lids and the cork holds for every tick, including those of an inspection and the one that ends it.
+- Only tested: the percentages, that the gas is ordinary afterwards, that the drawing's meter gives the rate, and that a mountain that's never inspected moves as it was recorded to.
+
+**Every medal can be won with the parts supplied.**
+- Only tested: the Professor's postscript wins at least 45 of 50 inspections on each volcano, invited at moments spread over nearly three minutes from the stamp. That's tried with a pause for each change, and with none, at one edit a second.
+
+It's also proved that a breath only counts if it was measured as deep and slow enough, and wasn't marked as assisted or spoiled, and that an edit that changes the engine marks its breath as assisted. Entering a launch adds one lost cork, and no entry takes back a taming, a cork or an altitude. The compiler checks that only a taming, a launch or a medal writes to the register. Measuring the breaths and marking them as spoiled, that each taming and launch does get entered, saving the register, the advice, the flight, and that the landmarks are clear of the smoke and the moving parts are only tested.
 
 ## The code
 
