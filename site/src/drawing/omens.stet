@@ -29,8 +29,8 @@ pub view Omens(mountain: Mountain, flown: F64) {
       for side in [-1, 1] {
         <Cracks side={side} extent={strain(mountain).powi(3).round_to(2)}/>
       }
-      <text class="alarm" x="235" y="668">"JAMMED"</text>
-      <text class="red haloed" x="235" y="696">
+      <text class="alarm" y="802">"JAMMED"</text>
+      <text class="red haloed" y="830">
         "gives at {mountain.cork.breaking_pressure(mountain.ballast()) / ton} tons"
       </text>
     </g>
