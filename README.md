@@ -27,7 +27,7 @@ The drawing always shows how fast gas is entering, and whether that's above or b
 Each counted breath that makes or extends that run ends in a verdict. The volcano is tamed only if the engine, left alone from that moment, would go **five more minutes** with no jam, gallop or launch. That's the limit of "It will keep": trouble that's further off isn't looked for, and it assumes that nobody invites the Society.
 
 - If the engine wouldn't keep, the margin says whether a jam or a gallop comes first, and what to try. Nothing is earned, but the run isn't lost, and the next counted breath is judged afresh.
-- An edit that changes the engine withdraws the verdict until a counted breath has been judged again. So does the end of the run.
+- An edit that changes the engine withdraws the verdict until a counted breath has been judged again, or "Put it back" brings one. So does the end of the run.
 - A taming stays earned, whatever later verdicts say. For the rest of the attempt it has its stamp whenever the mountain is breathing.
 - "On to" shows whenever the register has the volcano as tamed, and there's a next one.
 
@@ -73,6 +73,24 @@ The ticket left these open, and this is what was decided:
 - The invitation, the countdown and the finding are below the workbench, so that no control moves as they come and go. Inviting scrolls the countdown into view.
 - The meter counts a gallop's bursts, and reads below average while a mountain wakes. In a flight it slides away with the mountain.
 - Medals are saved apart from the rest of the register, so that a tab that's still running the game from before medals can't write over them.
+
+## Put it back
+
+"Put it back", beside the workbench's tabs, rigs the last engine of which the margin said "It will keep" on this volcano: every part's place, and every pivot and tag, in one instant.
+
+- It's offered while there's such an engine, the present one differs from it, and the cork is in. That includes during an inspection, but never the opening screen.
+- That engine is remembered through a launch and a new cork. Opening another volcano, or reloading, forgets it.
+- If "In a row" is full and no inspection is under way, a press brings a verdict at once, even while paused. Otherwise verdicts come by the usual rule, as they do if you rig the same engine by hand.
+- In every other way it's an edit like any other. The breath that's under way doesn't count, the run carries on, and the browser keeps the engine.
+- No other control moves as it comes and goes, and it takes no height from the margin.
+
+The ticket left these open, and this is what was decided:
+
+- **The verdict on a press is worked out afresh, so it can be a warning.** The engine was passed for the mountain as it was then. The meddling may have left the cork too high or too low to be saved, or the tide may have moved on, and "It will keep" has to be true whenever it's said.
+- A good verdict on a press tames the volcano, as any other does. That shows after a new cork, whose attempt starts with no stamp.
+- A later warning doesn't make the margin forget the engine. Only another "It will keep" replaces it.
+- A jammed cork is still in, so the button is offered in a jam.
+- A press leaves the same beam on the workbench, and moves the focus to that beam's tab.
 
 ## The rules that it keeps
 
