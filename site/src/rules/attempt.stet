@@ -35,6 +35,9 @@ pub type Attempt {
   // run.
   pub readonly outlook: Outlook? = none,
 
+  // The last engine that was said to keep. It outlasts that verdict, and even the cork.
+  pub readonly approved: Engine? = none,
+
   // These two are about the latest inspection, which has no finding until it's over.
   pub readonly tallies: Tallies = Tallies {},
   pub readonly finding: Finding? = none,
@@ -100,13 +103,13 @@ pub fn Attempt.recorked(self) -> Attempt {
   claim result.volcano == @volcano and result.mountain.nature == @mountain.nature
   claim identical(result.mountain.engine, @mountain.engine)
 
-  begun(@volcano, @mountain.recorked())
+  begun(@volcano, @mountain.recorked(), approved: @approved)
 }
 
-fn begun(take volcano: Volcano, take mountain: Mountain) -> Attempt {
+fn begun(take volcano: Volcano, take mountain: Mountain, take approved: Engine? = none) -> Attempt {
   proved require mountain.programme is none
 
-  Attempt { breathing: Breathing(volcano.depth), forecast: Forecast(mountain), volcano, mountain }
+  Attempt { breathing: Breathing(volcano.depth), forecast: Forecast(mountain), volcano, mountain, approved }
 }
 
 pub fn Attempt.apply(edit self, change: Edit) {
@@ -126,7 +129,21 @@ pub fn Attempt.apply(edit self, change: Edit) {
   if @ascent is not none { return }
   before = copy @mountain.engine
   @mountain.apply(change)
-  if @mountain.engine == before { return }
+  if @mountain.engine != before { @note_edit() }
+}
+
+pub fn Attempt.can_put_back(self) -> Bool {
+  @approved is some(engine) and engine != @mountain.engine and @mountain.cork.seating != :gone
+}
+
+pub fn Attempt.put_back(edit self) {
+  if not @can_put_back() { return }
+  @mountain.rerig(@approved else panic("there's an engine to put back"))
+  @note_edit()
+}
+
+// What was known of the last engine doesn't go for this one.
+fn Attempt.note_edit(edit self) {
   @breathing.assist()
   @trial = :untried
   @outlook = none
@@ -261,7 +278,10 @@ fn Attempt.judge(edit self, is_verdict_due: Bool) {
   if breaths_to_go > 0 { @outlook = none }
   if breaths_to_go == 0 and is_verdict_due {
     @outlook = @forecast.outlook(@mountain)
-    if @outlook == :keeps { @was_tamed = true }
+    if @outlook == :keeps {
+      @was_tamed = true
+      @approved = @mountain.engine
+    }
   } else if breaths_to_go <= 1 and not @breathing.is_assisted {
     @forecast.prepare(@mountain, effort: forecasting_per_tick)
   }

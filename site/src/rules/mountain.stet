@@ -130,6 +130,13 @@ pub fn Mountain.apply(edit self, change: Edit) {
   @engine.apply(change)
 }
 
+// Rigs a whole engine in one instant.
+pub fn Mountain.rerig(edit self, engine: Engine) {
+  require engine.beam_count == @engine.beam_count
+
+  @engine = engine
+}
+
 // The programme is at its start, and nothing else is different.
 pub spec fn Mountain.has_begun_programme(self, earlier: Mountain) -> Bool {
   identical(self, Mountain { ..earlier, programme: 0 })

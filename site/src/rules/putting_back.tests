@@ -1,0 +1,97 @@
+// The last engine that was said to keep, and what comes of putting it back.
+import ./attempt { Attempt }
+import ./engine { Edit }
+import ./inspection { Tallies }
+import ./trials { bound_to_launch, inspected, rigged, run_for, run_to, slow_to_jam, time_when }
+import ./volcanoes { volcanoes }
+
+// The Professor's answer, a minute into the attempt.
+fn answered(rank: Int) -> Attempt {
+  var attempt = rigged(volcanoes[rank], volcanoes[rank].answer_as_edits())
+  run_to(edit attempt, 60)
+  attempt
+}
+
+test "every part, pivot and tag goes back at once, and the mountain never knows the difference" {
+  var untouched = answered(5)
+  var attempt = copy untouched
+  expect not attempt.can_put_back()
+  for change in [
+    Edit.move(:whale, :outer_end(:b)), :move(:chain, :inner_end(:d)), :move(:anvil, :cork_top),
+    :cut(:d, 50), :slide(:c, 60),
+  ] {
+    attempt.apply(change)
+    expect attempt.can_put_back()
+  }
+
+  attempt.put_back()
+  expect attempt.mountain == untouched.mountain and not attempt.can_put_back()
+  run_to(edit attempt, 120)
+  run_to(edit untouched, 120)
+  expect attempt.mountain == untouched.mountain
+}
+
+test "the breath in which it's put back doesn't count, and the run carries on" {
+  var attempt = answered(0)
+  attempt.apply(:slide(:a, 40))
+  _ = time_when(edit attempt, it => not it.breathing.is_assisted)
+  streak = attempt.breathing.streak
+  attempt.put_back()
+  expect attempt.breathing.is_assisted and attempt.breathing.streak == streak >= 3
+  _ = time_when(edit attempt, it => not it.breathing.is_assisted)
+  expect attempt.breathing.streak == streak
+}
+
+test "an engine that's rigged again by hand needs no putting back, and waits for its verdict" {
+  var attempt = answered(0)
+  attempt.apply(:slide(:a, 40))
+  attempt.apply(:slide(:a, 42))
+  before = copy attempt
+  attempt.put_back()
+  expect attempt == before and not attempt.can_put_back() and attempt.outlook is none
+}
+
+test "an engine that was only warned about is never put back" {
+  var attempt = bound_to_launch()
+  run_to(edit attempt, 68)
+  expect attempt.outlook == :jams
+  attempt.apply(:slide(:a, 40))
+  expect not attempt.can_put_back()
+}
+
+test "a later warning doesn't make it forget the engine, and it can be put back in a jam" {
+  var attempt = slow_to_jam()
+  engine = copy attempt.mountain.engine
+  _ = time_when(edit attempt, it => it.mood() == :jammed)
+  attempt.apply(:slide(:a, 40))
+  attempt.put_back()
+  expect attempt.mountain.engine == engine and attempt.mood() == :jammed and attempt.outlook is none
+}
+
+test "it's remembered through a launch, and a new cork is judged by the usual rule" {
+  var attempt = answered(0)
+  engine = copy attempt.mountain.engine
+  attempt.apply(:move(:bell_rope, :stores))
+  _ = time_when(edit attempt, it => it.mood() == :erupted)
+  in_flight = copy attempt
+  attempt.put_back()
+  expect attempt == in_flight and not attempt.can_put_back()
+
+  attempt = attempt.recorked()
+  attempt.put_back()
+  expect attempt.mountain.engine == engine
+  _ = time_when(edit attempt, it => it.outlook is not none or it.was_tamed)
+  expect attempt.mountain.ticks == 4879 and attempt.outlook == :keeps
+}
+
+test "an inspection carries on when it's put back, with no verdict" {
+  var attempt = inspected(volcanoes[0])
+  run_to(edit attempt, 70)
+  attempt.apply(:slide(:a, 40))
+  run_to(edit attempt, 120)
+  attempt.put_back()
+  expect attempt.mountain.engine.setting(:a).pivot == 42 and attempt.outlook is none
+  expect attempt.mountain.programme == 6000 and attempt.tallies == Tallies { surge: 8, lull: 0 }
+  run_for(edit attempt, 60)
+  expect attempt.finding == :medal(11)
+}
