@@ -77,6 +77,37 @@ test "each counted breath of a complete run gets the verdict that waiting would 
   }
 }
 
+test "a press rigs the engine that was last promised, and gets the verdict that waiting would give" (
+  seed: u32,
+) {
+  set_time_limit(120s)
+  var rng = random.new(seed)
+  volcano = volcanoes[rng.below(volcanoes.size)]
+  var attempt = rigged(volcano, volcano.answer_as_edits())
+  run_to(edit attempt, 65)
+  var promised = copy attempt.mountain.engine
+  for _ in 0..3 {
+    meddle(edit attempt, edit rng)
+    for _ in 0..rng.below(30 * ticks_per_second) {
+      attempt.tick()
+      if says_it_will_keep(attempt) { promised = attempt.mountain.engine }
+    }
+
+    if attempt.mood() == :erupted { attempt = attempt.recorked() }
+    expect attempt.can_put_back() == (attempt.mountain.engine != promised)
+    if not attempt.can_put_back() { continue }
+    attempt.put_back()
+    expect attempt.mountain.engine == promised
+    if attempt.breathing.streak < volcano.breaths {
+      expect attempt.outlook is none
+    } else if first_trouble(attempt) is some(trouble) {
+      expect advice(attempt).contains("won't keep: it will {trouble}.")
+    } else {
+      expect says_it_will_keep(attempt)
+    }
+  }
+}
+
 fn advice_at(seconds: Int, take attempt: Attempt) -> Text {
   run_to(edit attempt, seconds)
   advice(attempt)

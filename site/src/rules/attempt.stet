@@ -140,6 +140,9 @@ pub fn Attempt.put_back(edit self) {
   if not @can_put_back() { return }
   @mountain.rerig(@approved else panic("there's an engine to put back"))
   @note_edit()
+
+  // The old verdict can't just be repeated, since the mountain has moved on since then.
+  @judge(is_verdict_due: @mountain.programme is none)
 }
 
 // What was known of the last engine doesn't go for this one.

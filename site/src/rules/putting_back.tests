@@ -95,3 +95,54 @@ test "an inspection carries on when it's put back, with no verdict" {
   run_for(edit attempt, 60)
   expect attempt.finding == :medal(11)
 }
+
+test "with a full run, the verdict comes before the clock moves again" {
+  var attempt = answered(0)
+  attempt.apply(:slide(:a, 40))
+  run_to(edit attempt, 62)
+  expect attempt.outlook is none
+  attempt.put_back()
+  expect attempt.outlook == :keeps and attempt.mountain.ticks == 6200
+}
+
+test "with a run that's a breath short, it waits" {
+  var attempt = answered(0).recorked()
+  _ = time_when(edit attempt, it => it.breathing.streak == 2)
+  attempt.apply(:slide(:a, 40))
+  attempt.put_back()
+  expect attempt.outlook is none and not attempt.was_tamed
+}
+
+test "the verdict is a warning if the engine's jam has since come within five minutes" {
+  var attempt = slow_to_jam()
+  run_to(edit attempt, 85)
+  expect attempt.outlook == :keeps
+  attempt.apply(:slide(:a, 40))
+  attempt.put_back()
+  expect attempt.outlook == :jams
+  expect time_when(edit attempt, it => it.mood() == :jammed) == "384.5"
+}
+
+test "the verdict is a warning if it's put back too late to stop a gallop" {
+  var attempt = answered(0)
+  attempt.apply(:move(:bell_rope, :stores))
+  _ = time_when(edit attempt, it => it.mountain.cork.height > 749_000)
+  attempt.put_back()
+  expect attempt.outlook == :gallops
+  run_for(edit attempt, 1)
+  expect attempt.mood() == :galloping
+}
+
+test "a good verdict on a press tames the volcano for a new cork" {
+  var attempt = answered(3)
+  run_to(edit attempt, 65)
+  attempt = attempt.recorked()
+  for change in [Edit.slide(:a, 36), :slide(:b, 41), :move(:anvil, :stores)] {
+    attempt.apply(change)
+  }
+
+  run_to(edit attempt, 68)
+  expect attempt.outlook == :jams and not attempt.was_tamed
+  attempt.put_back()
+  expect attempt.outlook == :keeps and attempt.was_tamed
+}
