@@ -66,9 +66,36 @@ nav .medalled svg {
 
 /* The workbench */
 .bench, .bench [role="tabpanel"] { display: grid; gap: 0.25rem; margin: 0; padding: 0 }
-.bench [role="tablist"] { margin: 0 0 0.25rem; border-color: #2b243355 }
+.bench [role="tablist"] { flex: 1 0 auto; max-width: 100%; margin: 0; border-color: #2b243355 }
 .bench [role="tab"] span { color: var(--beam); font-weight: bold }
 .bench [role="alert"] { margin: 0; color: var(--red-ink) }
+
+.bench-top {
+  container-type: inline-size;
+  display: flex;
+  align-items: center;
+  gap: 0.4rem;
+  margin-bottom: 0.25rem;
+  outline: none;
+}
+
+/* Four tabs close up to leave room for the button, whether it's there or not. */
+.bench [role="tablist"]:has(> :nth-child(4)) { gap: clamp(0.4rem, (100cqw - 19rem) / 3, 1.25rem) }
+.bench [role="tablist"]:has(> :nth-child(4)) span { font-size: min(1em, 4.8cqw) }
+
+/* It wraps if it has to, and its margins keep it from adding to the row's height. */
+#put-back {
+  flex: 0 1 auto;
+  min-height: 1.9rem;
+  margin-block: -1rem;
+  padding: 0 0.35rem;
+  border: 1px solid;
+  color: var(--green-ink);
+  background-color: var(--clean-paper);
+  font-size: 0.85rem;
+  line-height: 1;
+  white-space: normal;
+}
 
 .control {
   display: grid;

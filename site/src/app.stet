@@ -11,6 +11,7 @@ import ./margin/remarks { Remarks }
 import ./margin/society { Society }
 import ./margin/tools { Tools }
 import ./rules/engine { Engine }
+import ./rules/forecast { Forecast }
 import ./rules/gas { Gas }
 import ./rules/medals { Medals }
 import ./rules/mountain { Mountain }
@@ -24,9 +25,12 @@ claim never uses Gas.new except [game.exhibit, game.visit, game.recork]
 claim never uses game.visit except [Contents, Preface, Condition]
 claim never uses game.recork except [Condition]
 
-// Every edit goes through game.apply, and only the clock moves the mountain on.
+// Every edit goes through game.apply or game.put_back, and only the clock moves the mountain on.
+// A forecast moves just its own copy.
 claim never uses Engine.apply except [game.exhibit, game.apply]
-claim never uses Mountain.tick except [game.exhibit, game.keep_time]
+claim never uses Mountain.rerig except [game.put_back]
+claim never uses game.put_back except [Bench]
+claim never uses Mountain.tick except [game.exhibit, game.keep_time, Forecast.prepare]
 
 // The Society only comes when it's invited from the margin.
 claim never uses Mountain.begin_programme except [game.invite]
@@ -49,7 +53,7 @@ claim never uses Storage.set except [
 ]
 
 claim never uses kept.keep except [game.keep_engine]
-claim never uses game.keep_engine except [game.apply]
+claim never uses game.keep_engine except [game.apply, game.put_back]
 
 // A kept engine is only fetched as a volcano opens, so another tab can't change an attempt.
 claim never uses kept.engine_of except [game.visit]

@@ -45,6 +45,7 @@ pub live has_erupted = @attempt.ascent is not none
 pub live engine = @attempt.mountain.engine
 pub live is_tamed = @records.about(@attempt.volcano.name).is_tamed
 pub live can_invite = not @is_exhibition and @is_tamed and @attempt.is_ready_for_inspection()
+pub live can_put_back = not @is_exhibition and @attempt.can_put_back()
 
 fn exhibit() -> Attempt {
   grandest = volcanoes[volcanoes.size - 1]
@@ -150,6 +151,14 @@ pub fn apply(change: Edit) {
     :move(_, :inner_end(beam)) | :move(_, :outer_end(beam)) => choose(beam)
     :move(_, _) => {}
   }
+}
+
+pub fn put_back() {
+  if not @can_put_back { return }
+  was_tamed = @attempt.was_tamed
+  @attempt.put_back()
+  keep_engine()
+  if @attempt.was_tamed and not was_tamed { register_taming(@attempt.volcano.name) }
 }
 
 fn keep_engine() {

@@ -1,4 +1,4 @@
-import ./playing { ledger, level_of, open_volcano, rig }
+import ./playing { ledger, level_of, open_volcano, rig, rigging }
 
 import random
 import test_tabs { BrowserTab, css, open_tab, wait }
@@ -6,18 +6,6 @@ import test_tabs { BrowserTab, css, open_tab, wait }
 with test_tabs
 
 const bare_beam = "nothing at 80, 55, nothing"
-
-// Each beam's rope, tag, pivot and counterweight, and then the ballast, as the bench gives them.
-fn rigging(tab: BrowserTab) -> List<Text> {
-  var lines = List<Text>()
-  for beam in tab.texts(css("[role=tab]")) {
-    tab.click(beam)
-    (rope, weight) = (tab.value("Rope"), tab.value("Counterweight"))
-    lines.push("{rope} at {tab.value("Opens at")}, {tab.value("Pivot")}, {weight}")
-  }
-
-  lines + [tab.value("Ballast on cork")]
-}
 
 test "Mount Grumble starts afresh with its engine, after another volcano or a reload" {
   set_time_limit(120s)

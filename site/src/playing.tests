@@ -23,6 +23,20 @@ pub fn rig(tab: BrowserTab, rope: Str, trip: Int, pivot: Int, weight: Str = "not
   tab.type("Counterweight", weight)
 }
 
+// Each beam's rope, tag, pivot and counterweight, and then the ballast, as the bench gives them.
+pub fn rigging(tab: BrowserTab) -> List<Text> {
+  var lines = List<Text>()
+  for beam in tab.texts(css("[role=tab]")) {
+    tab.click(beam)
+    (rope, weight) = (tab.value("Rope"), tab.value("Counterweight"))
+    lines.push("{rope} at {tab.value("Opens at")}, {tab.value("Pivot")}, {weight}")
+  }
+
+  lines + [tab.value("Ballast on cork")]
+}
+
+pub fn will_keep(tab: BrowserTab) -> Bool { tab.has_text(css("#advice"), "It will keep") }
+
 // Rigs Old Unfaithful before the clock starts, so that it completes its run and later jams.
 pub fn open_doomed_volcano() -> BrowserTab {
   tab = open_volcano("IV. Old Unfaithful")
@@ -45,9 +59,9 @@ pub fn open_answered(rank: Int) -> BrowserTab {
   volcano = volcanoes[rank]
   tab = open_volcano("{volcano.numeral}. {volcano.name}")
   tab.click("Pause")
-  for i, rigging in volcano.answer {
+  for i, answer in volcano.answer {
     tab.click("Beam {Beam.all[i].letter}")
-    rig(tab, rigging.rope.name, rigging.trip, rigging.pivot, weight: rigging.weight.name)
+    rig(tab, answer.rope.name, answer.trip, answer.pivot, weight: answer.weight.name)
   }
 
   tab

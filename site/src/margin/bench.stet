@@ -8,16 +8,28 @@ import ../rules/engine {
 import ../rules/parts { Beam, Part, Place }
 
 pub view Bench() {
+  // The button is about to go. The tabs are in its row, so nothing has to scroll.
+  fn put_back() {
+    game.put_back()
+    Window.focus_match(".bench [role=tab][aria-selected=true]", 0)
+  }
+
   <section class="bench" aria-label="Workbench">
-    <tabs.Tabs
-      id="beams"
-      aria-label="Beams"
-      items={game.engine.beams()}
-      selected={game.chosen_beam}
-      on.select={game.choose(value)}
-    >
-      view label(beam) { <span class="beam-{beam.name}">"Beam {beam.letter}"</span> }
-    </tabs.Tabs>
+    // This catches the focus if a verdict takes the button from under it.
+    <div class="bench-top" tabindex="-1">
+      <tabs.Tabs
+        id="beams"
+        aria-label="Beams"
+        items={game.engine.beams()}
+        selected={game.chosen_beam}
+        on.select={game.choose(value)}
+      >
+        view label(beam) { <span class="beam-{beam.name}">"Beam {beam.letter}"</span> }
+      </tabs.Tabs>
+      if game.can_put_back {
+        <button id="put-back" on.click={put_back()}>"Put it back"</button>
+      }
+    </div>
     <tabs.Panel id="beams" class="beam-{game.chosen_beam.name}">
       <BeamControls beam={game.chosen_beam} key={game.chosen_beam}/>
     </tabs.Panel>

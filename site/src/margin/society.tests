@@ -1,4 +1,4 @@
-import ../playing { ledger, open_answered, open_inspected, play }
+import ../playing { ledger, open_answered, open_inspected, play, will_keep }
 
 import test_tabs { BrowserTab, css, open_tab, wait }
 
@@ -11,8 +11,6 @@ fn progress(tab: BrowserTab) -> List<Text> { tab.texts(css("#inspection :is(h3, 
 fn finding(tab: BrowserTab) -> List<Text> { tab.texts(css("#finding > *")) }
 
 fn has_inspectors(tab: BrowserTab) -> Bool { tab.count(css("#drawing #inspectors")) == 1 }
-
-fn will_keep(tab: BrowserTab) -> Bool { tab.has_text(css("#advice"), "It will keep") }
 
 test "left alone, Little Hiccup goes through the programme, and passes with no medal" {
   set_time_limit(120s)

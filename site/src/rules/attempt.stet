@@ -109,7 +109,13 @@ pub fn Attempt.recorked(self) -> Attempt {
 fn begun(take volcano: Volcano, take mountain: Mountain, take approved: Engine? = none) -> Attempt {
   proved require mountain.programme is none
 
-  Attempt { breathing: Breathing(volcano.depth), forecast: Forecast(mountain), volcano, mountain, approved }
+  Attempt {
+    breathing: Breathing(volcano.depth),
+    forecast: Forecast(mountain),
+    volcano,
+    mountain,
+    approved,
+  }
 }
 
 pub fn Attempt.apply(edit self, change: Edit) {

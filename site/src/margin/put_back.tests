@@ -1,0 +1,170 @@
+// The "Put it back" button, as a player finds it.
+import ../playing {
+  ledger, open_answered, open_doomed_volcano, open_inspected, play, rigging, will_keep,
+}
+
+import test_tabs { BrowserTab, becomes_true, css, open_tab, wait }
+
+with test_tabs
+
+const button = "Put it back"
+
+fn is_offered(tab: BrowserTab) -> Bool { tab.is_visible(button) }
+
+fn is_stamped(tab: BrowserTab) -> Bool { tab.count(css("#stamp")) == 1 }
+
+fn leverage(tab: BrowserTab) -> Text { tab.texts(css("output[for=pivot]"))[0] }
+
+test "it undoes some meddling, and the gas goes on as if there had been none" {
+  set_time_limit(120s)
+  (tab, untouched) = (open_answered(0), open_answered(0))
+  play(tab, 48s)
+  expect not is_stamped(tab) and not is_offered(tab)
+  play(tab, 12s)
+  expect is_stamped(tab) and will_keep(tab) and not is_offered(tab)
+  before = ledger(tab)
+  tab.type("Pivot", "50")
+  tab.type("Counterweight", "nothing")
+  expect leverage(tab) == "×1.00" and not will_keep(tab) and is_offered(tab)
+
+  tab.click(button)
+  expect leverage(tab) == "×1.38" and tab.value("Counterweight") == "anvil"
+  expect will_keep(tab) and not is_offered(tab) and ledger(tab) == before
+  play(tab, 60s)
+  play(untouched, 120s)
+  expect ledger(tab) == ledger(untouched)
+}
+
+test "one press mends all four of Her Immensity's beams, and a reload keeps just the engine" {
+  set_time_limit(120s)
+  answer: List<Text> = [
+    "chain at 70, 34, whale",
+    "rubber at 70, 38, elephant",
+    "bell_rope at 70, 30, bell",
+    "hawser at 70, 28, piano",
+    "nothing",
+  ]
+
+  tab = open_answered(5)
+  play(tab, 70s)
+  tab.click("Beam A")
+  tab.type("Counterweight", "elephant")
+  tab.type("Rope", "hawser")
+  tab.type("Ballast on cork", "anvil")
+  tab.click("Beam D")
+  tab.type("Opens at", "50")
+  expect rigging(tab) == [
+    "hawser at 70, 34, elephant",
+    "rubber at 70, 38, whale",
+    "bell_rope at 70, 30, bell",
+    "chain at 50, 28, piano",
+    "anvil",
+  ]
+
+  tab.click(button)
+  expect rigging(tab) == answer
+  expect tab.texts(css(".stored:not(.in-use) text:not(.small)")) == ["Anvil"]
+
+  tab.reload()
+  tab.click("VI. Her Immensity")
+  tab.click("Pause")
+  expect rigging(tab) == answer
+  play(tab, 5s)
+  tab.type("Pivot", "40")
+  expect not is_offered(tab)
+}
+
+test "the margin gives its verdict while the clock is paused" {
+  set_time_limit(120s)
+  tab = open_answered(0)
+  play(tab, 60s)
+  tab.type("Pivot", "40")
+  play(tab, 2s)
+  expect not will_keep(tab)
+  tab.click(button)
+  expect leverage(tab) == "×1.38" and will_keep(tab)
+}
+
+test "it's the last engine that was said to keep that comes back, and not the first" {
+  set_time_limit(120s)
+  tab = open_answered(0)
+  play(tab, 60s)
+  tab.type("Pivot", "40")
+  play(tab, 15s)
+  expect not will_keep(tab) and is_offered(tab)
+  play(tab, 1s)
+  expect will_keep(tab) and not is_offered(tab)
+  play(tab, 14s)
+  tab.type("Pivot", "50")
+  tab.click(button)
+  expect leverage(tab) == "×1.50"
+}
+
+test "a press in an inspection brings no verdict, and the medal is still won" {
+  set_time_limit(120s)
+  tab = open_inspected(0)
+  play(tab, 10s)
+  tab.type("Pivot", "40")
+  play(tab, 50s)
+  progress = tab.texts(css("#inspection :is(b, dd)"))
+  expect progress == ["10 s left", "8, with 3 wanted", "0, with 2 wanted"]
+  tab.click(button)
+  expect leverage(tab) == "×1.38" and tab.texts(css("#inspection :is(b, dd)")) == progress
+  expect not tab.has_text(css("#advice"), "keep")
+  play(tab, 60s)
+  expect tab.texts(css("#finding > *"))[..2]
+    == ["The Society's medal!", "8 breaths in the surge and 3 in the lull make a score of 11."]
+}
+
+test "it isn't offered in a flight, and puts the rope back for the next cork" {
+  set_time_limit(120s)
+  tab = open_answered(0)
+  play(tab, 60s)
+  tab.type("Rope", "nothing")
+  expect is_offered(tab)
+  tab.click("Run")
+  expect becomes_true(60s, () => tab.is_visible("Fetch another cork"))
+  expect not is_offered(tab)
+
+  tab.click("Fetch another cork")
+  tab.click("Pause")
+  tab.click(button)
+  expect tab.value("Rope") == "bell_rope" and not will_keep(tab) and not is_stamped(tab)
+  play(tab, 48.6s)
+  expect not will_keep(tab) and not is_stamped(tab)
+  play(tab, 200ms)
+  expect will_keep(tab) and is_stamped(tab)
+}
+
+test "it isn't offered after a warning" {
+  set_time_limit(120s)
+  tab = open_doomed_volcano()
+  expect becomes_true(70s, () => tab.has_text(css("#advice"), "won't keep"))
+  tab.type("Pivot", "45")
+  expect not is_offered(tab)
+}
+
+test "another volcano forgets the engine, and asking for the open one doesn't" {
+  set_time_limit(120s)
+  tab = open_answered(0)
+  play(tab, 60s)
+  tab.type("Pivot", "40")
+  tab.click("I. Little Hiccup")
+  expect is_offered(tab)
+  tab.click("II. Mount Grumble")
+  expect not is_offered(tab)
+  tab.click("I. Little Hiccup")
+  expect leverage(tab) == "×1.50" and not is_offered(tab)
+}
+
+test "the opening screen doesn't offer it, or hand its engine on to Her Immensity" {
+  set_time_limit(120s)
+  tab = open_tab("/")
+  tab.set_frame_rate(5)
+  wait(30s)
+  tab.click("Pause")
+  tab.drag(css("#fitted-whale"), to: css("#stored-whale"))
+  expect tab.count(css("#fitted-whale")) == 0 and not is_offered(tab)
+  tab.click("VI. Her Immensity")
+  expect not is_offered(tab)
+}
