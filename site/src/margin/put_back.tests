@@ -168,3 +168,61 @@ test "the opening screen doesn't offer it, or hand its engine on to Her Immensit
   tab.click("VI. Her Immensity")
   expect not is_offered(tab)
 }
+
+test "Tab reaches it, and the focus stays at the workbench when it's pressed" {
+  set_time_limit(120s)
+  tab = open_answered(2)
+  play(tab, 60s)
+  tab.type("Pivot", "40")
+  tab.press_in("Beam B", "tab")
+  expect tab.is_focused(button)
+  tab.press(each("enter", "space"))
+  expect tab.value("Pivot") == "28" and tab.is_focused("Beam B")
+}
+
+test "the focus stays there too if a verdict takes the button away" {
+  set_time_limit(120s)
+  tab = open_answered(0)
+  play(tab, 60s)
+  tab.type("Pivot", "40")
+  tab.click("Run")
+  tab.focus(button)
+  wait(16s)
+  expect not is_offered(tab) and tab.count(css(".bench :focus")) == 1
+}
+
+test "a choice that's made in a list of parts after a press doesn't undo one from before it" {
+  set_time_limit(120s)
+  tab = open_answered(0)
+  play(tab, 60s)
+  tab.press_in("Ballast on cork", "down")
+  tab.click(button)
+  expect rigging(tab) == ["bell_rope at 65, 42, anvil", "nothing"]
+  tab.press_in("Ballast on cork", "down")
+  expect rigging(tab) == ["bell_rope at 65, 42, nothing", "anvil"]
+}
+
+test "nothing else moves as it comes and goes, and it covers nothing, on any screen" {
+  set_time_limit(120s)
+  tab = open_answered(each(4, 5))
+  play(tab, 63s)
+  tab.click("Invite the Society")
+  others = css(".margin :is(button:not(#put-back), select, input, #inspection)")
+  for (width, height) in [(1400, 860), (1280, 720), (667, 375), (390, 800), (320, 568)] {
+    tab.resize(width, height)
+    tab.focus("Pivot")
+    tab.focus(css("[role=tab][aria-selected=true]"))
+    before = tab.bounding_boxes(others)
+    tab.type("Pivot", "45")
+    expect tab.bounding_boxes(others) == before
+
+    (box, row) = (tab.bounding_box(button), tab.bounding_box(css(".bench-top")))
+    expect row.y <= box.y and box.y + box.height <= row.y + row.height
+    expect box.x + box.width <= row.x + row.width + 0.5
+    expect not tab.bounding_boxes(css("[role=tab]")).any(other => other.overlaps(box))
+    expect not tab.overflows_horizontally(css(".margin"))
+
+    tab.click(button)
+    expect not is_offered(tab) and tab.bounding_boxes(others) == before
+  }
+}

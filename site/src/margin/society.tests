@@ -131,8 +131,13 @@ test "the pen's line, the countdown, the pace and a beam's controls are all in v
   wait(21s)
   tab.click(invitation)
   wait(1s)
+  if each(false, true) {
+    tab.type("Pivot", "45")
+    expect tab.is_visible("Put it back")
+  }
+
   (margin, footer) = (tab.bounding_box(css(".margin")), tab.bounding_box(css(".margin > footer")))
-  boxes = tab.bounding_boxes(css("#inspection, [role=tab], .control"))
+  boxes = tab.bounding_boxes(css("#inspection, [role=tab], .control, #put-back"))
   expect boxes.size >= 9
   for box in boxes { expect margin.y <= box.y and box.y + box.height <= footer.y }
   expect footer.y + footer.height <= F64(height) and tab.bounding_box(css("#trace")).y >= 0.0
