@@ -28,7 +28,8 @@ claim never uses game.recork except [Condition]
 // Every edit goes through game.apply or game.put_back, and only the clock moves the mountain on.
 // A forecast moves just its own copy.
 claim never uses Engine.apply except [game.exhibit, game.apply]
-claim never uses Mountain.rerig except [game.put_back]
+claim never uses Mountain.rerig except [game.rig_approved_engine]
+claim never uses game.rig_approved_engine except [game.put_back]
 claim never uses game.put_back except [Bench]
 claim never uses Mountain.tick except [game.exhibit, game.keep_time, Forecast.prepare]
 
@@ -53,7 +54,7 @@ claim never uses Storage.set except [
 ]
 
 claim never uses kept.keep except [game.keep_engine]
-claim never uses game.keep_engine except [game.apply, game.put_back]
+claim never uses game.keep_engine except [game.apply, game.rig_approved_engine]
 
 // A kept engine is only fetched as a volcano opens, so another tab can't change an attempt.
 claim never uses kept.engine_of except [game.visit]

@@ -66,7 +66,10 @@ pub fn visit(volcano: Volcano) {
   claim if not old @is_exhibition and volcano.numeral == old @attempt.volcano.numeral {
     identical(@attempt, old @attempt)
   } else {
-    not @is_exhibition and @attempt.volcano == volcano and @attempt.is_new()
+    not @is_exhibition
+      and @attempt.volcano == volcano
+      and @attempt.is_new()
+      and @attempt.approved is none
   }
 
   // A volcano opens with exactly its own parts, whatever the browser has saved.
@@ -90,6 +93,7 @@ pub fn recork() {
   // Then there is, and the engine is as it was left.
   claim if old @attempt.ascent is not none { @attempt.is_new() }
   claim identical(@attempt.mountain.engine, old @attempt.mountain.engine)
+  claim identical(@attempt.approved, old @attempt.approved)
   claim @attempt.volcano == old @attempt.volcano
 
   if not @has_erupted { return }
@@ -154,11 +158,31 @@ pub fn apply(change: Edit) {
 }
 
 pub fn put_back() {
-  if not @can_put_back { return }
   was_tamed = @attempt.was_tamed
+  rig_approved_engine()
+  if @attempt.was_tamed and not was_tamed { register_taming(@attempt.volcano.name) }
+}
+
+fn rig_approved_engine() {
+  // It's still the same attempt, on the same mountain, with the same parts.
+  claim @attempt.mountain.is_rerigged(old @attempt.mountain)
+  claim @attempt.mountain.engine.has_parts_of(old @attempt.mountain.engine)
+  claim @attempt.volcano == old @attempt.volcano
+  claim @attempt.tallies == old @attempt.tallies and @attempt.finding == old @attempt.finding
+
+  // The engine goes back just when it may.
+  claim if not @is_exhibition
+      and old @attempt.approved is some(approved)
+      and approved != old @attempt.mountain.engine
+      and old @attempt.mountain.cork.seating != :gone {
+    @attempt.is_put_back(old @attempt)
+  } else {
+    identical(@attempt, old @attempt)
+  }
+
+  if not @can_put_back { return }
   @attempt.put_back()
   keep_engine()
-  if @attempt.was_tamed and not was_tamed { register_taming(@attempt.volcano.name) }
 }
 
 fn keep_engine() {

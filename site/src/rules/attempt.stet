@@ -57,6 +57,13 @@ pub type Attempt {
     is_calm(@mountain) and @outlook is none and @finding is none
   }
 
+  // Putting an engine back can't make a part or lose one.
+  claim if @approved is some(engine) { engine.has_parts_of(@mountain.engine) }
+
+  // The engine that's remembered is the one that's said to keep, or else the last that was.
+  claim if @outlook == :keeps { identical(@approved, some(@mountain.engine)) }
+  claim every pub method { @outlook == :keeps or identical(@approved, old @approved) }
+
   // Only time changes the gas, the cork or a lid. An invitation has its own claim to that effect.
   claim every pub method except [tick, invite] { @mountain.is_rerigged(old @mountain) }
 
@@ -80,7 +87,7 @@ pub spec fn Attempt.is_new(self) -> Bool {
 }
 
 pub fn Attempt.new(take volcano: Volcano, kept: Engine? = none) -> Attempt {
-  claim result.is_new()
+  claim result.is_new() and result.approved is none
   claim result.volcano == volcano and result.mountain.nature == volcano.nature
   claim every part: Part {
     result.mountain.engine.places.has(part) == volcano.supplied.has(part)
@@ -99,7 +106,7 @@ pub fn Attempt.new(take volcano: Volcano, kept: Engine? = none) -> Attempt {
 
 // Another attempt with a new cork, and the engine as it was left.
 pub fn Attempt.recorked(self) -> Attempt {
-  claim result.is_new()
+  claim result.is_new() and identical(result.approved, @approved)
   claim result.volcano == @volcano and result.mountain.nature == @mountain.nature
   claim identical(result.mountain.engine, @mountain.engine)
 
@@ -108,6 +115,7 @@ pub fn Attempt.recorked(self) -> Attempt {
 
 fn begun(take volcano: Volcano, take mountain: Mountain, take approved: Engine? = none) -> Attempt {
   proved require mountain.programme is none
+  proved require if approved is some(engine) { engine.has_parts_of(mountain.engine) }
 
   Attempt {
     breathing: Breathing(volcano.depth),
@@ -133,26 +141,48 @@ pub fn Attempt.apply(edit self, change: Edit) {
     == (old @breathing.is_assisted or @mountain.engine != old @mountain.engine)
 
   if @ascent is not none { return }
-  before = copy @mountain.engine
-  @mountain.apply(change)
-  if @mountain.engine != before { @note_edit() }
+  var edited = copy @mountain
+  edited.apply(change)
+  if edited.engine != @mountain.engine { @adopt(edited) }
 }
 
 pub fn Attempt.can_put_back(self) -> Bool {
   @approved is some(engine) and engine != @mountain.engine and @mountain.cork.seating != :gone
 }
 
+// The remembered engine has been rigged whole. That cost the breath that's under way, and no more.
+pub spec fn Attempt.is_put_back(self, earlier: Attempt) -> Bool {
+  identical(some(@mountain.engine), earlier.approved)
+    and @breathing.is_assisted
+    and @breathing.streak == earlier.breathing.streak
+    and (@outlook is not none)
+      == (@breathing.streak >= @volcano.breaths and @mountain.programme is none)
+    and @was_tamed == (earlier.was_tamed or @outlook == :keeps)
+}
+
 pub fn Attempt.put_back(edit self) {
+  claim if old @can_put_back() { @is_put_back(old self) } else { identical(self, old self) }
+  claim @mountain.engine.has_parts_of(old @mountain.engine)
+
+  // The player is never promised five minutes that this mountain won't have.
+  claim if old @can_put_back() and @outlook is some(outlook) {
+    comes_true(outlook, @mountain, 5 * 60 * ticks_per_second)
+  }
+
   if not @can_put_back() { return }
-  @mountain.rerig(@approved else panic("there's an engine to put back"))
-  @note_edit()
+  var edited = copy @mountain
+  edited.rerig(@approved else panic("there's an engine to put back"))
+  @adopt(edited)
 
   // The old verdict can't just be repeated, since the mountain has moved on since then.
   @judge(is_verdict_due: @mountain.programme is none)
 }
 
-// What was known of the last engine doesn't go for this one.
-fn Attempt.note_edit(edit self) {
+// Takes on an edit. What was known of the last engine doesn't go for this one.
+fn Attempt.adopt(edit self, take edited: Mountain) {
+  proved require edited.is_rerigged(@mountain) and edited.engine.has_parts_of(@mountain.engine)
+
+  @mountain = edited
   @breathing.assist()
   @trial = :untried
   @outlook = none

@@ -61,6 +61,11 @@ pub spec fn Engine.is_bare(self) -> Bool {
     and (every beam: Beam { @setting(beam) == first_setting })
 }
 
+pub spec fn Engine.has_parts_of(self, other: Engine) -> Bool {
+  @beam_count == other.beam_count
+    and every part: Part { @places.has(part) == other.places.has(part) }
+}
+
 // Whether a player could have rigged it, given so many beams and these parts.
 pub fn Engine.could_be_made(self, beam_count: BeamCount, supplied: [Part]) -> Bool {
   @beam_count == beam_count

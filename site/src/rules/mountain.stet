@@ -132,7 +132,9 @@ pub fn Mountain.apply(edit self, change: Edit) {
 
 // Rigs a whole engine in one instant.
 pub fn Mountain.rerig(edit self, engine: Engine) {
-  require engine.beam_count == @engine.beam_count
+  proved require engine.has_parts_of(@engine)
+  claim @is_rerigged(old self) and identical(@engine, engine)
+  claim @pressure() == old @pressure()
 
   @engine = engine
 }
