@@ -91,6 +91,7 @@ The ticket left these open, and this is what was decided:
 - A later warning doesn't make the margin forget the engine. Only another "It will keep" replaces it.
 - A jammed cork is still in, so the button is offered in a jam.
 - A press leaves the same beam on the workbench, and moves the focus to that beam's tab.
+- Her Immensity's four tabs always stand a little closer together, and are smaller on a narrow phone, to leave room for the button.
 
 ## The rules that it keeps
 
@@ -108,8 +109,8 @@ The simulation is in whole numbers. The proofs cover every call that returns, an
 - Only tested: how fast the cork and the lids move, how much a rope drags while it's stretching, how hard a jam holds, when a stall counts as a wheeze, and that beams, ropes and the pen are drawn where they should be.
 
 **Editing never resets the pressure.**
-- Proved: the page's one function for edits, which also saves the engine, changes the rigging and nothing else about the mountain, and keeps the volcano, the run and any taming. While the cork is in, it makes just the edit that it's given, and a supplied part is never refused a place that suits it. No edit makes or loses a part, puts one where it doesn't belong or on a beam that isn't there, or puts two on one hook. Choosing a beam, a pace or a loose sheet leaves the attempt alone. So does asking for the volcano that's open, or for a new cork while the old one is in. Otherwise those start a new attempt, and a new cork keeps the engine.
-- Checked by the compiler, for every handler and task: each edit goes through that function, and only the clock moves the mountain on. New gas is only made for another volcano or a new cork, and neither the workbench nor the drawing can ask for those. The function that builds the opening screen's engine is let off all three.
+- Proved: the page's function for edits by hand, which also saves the engine, changes the rigging and nothing else about the mountain, and keeps the volcano, the run and any taming. While the cork is in, it makes just the edit that it's given, and a supplied part is never refused a place that suits it. No edit makes or loses a part, puts one where it doesn't belong or on a beam that isn't there, or puts two on one hook. Choosing a beam, a pace or a loose sheet leaves the attempt alone. So does asking for the volcano that's open, or for a new cork while the old one is in. Otherwise those start a new attempt, and a new cork keeps the engine.
+- Checked by the compiler, for every handler and task: each edit goes through that function or the one for "Put it back", and only the clock moves the mountain on, though a forecast moves its own copy. New gas is only made for another volcano or a new cork, and neither the workbench nor the drawing can ask for those. The function that builds the opening screen's engine is let off all three.
 - Only tested: that each control and drag asks for the right edit. A new function in game.stet could still replace the attempt with a copy that it had kept, or with the opening screen's, so it would need a claim of its own. A test presses every button below the list of volcanoes, early in an attempt, and would catch one that did that.
 
 **A volcano always opens with exactly its supplied parts, whatever the browser has saved.**
@@ -119,12 +120,18 @@ The simulation is in whole numbers. The proofs cover every call that returns, an
 
 **An engine that "will keep" goes five minutes with no jam, gallop or launch.**
 - Proved: every verdict is what the real mountain would do in the next five minutes, if its engine were left as it now stands and nobody invited the Society. After "It will keep", the cork stays off the bottom and doesn't pass the red line for all of that time. After a warning, a jam or else a gallop or launch does come in that time, and the warning names whichever is first.
-- Proved too: outside an inspection there's a verdict after each counted breath that makes or extends the run, and no new one at any other time. During one there's none at all. A volcano becomes tamed exactly when a verdict says that it will keep. An edit that changes the engine withdraws the verdict, and neither an edit nor time undoes a taming. A taming is only entered in the register on that verdict, under that volcano's name, and never from the opening screen.
+- Proved too: outside an inspection there's a verdict after each counted breath that makes or extends the run, and no new one at any other time, but for a press of "Put it back". During one there's none at all. A volcano becomes tamed exactly when a verdict says that it will keep. An edit by hand that changes the engine withdraws the verdict, and neither an edit nor time undoes a taming. A taming is only entered in the register on that verdict, under that volcano's name, and never from the opening screen.
 - Only tested: that the margin puts the verdict into the right words. Engines and edits are drawn at random, and what the margin says is compared with what five minutes of waiting brings.
 
-**Giving a verdict changes nothing in the mountain.** It comes from a copy, which is run ahead a little at a time during the breath, so that the page doesn't stall.
+**Giving a verdict changes nothing in the mountain.** It comes from a copy, which is run ahead a little at a time during the breath, so that the page doesn't stall. A press of "Put it back" can't wait for that, and runs all five minutes at once. On Her Immensity that was timed at 25 to 55 ms.
 - Proved: the step that runs the copy and gives the verdict leaves the whole mountain as it was, with its gas, pressure, cork and clock.
 - Only tested: that no tick runs the copy on by more than a second, even for the first verdict after an inspection. The copy runs the Society's programme too, so that it's ready by then.
+
+**"Put it back" rigs exactly the last engine that was said to keep, and changes nothing else in the mountain.**
+- Proved: the engine that's remembered is the one that the last good verdict was given on. A new cork keeps it, and a volcano that has just been opened has none. A press rigs that very engine, just when it differs from the present one, the cork is in and it isn't the opening screen. Otherwise the attempt doesn't change.
+- Proved too: no part is made or lost, and the gas, the cork, the lids, the clock, the run and any inspection are as they were. The breath is marked as assisted. There's a verdict after the press just if the run is full and no inspection is under way, and it's as true of the next five minutes as any other.
+- Only tested: that the button shows just when a press would do something, that the engine is saved, that a reload forgets the remembered one, and where the focus goes. That no other control moves is tried on five sizes of screen, in one font.
+- Not covered: that a taming which a press brings is entered in the register. It was entered already, when that engine was first said to keep.
 
 **Every volcano can be tamed with the parts supplied.**
 - Only tested: each is rigged with the Professor's answer before the clock starts, is tamed within 75 seconds with no jam or gallop on the way, and breathes for five more minutes. Each is also tamed with no pause, at one edit a second. Nothing in the simulation is random, so those runs are the same every time.
