@@ -130,8 +130,7 @@ The simulation is in whole numbers. The proofs cover every call that returns, an
 **"Put it back" rigs exactly the last engine that was said to keep, and changes nothing else in the mountain.**
 - Proved: the engine that's remembered is the one that the last good verdict was given on. A new cork keeps it, and a volcano that has just been opened has none. A press rigs that very engine, just when it differs from the present one, the cork is in and it isn't the opening screen. Otherwise the attempt doesn't change.
 - Proved too: no part is made or lost, and the gas, the cork, the lids, the clock, the run and any inspection are as they were. The breath is marked as assisted. There's a verdict after the press just if the run is full and no inspection is under way, and it's as true of the next five minutes as any other.
-- Only tested: that the button shows just when a press would do something, that the engine is saved, that a reload forgets the remembered one, and where the focus goes. That no other control moves is tried on five sizes of screen, in one font.
-- Not covered: that a taming which a press brings is entered in the register. It was entered already, when that engine was first said to keep.
+- Only tested: that the button shows just when a press would do something, that the engine is saved, that a taming which a press brings is entered in the register, that a reload forgets the remembered one, and where the focus goes. That no other control moves is tried on five sizes of screen, in one font.
 
 **Every volcano can be tamed with the parts supplied.**
 - Only tested: each is rigged with the Professor's answer before the clock starts, is tamed within 75 seconds with no jam or gallop on the way, and breathes for five more minutes. Each is also tamed with no pause, at one edit a second. Nothing in the simulation is random, so those runs are the same every time.

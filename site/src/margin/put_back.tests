@@ -1,6 +1,6 @@
 // The "Put it back" button, as a player finds it.
 import ../playing {
-  ledger, open_answered, open_doomed_volcano, open_inspected, play, rigging, will_keep,
+  ledger, open_answered, open_doomed_volcano, open_inspected, play, rig, rigging, will_keep,
 }
 
 import test_tabs { BrowserTab, becomes_true, css, open_tab, wait }
@@ -134,6 +134,31 @@ test "it isn't offered in a flight, and puts the rope back for the next cork" {
   expect not will_keep(tab) and not is_stamped(tab)
   play(tab, 200ms)
   expect will_keep(tab) and is_stamped(tab)
+}
+
+test "a press that tames the volcano for a new cork stamps it, and enters it in the register" {
+  set_time_limit(120s)
+  tab = open_answered(3)
+  play(tab, 65s)
+  for beam in ["Beam A", "Beam B"] {
+    tab.click(beam)
+    tab.type("Rope", "nothing")
+  }
+
+  tab.click("Run")
+  expect becomes_true(60s, () => tab.is_visible("Fetch another cork"))
+  tab.click("Fetch another cork")
+  tab.click("Pause")
+  rig(tab, "chain", trip: 70, pivot: 41)
+  tab.click("Beam A")
+  rig(tab, "rubber", trip: 70, pivot: 36, weight: "bell")
+  play(tab, 68s)
+  tab.store(:local, "cork-engine-records", none)
+  expect tab.has_text(css("#advice"), "won't keep") and not is_stamped(tab)
+  expect tab.texts(css("nav .tamed")) == []
+
+  tab.click(button)
+  expect will_keep(tab) and is_stamped(tab) and tab.texts(css("nav .tamed")) == ["IV"]
 }
 
 test "it isn't offered after a warning" {
