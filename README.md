@@ -95,7 +95,13 @@ The ticket left these open, and this is what was decided:
 
 ## The rules that it keeps
 
-The simulation is in whole numbers. The proofs cover every call that returns, and don't cover overflow, which would stop the clock and not give a wrong figure. Those about the page's own state rest on Stet's experimental model of a page. No proof says what's drawn.
+The proofs share these limits:
+
+- No proof says what's drawn.
+- They cover each step, such as a tick, an edit or putting an engine back. That the page's clock and controls take the right step, and no other, is only tested, apart from what the compiler checks below.
+- That a taming, a launch or a medal reaches the browser's storage with the right figures, and leaves the rest of the register there, is only tested.
+- They don't rule out a panic, such as an overflow of the simulation's whole numbers. That would stop the clock, and not give a wrong figure.
+- Those about the page's own state rest on Stet's experimental model of a page.
 
 **All the gas stays inside or visibly escapes.**
 - Proved: each tick's inflow is counted, and what has entered always equals what's inside plus what has escaped. None gets past a shut lid or the cork, or leaves by a vent that the mountain doesn't have. All that leaves an opening in a tick is in the jet there, or in a puff born in that tick, and no puff is dropped until it's five seconds old. Once the flight counts as having left the mountain, the mountain doesn't change.
@@ -111,16 +117,16 @@ The simulation is in whole numbers. The proofs cover every call that returns, an
 **Editing never resets the pressure.**
 - Proved: the page's function for edits by hand, which also saves the engine, changes the rigging and nothing else about the mountain, and keeps the volcano, the run and any taming. While the cork is in, it makes just the edit that it's given, and a supplied part is never refused a place that suits it. No edit makes or loses a part, puts one where it doesn't belong or on a beam that isn't there, or puts two on one hook. Choosing a beam, a pace or a loose sheet leaves the attempt alone. So does asking for the volcano that's open, or for a new cork while the old one is in. Otherwise those start a new attempt, and a new cork keeps the engine.
 - Checked by the compiler, for every handler and task: each edit goes through that function or the one for "Put it back", and only the clock moves the mountain on, though a forecast moves its own copy. New gas is only made for another volcano or a new cork, and neither the workbench nor the drawing can ask for those. The function that builds the opening screen's engine is let off all three.
-- Only tested: that each control and drag asks for the right edit. A new function in game.stet could still replace the attempt with a copy that it had kept, or with the opening screen's, so it would need a claim of its own. A test presses every button below the list of volcanoes, early in an attempt, and would catch one that did that.
+- Only tested: that each control and drag asks for the right edit, and that none turns the gas back by swapping in an earlier copy of the attempt. A test presses every button below the list of volcanoes, early in an attempt. A new function in game.stet would need a claim of its own.
 
 **A volcano always opens with exactly its supplied parts, whatever the browser has saved.**
 - Proved: it opens on a new attempt with just those parts. Given a kept engine that passes the check against its parts, beams and controls, the attempt has that very engine. Otherwise it's bare.
 - Checked by the compiler: only an edit keeps an engine, and only opening a volcano fetches one. It's proved that none is kept from the opening screen, and that keeping one writes to no key but that volcano's.
 - Only tested: that every edit is kept and read back, in either of two tabs, and that the check passes what a player can rig and refuses a damaged pivot or tag.
 
-**An engine that "will keep" goes five minutes with no jam, gallop or launch.**
+**An engine that "will keep" goes five minutes with no jam, gallop or launch.** It may still pant or wheeze in that time.
 - Proved: every verdict is what the real mountain would do in the next five minutes, if its engine were left as it now stands and nobody invited the Society. After "It will keep", the cork stays off the bottom and doesn't pass the red line for all of that time. After a warning, a jam or else a gallop or launch does come in that time, and the warning names whichever is first.
-- Proved too: outside an inspection there's a verdict after each counted breath that makes or extends the run, and no new one at any other time, but for a press of "Put it back". During one there's none at all. A volcano becomes tamed exactly when a verdict says that it will keep. An edit by hand that changes the engine withdraws the verdict, and neither an edit nor time undoes a taming. A taming is only entered in the register on that verdict, under that volcano's name, and never from the opening screen.
+- Proved too: outside an inspection there's a verdict after each counted breath that makes or extends the run, and no new one at any other time, but for a press of "Put it back". During one there's none at all. A volcano becomes tamed exactly when a verdict says that it will keep. An edit by hand that changes the engine withdraws the verdict, and neither an edit nor time undoes a taming. The page only sends a taming to the register on that verdict, and never from the opening screen.
 - Only tested: that the margin puts the verdict into the right words. Engines and edits are drawn at random, and what the margin says is compared with what five minutes of waiting brings.
 
 **Giving a verdict changes nothing in the mountain.** It comes from a copy, which is run ahead a little at a time during the breath, so that the page doesn't stall. A press of "Put it back" can't wait for that, and runs all five minutes at once. On Her Immensity that was timed at 25 to 55 ms.
@@ -128,9 +134,10 @@ The simulation is in whole numbers. The proofs cover every call that returns, an
 - Only tested: that no tick runs the copy on by more than a second, even for the first verdict after an inspection. The copy runs the Society's programme too, so that it's ready by then.
 
 **"Put it back" rigs exactly the last engine that was said to keep, and changes nothing else in the mountain.**
-- Proved: the engine that's remembered is the one that the last good verdict was given on. A new cork keeps it, and a volcano that has just been opened has none. A press rigs that very engine, just when it differs from the present one, the cork is in and it isn't the opening screen. Otherwise the attempt doesn't change.
-- Proved too: no part is made or lost, and the gas, the cork, the lids, the clock, the run and any inspection are as they were. The breath is marked as assisted. There's a verdict after the press just if the run is full and no inspection is under way, and it's as true of the next five minutes as any other.
-- Only tested: that the button shows just when a press would do something, that the engine is saved, that a taming which a press brings is entered in the register, that a reload forgets the remembered one, and where the focus goes. That no other control moves is tried on five sizes of screen, in one font.
+- Proved: the engine that's remembered is the one that the last good verdict was given on. A new cork keeps it, and a volcano that has just been opened has none. Putting it back rigs that very engine, provided that it differs from the present one, the cork is in and it isn't the opening screen. Otherwise the attempt doesn't change.
+- Proved too: no part is made or lost, and the gas, the cork, the lids, the clock, the run and any inspection are as they were. The breath is marked as touched. A verdict follows if the run is full and no inspection is under way, and not otherwise. It's as true of the next five minutes as any other, so it can be a warning.
+- Only tested: that a press of the button does all that and nothing more, and that it only shows when it would do something. Also that the engine is saved, that a reload forgets the remembered one, and where the focus goes.
+- That no other control moves is only tested while the mountain breathes, on five sizes of screen and in one font. On a narrow phone they can move in a wheeze (see REVIEWS.md).
 
 **Every volcano can be tamed with the parts supplied.**
 - Only tested: each is rigged with the Professor's answer before the clock starts, is tamed within 75 seconds with no jam or gallop on the way, and breathes for five more minutes. Each is also tamed with no pause, at one edit a second. Nothing in the simulation is random, so those runs are the same every time.
@@ -138,8 +145,8 @@ The simulation is in whole numbers. The proofs cover every call that returns, an
 
 **A medal is entered exactly when a whole inspection has run with no jam or gallop, and with enough counted breaths.**
 - Proved: an inspection starts just when the Society is invited to a breathing mountain that the register has as tamed, off the opening screen, with none under way. It starts from its first tick with both tallies at nought, and moves on only with the mountain's clock. The tallies are just the counted breaths that end from 10 to 60 s and from 70 to 120 s. The first jam or gallop ends it as failed. Otherwise it ends at 120 s, with the medal just if the tallies are at least three and two, and their sum as its score. No edit changes its time, tallies or finding, and a new attempt has no inspection and no finding.
-- Proved too: a medal is only entered on that finding, with that score and under that volcano's name. Entering one keeps the better of the two scores, and leaves the other volcanoes' alone. The compiler checks that nothing else enters one.
-- Only tested: that each medal that's won does get entered, saved and shown, in either of two tabs. That the margin shows the invitation, the countdown, the tallies and the finding rightly, and names the right spell for a failure.
+- Proved too: the page only sends a medal to the register on that finding. Entering one keeps the better of the two scores, and leaves the other volcanoes' alone. The compiler checks that nothing else enters one.
+- Only tested: when a mountain counts as breathing. That each medal that's won is entered with its score, saved and shown, in either of two tabs. That the margin shows the invitation, the countdown, the tallies and the finding rightly, and names the right spell for a failure.
 - Not covered: browsers have no lock on their storage, so if two windows each saved a medal within a few milliseconds, one could be lost. Saved medals that have been damaged are started afresh, as the rest of the register is.
 
 **The Society changes only how fast gas enters.**
@@ -149,7 +156,16 @@ The simulation is in whole numbers. The proofs cover every call that returns, an
 **Every medal can be won with the parts supplied.**
 - Only tested: the Professor's postscript wins at least 45 of 50 inspections on each volcano, invited at moments spread over nearly three minutes from the stamp. That's tried with a pause for each change, and with none, at one edit a second.
 
-It's also proved that a breath only counts if it was measured as deep and slow enough, and wasn't marked as assisted or spoiled, and that an edit that changes the engine marks its breath as assisted. Entering a launch adds one lost cork, and no entry takes back a taming, a cork or an altitude. The compiler checks that only a taming, a launch or a medal writes to the register. Measuring the breaths and marking them as spoiled, that each taming and launch does get entered, saving the register, the advice, the flight, and that the landmarks are clear of the smoke and the moving parts are only tested.
+**A breath only counts if it's deep, slow and untouched.**
+- Proved: an edit that changes the engine marks the breath as touched. A breath doesn't count if it ends marked as touched or spoiled, or was measured as under five seconds or less than the wanted depth.
+- Only tested: that a touch stays marked until the breath ends, and that a jam, a gallop or a wheeze spoils it. That breaths are measured rightly, against that volcano's own depth, and that a good one does count.
+
+**No entry in the register undoes an earlier one.**
+- Proved: a launch adds one lost cork, and no entry takes back a taming, a cork or an altitude.
+- Checked by the compiler: only a taming, a launch or a medal writes to the register.
+- Only tested: that each taming and launch does get entered.
+
+The advice, the flight, and that the landmarks are clear of the smoke and the moving parts are only tested.
 
 ## The code
 
