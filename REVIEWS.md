@@ -1,5 +1,44 @@
 # Reviews
 
+## 2027-01-08, a second look (80f7bee)
+
+This one looked at the drawing, the dragging, the advice and the flight. It found two bugs that a player could mind, and a slight one. No panic, lost part or lost gas was found. Times are the mountain's own, and engines are rigged before the clock starts.
+
+### Bug 1: on a phone held sideways, the drawing jumps twice a breath, and moves a tag that's being held
+
+- **Input:** a touch screen of 780 by 360. On VI, rig the Professor's answer and let it run. At 70 s put a finger on tag A. Keep it there for half a second, and then move it one pixel sideways.
+- **Right answer:** the tag stays at 70 ft, since the finger went neither up nor down. SPEC.md has the player make changes "while everything moves", and says "Parts move only when something connected moves them".
+- **What it did:** the tag went to 90 ft, and that engine was saved. Held for five seconds from 70.5 s, it went to 45 ft, and the mountain wheezed. The gas caption goes from one line to two and back as "inside" passes 100,000, and each time the whole drawing jumps by 10 px. With no touch at all, it jumped 77 times between 52 and 345 s.
+- **Where:** on all six volcanoes at that size, and on VI with the real clock too. It takes a narrow band of widths, which moves up as the figures grow: about 760 px in VI's first minute, 780 px until its sixth, and 795 px after that. A desktop window 600 px high has the same bands. It didn't happen on seven upright screens, or sideways at 667, 800, 812, 844 or 915 px, in seven minutes each. That's with Liberation Serif, and another font would move the bands.
+
+### Bug 2: when the tags are too low, the margin only gives advice that can't work
+
+- **Input:** on I, tie on the bell rope and hang the anvil. The margin says to drag the tag "below the red line", so drag it to 30 ft. Then do whatever the margin says.
+- **Right answer:** it says to raise the tag, since nothing else can tame the volcano. With the tag at 25 or 30 ft, every pivot was tried with the anvil in each of its places, for five minutes each. None tamed it, and the deepest breath was 29 ft, where 30 is wanted. README.md says of a feeble engine that "The margin says what to change".
+- **What it did:** from ×0.82 to ×1.22 it said "Slide a pivot toward the cork", and from ×1.33 to ×1.70 it said "Slide a pivot away from the cork". In none of those 246 engines did it say to raise the tag. It only ever spoke of the tag in a gallop, to say "Lower the tags".
+- **Where:** the same goes for every engine on II at 35 ft or lower. On IV at 45 ft and VI at 50 ft, which is mid-chart, none of 1,500 drawn engines each was tamed in three minutes, or told to raise its tags.
+
+### Bug 3, slight: an inspection's finding can move the workbench
+
+- **Input:** at 1400 by 860, or on a phone of 390 by 800, rig V with the Professor's answer. Invite the Society at 60 s, scroll the margin to its foot, and wait for the jam at 140 s.
+- **Right answer:** README.md says that no control moves as the countdown and the finding come and go.
+- **What it did:** the pivot's slider dropped by 9 px, and went back seven seconds later. It stays still if the margin isn't scrolled by hand.
+
+### For the owner to decide
+
+1. **Scrolling the margin on a phone can edit the engine.** At 390 by 844, a swipe straight down that began on the pivot's slider scrolled the margin, and also moved the pivot from ×1.38 to ×0.75, which was saved. Any slider does that in Chromium, but these lie across the part of the screen that has to be scrolled. Before the first "It will keep", there's no "Put it back".
+2. **A screen reader can't follow the Professor's pivots.** His letter says ×1.38, and the slider's spoken value for that is 42, which rises as the × figure falls.
+3. **In a dark high-contrast mode, the drawing's ink is nearly black on black.** The cords from the beams to the lids, and the names of the parts in the stores, can hardly be seen.
+
+### What was tried, and held
+
+- **Random play on the built page.** There were 1,680 drags, runs of keys and waits, on all six volcanoes, by mouse and by touch, some with reduced motion. The caption always added up and never went back. The drawing, the stores, the workbench and the saved engine always agreed. Each of 51 launches had the same altitude on its certificate and in the margin, and the register had at least that.
+- **The pointer.** Escape in a drag, a canceled touch, two mouse buttons at once, a drop on the margin, picking each of four ropes through a breath, and a double click on "Begin with" on nine screens.
+- **The advice.** In 12,000 drawn engines with no ballast, it never blamed the ballast, and never said "Wait a moment" for over 20 s.
+- **The rest.** Eight hours of the mountain's time on the opening screen, with no growth in memory to speak of. Dark mode. Going from one kept engine to another. A taming with the storage full, of which the page does warn.
+
+Only Chromium was tried, and no real phone or screen reader. The last review's bug and questions are still open.
+
 ## 2027-01-08, after "Put it back" (d6ee82c)
 
 One small bug, in the layout. No panic, false verdict or lost part was found. Times are the mountain's own, and each case starts with the Professor's answer, rigged before the clock starts.
