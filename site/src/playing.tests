@@ -2,7 +2,7 @@
 import ./rules/parts { Beam }
 import ./rules/volcanoes { volcanoes }
 
-import test_tabs { BrowserTab, css, open_tab, wait }
+import test_tabs { BrowserTab, css, open_blank_tab, open_tab, wait }
 
 pub fn open_volcano(title: Str = "I. Little Hiccup") -> BrowserTab {
   tab = open_tab("/")
@@ -56,15 +56,30 @@ pub fn level_of(tab: BrowserTab, selector: Str) -> F64 {
 
 // Opens a volcano, paused, and rigs the Professor's answer before its clock starts.
 pub fn open_answered(rank: Int) -> BrowserTab {
+  tab = open_tab("/")
+  rig_answer(tab, rank)
+  tab
+}
+
+// The same, on a touch screen of this size.
+pub fn open_answered_on_phone(rank: Int, width: Int, height: Int) -> BrowserTab {
+  tab = open_blank_tab()
+  tab.add_touch_screen()
+  tab.resize(width, height)
+  tab.visit("/")
+  rig_answer(tab, rank)
+  tab
+}
+
+fn rig_answer(tab: BrowserTab, rank: Int) {
   volcano = volcanoes[rank]
-  tab = open_volcano("{volcano.numeral}. {volcano.name}")
+  tab.set_frame_rate(5)
+  tab.click("{volcano.numeral}. {volcano.name}")
   tab.click("Pause")
   for i, answer in volcano.answer {
     tab.click("Beam {Beam.all[i].letter}")
     rig(tab, answer.rope.name, answer.trip, answer.pivot, weight: answer.weight.name)
   }
-
-  tab
 }
 
 // Runs a paused mountain for just this long, and pauses it again.
