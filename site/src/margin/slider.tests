@@ -1,6 +1,7 @@
 // The workbench's sliders, under a finger.
 import ../playing { open_answered_on_phone, play, will_keep }
 
+import random
 import test_tabs { BrowserTab, css }
 
 with test_tabs
@@ -63,4 +64,69 @@ test "a swipe up or down from a slider scrolls the margin, and a sideways drag m
 
   stroke(tab, "Pivot", pivot_knob, [(200.0, 0.0)])
   expect settings(tab) == ["65 ft", "×0.54"] and saved_engine(tab) != saved
+}
+
+// It finds the controls by Tab, so that it also tries any that are added later.
+test "no swipe that's mostly up or down makes an edit, from anywhere on any control" {
+  set_time_limit(240s)
+  var rng = random.new(each(1, 2))
+  tab = open_tamed()
+  saved = saved_engine(tab)
+  controls = tab.count(css(".bench :is(input, select)"))
+  for round in 0..controls * 6 {
+    // A swipe may be too short to scroll, be nearly diagonal, or begin with a little hook.
+    length = [8.0, 14.0, 40.0, 80.0][rng.below(4)]
+    swipe = (length * (rng.float() * 1.8 - 0.9), if rng.below(2) == 0 { length } else { -length })
+    hook = (F64(rng.below(25) - 12), 0.0)
+    is_hooked = length > 20.0 and rng.below(3) == 0
+    steps: List<(F64, F64)> = if is_hooked { [hook, (0.0, swipe.1)] } else { [swipe] }
+
+    tab.focus("Rope")
+    for _ in 0..round % controls { tab.press("tab") }
+    stroke(tab, css(".bench :is(input, select):focus"), 0.02 + rng.float() * 0.96, steps)
+    expect is_unedited(tab)
+    if rng.below(4) == 0 { tab.cancel_touch() } else { tab.finger_up() }
+    tab.press("escape")
+    expect is_unedited(tab) and saved_engine(tab) == saved
+  }
+}
+
+test "nor does the wheel, over a slider that has the focus" {
+  set_time_limit(120s)
+  tab = open_tamed()
+  for slider in ["Opens at", "Pivot"] {
+    tab.focus(slider)
+    for down in [60.0, -60.0] { tab.scroll_by(slider, 0.0, down) }
+    expect is_unedited(tab)
+  }
+}
+
+test "after a swipe, the keyboard and the mouse still set a slider" {
+  set_time_limit(120s)
+  tab = open_answered_on_phone(0, 390, 844)
+  tab.focus("Ballast on cork")
+  stroke(tab, "Pivot", pivot_knob, [(0.0, each(-80.0, -8.0))])
+  if each(false, true) { tab.cancel_touch() } else { tab.finger_up() }
+
+  tab.press_in("Pivot", "right")
+  expect tab.value("Pivot") == "43"
+  box = tab.bounding_box("Pivot")
+  tab.point_at("Pivot", 1.0, box.height / 2.0)
+  tab.pointer_down()
+  expect tab.value("Pivot") == "25"
+  tab.point_at("Pivot", box.width - 1.0, box.height * 4.0)
+  expect tab.value("Pivot") == "65"
+}
+
+test "so does a tap, even one that wobbles" {
+  set_time_limit(120s)
+  tab = open_answered_on_phone(0, 390, 844)
+  tab.focus("Ballast on cork")
+  stroke(tab, "Pivot", 0.8, [(0.0, -80.0)])
+  tab.finger_up()
+  tab.tap("Pivot")
+  expect settings(tab) == ["65 ft", "×1.22"]
+  stroke(tab, "Opens at", 0.02, [(1.0, 3.0)])
+  tab.finger_up()
+  expect settings(tab) == ["25 ft", "×1.22"]
 }
