@@ -18,6 +18,8 @@ It's written in Stet, whose pages are experimental, and has only been tried in C
 
 The margin has ordinary controls for all of these, for a keyboard or a phone. It also has Pause and Hurry, a Professor who knows an answer, and a register that your browser keeps. Until the focus leaves a list of parts, each choice there replaces the last, so a part that you only pass over goes back where it was.
 
+A finger can scroll the margin from anywhere, even a slider. A slider waits until the finger has gone 15 px: if that's more across than up or down, it follows the finger from then on, and otherwise it doesn't move. A tap sets it as the finger lifts, unless the tap stops a margin that's still gliding.
+
 Above the red line the mountain gallops. At the bottom the cork jams, and each jam in a row is harder than the last. There are six volcanoes to tame, and each asks for a run of a few deep, slow breaths.
 
 If the cork stands still for two seconds over an open lid, the mountain wheezes, and each lid whose tag is above the cork starts to sink under its own weight, stretching its rope. It sinks until it's shut, or the cork reaches its tag, and so the pressure builds to a fresh pop. A sound engine breathes from there. A feeble one stalls again, and is said to wheeze from one stall to the next. If it can't even bring the cork below a tag, that lid stays open until the rigging is changed. The margin says what to change, but it doesn't blame an engine for a wheeze that's left over from before the last edit. "The last one" reads "stalled" from a stall until the next measured breath, jam or gallop.
@@ -119,6 +121,9 @@ The proofs share these limits:
 - Checked by the compiler, for every handler and task: each edit goes through that function or the one for "Put it back", and only the clock moves the mountain on, though a forecast moves its own copy. New gas is only made for another volcano or a new cork, and neither the workbench nor the drawing can ask for those. The function that builds the opening screen's engine is let off all three.
 - Only tested: that each control and drag asks for the right edit, and that none turns the gas back by swapping in an earlier copy of the attempt. A test presses every button below the list of volcanoes, early in an attempt. A new function in game.stet would need a claim of its own.
 
+**Scrolling never changes the engine.**
+- Only tested: swipes of many lengths and slants, from anywhere on each slider and list, a second finger, and the wheel. A tap that stops a gliding margin was only tried by hand, and it relies on how Chromium reports that tap.
+
 **A volcano always opens with exactly its supplied parts, whatever the browser has saved.**
 - Proved: it opens on a new attempt with just those parts. Given a kept engine that passes the check against its parts, beams and controls, the attempt has that very engine. Otherwise it's bare.
 - Checked by the compiler: only an edit keeps an engine, and only opening a volcano fetches one. It's proved that none is kept from the opening screen, and that keeping one writes to no key but that volcano's.
@@ -175,5 +180,6 @@ It uses Stet's look, tabs, dialog, tooltips, icons and data_table. These parts w
 
 - **sortable** reorders lists, and here parts are dropped on moving points of an SVG.
 - **zoomable** pans by dragging, which would fight with dragging the parts. A phone has the margin's controls.
+- **range_slider** has two thumbs, and these sliders have one.
 - **toasts** would cover the margin, which already carries the news.
 - **menus** and **shortcuts** weren't needed, since plain selects and buttons reach everything.

@@ -6,6 +6,7 @@ import ../rules/engine {
   Edit, Engine, farthest_pivot, highest_trip, leverage, lowest_trip, nearest_pivot, trip_step,
 }
 import ../rules/parts { Beam, Part, Place }
+import ./slider { Slider }
 
 pub view Bench() {
   // The button is about to go. The tabs are in its row, so nothing has to scroll.
@@ -46,26 +47,24 @@ view BeamControls(beam: Beam) {
   <PartChoice label="Rope" place={:inner_end(beam)}/>
   <div class="control">
     <label for="trip">"Opens at"</label>
-    <input
+    <Slider
       id="trip"
-      type="range"
       min={lowest_trip}
       max={highest_trip}
       step={trip_step}
-      value={@setting.trip}
-      on.input={game.apply(:cut(beam, value))}
+      setting={@setting.trip}
+      on.slide={game.apply(:cut(beam, value))}
     />
     <output for="trip">"{@setting.trip} ft"</output>
   </div>
   <div class="control">
     <label for="pivot">"Pivot"</label>
-    <input
+    <Slider
       id="pivot"
-      type="range"
       min={nearest_pivot}
       max={farthest_pivot}
-      value={@setting.pivot}
-      on.input={game.apply(:slide(beam, value))}
+      setting={@setting.pivot}
+      on.slide={game.apply(:slide(beam, value))}
     />
     <output for="pivot">"×{leverage(@setting.pivot)}"</output>
   </div>

@@ -28,7 +28,8 @@ fn is_unedited(tab: BrowserTab) -> Bool {
     and not tab.is_visible("Put it back")
 }
 
-// Puts a finger on a slider, and moves it by each of these steps in turn, without lifting it.
+// Puts a finger on a slider, and moves it by each of these steps in turn, without lifting it. It
+// stops at the screen's right edge.
 fn stroke(tab: BrowserTab, slider: Str, along: F64, steps: [(F64, F64)]) {
   box = tab.bounding_box(slider)
   tab.finger_down(slider, box.width * along, box.height / 2.0)
@@ -37,7 +38,7 @@ fn stroke(tab: BrowserTab, slider: Str, along: F64, steps: [(F64, F64)]) {
   (landed, margin) = (tab.bounding_box(slider), tab.bounding_box(css(".margin")))
   var x = landed.x + box.width * along - margin.x, y = landed.y + box.height / 2.0 - margin.y
   for (across, down) in steps {
-    x += across
+    x = min(x + across, margin.width - 1.0)
     y += down
     tab.finger_move(css(".margin"), x, y)
   }
@@ -62,7 +63,7 @@ test "a swipe up or down from a slider scrolls the margin, and a sideways drag m
     expect is_unedited(tab) and saved_engine(tab) == saved
   }
 
-  stroke(tab, "Pivot", pivot_knob, [(200.0, 0.0)])
+  stroke(tab, "Pivot", pivot_knob, [(130.0, 0.0)])
   expect settings(tab) == ["65 ft", "×0.54"] and saved_engine(tab) != saved
 }
 
@@ -89,6 +90,17 @@ test "no swipe that's mostly up or down makes an edit, from anywhere on any cont
     tab.press("escape")
     expect is_unedited(tab) and saved_engine(tab) == saved
   }
+}
+
+test "nor does a second finger that lands on a slider while the first is scrolling" {
+  set_time_limit(120s)
+  tab = open_tamed()
+  tab.focus("Ballast on cork")
+  stroke(tab, css("label[for=pivot]"), 0.5, [(0.0, -40.0)])
+  tab.finger_down("Pivot", 5.0, 5.0, finger: 2)
+  tab.finger_up(finger: 2)
+  tab.finger_up()
+  expect is_unedited(tab)
 }
 
 test "nor does the wheel, over a slider that has the focus" {
@@ -129,4 +141,14 @@ test "so does a tap, even one that wobbles" {
   stroke(tab, "Opens at", 0.02, [(1.0, 3.0)])
   tab.finger_up()
   expect settings(tab) == ["25 ft", "×1.22"]
+}
+
+test "a drag that comes back to the old setting leaves it there, wherever it landed" {
+  set_time_limit(120s)
+  tab = open_answered_on_phone(0, 390, 844)
+  tab.focus("Ballast on cork")
+  width = tab.bounding_box("Opens at").width
+  stroke(tab, "Opens at", trip_knob + 17.0 / width, [(-17.0, 0.0)])
+  tab.finger_up()
+  expect settings(tab) == ["65 ft", "×1.38"]
 }
