@@ -1,4 +1,4 @@
-import ../playing { open_doomed_volcano, open_volcano, rig }
+import ../playing { open_answered, open_doomed_volcano, open_volcano, play, rig }
 import ../rules/parts { Part }
 import ../rules/trials { run_to, time_when, with_pivots_at }
 import ../rules/volcanoes { volcanoes }
@@ -126,4 +126,45 @@ test "a breath that's lost to a gallop isn't said to have stalled" {
   for rope in [Part.hawser, Part.bell_rope] { attempt.apply(:move(rope, :stores)) }
   _ = time_when(edit attempt, it => it.mood() == :galloping)
   expect last_breath(attempt.breathing) == "none yet"
+}
+
+const raise_the_tags = "The tags are too low. Raise them to just under the red line."
+
+fn advice_on(tab: BrowserTab) -> Text { tab.texts(css("#advice"))[0] }
+
+test "a tag that's too low is pointed out at once, and still in a wheeze or a jam" {
+  set_time_limit(120s)
+  (pivot, time, state) = each((55, 60s, "The mountain wheezes"), (45, 15s, "The cork has jammed"))
+  tab = open_volcano()
+  tab.click("Pause")
+  rig(tab, "bell_rope", trip: 35, pivot: pivot, weight: "anvil")
+  expect advice_on(tab) == "Watch the pen. When it reaches a tag, that lid flies open."
+  tab.type("Opens at", "30")
+  expect advice_on(tab) == raise_the_tags
+  play(tab, time)
+  expect tab.is_visible(state) and advice_on(tab) == raise_the_tags
+}
+
+test "one tag that's high enough will do, provided that its beam has a rope" {
+  tab = open_answered(5)
+  for beam in ["Beam A", "Beam B", "Beam C", "Beam D"] {
+    tab.click(beam)
+    tab.type("Opens at", "50")
+  }
+
+  expect advice_on(tab) == raise_the_tags
+  tab.type("Opens at", "55")
+  expect advice_on(tab) != raise_the_tags
+  tab.type("Rope", "nothing")
+  expect advice_on(tab) == raise_the_tags
+}
+
+test "in a gallop, tags that are too low are neither lowered nor raised" {
+  tab = open_volcano()
+  tab.click("Pause")
+  play(tab, 19s)
+  tab.type("Rope", "bell_rope")
+  tab.type("Opens at", "30")
+  expect tab.is_visible("The mountain gallops!")
+  expect advice_on(tab) == "Slide a pivot toward the cork."
 }
