@@ -167,3 +167,42 @@ test "the Professor's answer isn't blamed for a wheeze that it inherits" (seed: 
 test "nor is it blamed if it's rigged in a feeble pop, or stalls just below its tags" {
   expect not blames_professor(each(1_814_369_129, 2_241_037_413))
 }
+
+// The cork turns back at about its highest working tag, and can't sink further than the bottom.
+fn has_room_for_a_breath(attempt: Attempt) -> Bool? {
+  engine = attempt.mountain.engine
+  var highest: Int? = none
+  for _, place in engine.places {
+    if place is :inner_end(beam) { highest = max(highest else 0, engine.setting(beam).trip) }
+  }
+
+  (try highest) > attempt.volcano.depth
+}
+
+test "the tags are called too low just when they leave no room for a breath, in any mood" (
+  seed: u32,
+) {
+  set_time_limit(120s)
+  var rng = random.new(seed)
+  volcano = volcanoes[rng.below(volcanoes.size)]
+  var attempt = rigged(volcano, drawn_edits(volcano, edit rng))
+  for _ in 0..6 {
+    for beam in attempt.mountain.engine.beams() {
+      attempt.apply(:cut(beam, volcano.depth + trip_step * (rng.below(3) - 1)))
+    }
+
+    for _ in 0..=rng.below(30) {
+      words = advice(attempt)
+      is_low = has_room_for_a_breath(attempt) == false
+      if not is_low or attempt.outlook is not none or attempt.mood() == :erupted {
+        expect not words.contains("too low")
+      } else if attempt.mood() == :galloping {
+        expect words == "Slide a pivot toward the cork."
+      } else {
+        expect words == "The tags are too low. Raise them to just under the red line."
+      }
+
+      run_for(edit attempt, 1)
+    }
+  }
+}
