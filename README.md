@@ -24,6 +24,8 @@ Above the red line the mountain gallops. At the bottom the cork jams, and each j
 
 If the cork stands still for two seconds over an open lid, the mountain wheezes, and each lid whose tag is above the cork starts to sink under its own weight, stretching its rope. It sinks until it's shut, or the cork reaches its tag, and so the pressure builds to a fresh pop. A sound engine breathes from there. A feeble one stalls again, and is said to wheeze from one stall to the next. If it can't even bring the cork below a tag, that lid stays open until the rigging is changed. The margin says what to change, but it doesn't blame an engine for a wheeze that's left over from before the last edit. "The last one" reads "stalled" from a stall until the next measured breath, jam or gallop.
 
+The tags are too low when some beam has a rope, and no roped beam's tag is above the depth of that volcano's full breath. The margin then says so at once, in place of its other advice, and says to raise them to just under the red line. A verdict and a flight keep their words, and in a gallop it only says to slide a pivot toward the cork. Slightly higher tags may still be too low, and the margin doesn't say so.
+
 The drawing always shows how fast gas is entering, and whether that's above or below the mountain's average, which is its usual flow at mid-tide once it's awake. Each mountain has its own colours and a landmark.
 
 Each counted breath that makes or extends that run ends in a verdict. The volcano is tamed only if the engine, left alone from that moment, would go **five more minutes** with no jam, gallop or launch. That's the limit of "It will keep": trouble that's further off isn't looked for, and it assumes that nobody invites the Society.

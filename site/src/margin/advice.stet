@@ -8,6 +8,12 @@ import ../rules/parts { Beam }
 pub fn advice(attempt: Attempt) -> Text {
   engine = attempt.mountain.engine
   if attempt.outlook is some(outlook) { return verdict(outlook, engine) }
+  if attempt.mood() != :erupted and are_tags_too_low(engine, attempt.volcano.depth) {
+    // In a gallop, a higher tag would only let less gas out.
+    if attempt.mood() == :galloping { return "Slide a pivot toward the cork." }
+    return "The tags are too low. Raise them to just under the red line."
+  }
+
   if attempt.mood() is not :erupted | :jammed and oversight(engine) is some(text) { return text }
 
   match attempt.mood() {
@@ -51,6 +57,12 @@ fn verdict(outlook: Outlook, engine: Engine) -> Text {
 
 fn has_room_above_tags(engine: Engine) -> Bool {
   roped_beams(engine).all(beam => engine.setting(beam).trip + trip_step < gallop_line)
+}
+
+// The cork turns back soon after its highest tag, so it has no room to sink by a full breath.
+fn are_tags_too_low(engine: Engine, depth: Int) -> Bool {
+  roped = roped_beams(engine)
+  not roped.is_empty() and roped.all(beam => engine.setting(beam).trip <= depth)
 }
 
 fn roped_beams(engine: Engine) -> List<Beam> {

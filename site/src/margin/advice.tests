@@ -1,4 +1,4 @@
-import ../rules/engine { farthest_pivot, nearest_pivot }
+import ../rules/engine { Edit, farthest_pivot, nearest_pivot }
 import ../rules/parts { Place }
 import ../rules/trials {
   bound_to_launch, drawn_edits, old_unfaithful, rigged, run_for, run_to, soon_to_gallop,
@@ -135,12 +135,13 @@ test "a feeble engine wheezes on for five minutes, and all that time the margin 
 
 test "the margin doesn't wait for a lid that the cork is holding open from above its tag" {
   var attempt = with_pivots_at(65, volcanoes[4])
-  for beam in [Beam.a, Beam.b, Beam.c] { attempt.apply(:cut(beam, 25)) }
+  (trip, words) = each((25, "The tags are too low"), (70, "Put the tags level"))
+  for change in [Edit.cut(:a, 25), :cut(:b, 25), :cut(:c, trip)] { attempt.apply(change) }
   run_to(edit attempt, 60)
   attempt.apply(:slide(:a, 64))
   run_for(edit attempt, 30)
   expect attempt.mood() == :wheezing and not attempt.mountain.has_lid_ajar()
-  expect advice(attempt).contains("Slide a pivot toward the cork")
+  expect attempt.is_feeble() and advice(attempt).contains(words)
 }
 
 // Rigs the Professor's answer in mid-game, and tells whether the margin then blames it for a

@@ -58,7 +58,7 @@ test "venting late is called a gallop" {
 test "a jam gives at the pressure that's written beside it" {
   set_time_limit(120s)
   tab = open_volcano()
-  rig(tab, "bell_rope", trip: 25, pivot: 30)
+  rig(tab, "bell_rope", trip: 35, pivot: 30)
   expect comes_to(tab, "Vented too eagerly")
   expect tab.is_visible("gives at 100 tons")
   expect becomes_true(30s, () => tab.texts(css("#pressure")) is ["98 tons"] | ["99 tons"])
@@ -68,7 +68,7 @@ test "a jam gives at the pressure that's written beside it" {
 
 test "with two beams, it points out an idle one, and then uneven tags" {
   tab = open_volcano("III. The Two Aunts")
-  rig(tab, "hawser", trip: 40, pivot: 40)
+  rig(tab, "hawser", trip: 45, pivot: 40)
   expect comes_to(tab, "Beam B is idle")
   tab.click("Beam B")
   tab.type("Rope", "bell_rope")
