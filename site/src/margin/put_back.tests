@@ -100,6 +100,30 @@ test "it's the last engine that was said to keep that comes back, and not the fi
   expect leverage(tab) == "×1.50"
 }
 
+test "an engine that will wheeze is warned of, and doesn't replace the one that will keep" {
+  set_time_limit(120s)
+  tab = open_answered(5)
+  play(tab, 65s)
+  tab.click("Beam A")
+  tab.type("Counterweight", "elephant")
+  play(tab, 10s)
+  expect tab.has_text(css("#advice"), "won't keep: it will wheeze.")
+  expect tab.count(css(".condition.doomed")) == 1
+  expect tab.texts(css(".condition dd"))[2] == "5 of 5" and is_offered(tab)
+  play(tab, 13s)
+  expect tab.is_visible("The mountain breathes")
+  play(tab, 1s)
+  expect tab.is_visible("The mountain wheezes")
+
+  play(tab, 11s)
+  tab.click(button)
+  expect rigging(tab)[..2] == ["chain at 70, 34, whale", "rubber at 70, 38, elephant"]
+  play(tab, 44s)
+  expect not will_keep(tab)
+  play(tab, 1s)
+  expect will_keep(tab)
+}
+
 test "a press in an inspection brings no verdict, and the medal is still won" {
   set_time_limit(120s)
   tab = open_inspected(0)
