@@ -19,6 +19,7 @@ fn first_trouble(take attempt: Attempt) -> Str? {
       :jammed => return "jam"
       :galloping => return "gallop"
       :erupted => return "launch"
+      :wheezing => return "wheeze"
       else => {}
     }
   }

@@ -238,11 +238,12 @@ pub fn Attempt.tick(edit self) {
     comes_true(outlook, @mountain, 5 * 60 * ticks_per_second)
   }
 
-  // While a promise has time to run, the player sees no jam, gallop or launch.
+  // While a promise has time to run, the player sees no jam, gallop, launch or wheeze.
   claim every left in 1..=keeping_time {
     if comes_true(:keeps, old @mountain, left) {
       comes_true(:keeps, @mountain, left - 1)
         and @mood() is not :jammed | :galloping | :erupted
+        and (@mood() != :wheezing or old @mood() == :wheezing)
         and 0 < @mountain.cork.height <= gallop_line * foot
     }
   }
