@@ -28,9 +28,9 @@ The tags are too low when some beam has a rope, and no roped beam's tag is above
 
 The drawing always shows how fast gas is entering, and whether that's above or below the mountain's average, which is its usual flow at mid-tide once it's awake. Each mountain has its own colours and a landmark.
 
-Each counted breath that makes or extends that run ends in a verdict. The volcano is tamed only if the engine, left alone from that moment, would go **five more minutes** with no jam, gallop or launch. That's the limit of "It will keep": trouble that's further off isn't looked for, and it assumes that nobody invites the Society.
+Each counted breath that makes or extends that run ends in a verdict. The volcano is tamed only if the engine, left alone from that moment, would go **five more minutes** with no jam, gallop, launch or wheeze. It may still pant. That's the limit of "It will keep": trouble that's further off isn't looked for, and it assumes that nobody invites the Society.
 
-- If the engine wouldn't keep, the margin says whether a jam or a gallop comes first, and what to try. Nothing is earned, but the run isn't lost, and the next counted breath is judged afresh.
+- If the engine wouldn't keep, the margin says whether a jam, a gallop or a wheeze comes first, and what to try. Nothing is earned, but neither the run nor the engine for "Put it back" is lost, and the next counted breath is judged afresh.
 - An edit that changes the engine withdraws the verdict until a counted breath has been judged again, or "Put it back" brings one. So does the end of the run.
 - A taming stays earned, whatever later verdicts say. For the rest of the attempt it has its stamp whenever the mountain is breathing.
 - "On to" shows whenever the register has the volcano as tamed, and there's a next one.
@@ -131,10 +131,10 @@ The proofs share these limits:
 - Checked by the compiler: only an edit keeps an engine, and only opening a volcano fetches one. It's proved that none is kept from the opening screen, and that keeping one writes to no key but that volcano's.
 - Only tested: that every edit is kept and read back, in either of two tabs, and that the check passes what a player can rig and refuses a damaged pivot or tag.
 
-**An engine that "will keep" goes five minutes with no jam, gallop or launch.** It may still pant or wheeze in that time.
-- Proved: every verdict is what the real mountain would do in the next five minutes, if its engine were left as it now stands and nobody invited the Society. After "It will keep", the cork stays off the bottom and doesn't pass the red line for all of that time. After a warning, a jam or else a gallop or launch does come in that time, and the warning names whichever is first.
+**An engine that "will keep" goes five minutes with no jam, gallop, launch or wheeze.** It may still pant in that time.
+- Proved: every verdict is what the real mountain would do in the next five minutes, if its engine were left as it now stands and nobody invited the Society. After "It will keep", the cork stays off the bottom and doesn't pass the red line for all of that time. It's never said in a wheeze, and none begins in that time. After a warning, a jam, a wheeze, or else a gallop or launch does come in that time, and the warning names whichever is first.
 - Proved too: outside an inspection there's a verdict after each counted breath that makes or extends the run, and no new one at any other time, but for a press of "Put it back". During one there's none at all. A volcano becomes tamed exactly when a verdict says that it will keep. An edit by hand that changes the engine withdraws the verdict, and neither an edit nor time undoes a taming. The page only sends a taming to the register on that verdict, and never from the opening screen.
-- Only tested: that the margin puts the verdict into the right words. Engines and edits are drawn at random, and what the margin says is compared with what five minutes of waiting brings.
+- Only tested: when a stall counts as a wheeze, and that the margin puts the verdict into the right words. Engines and edits are drawn at random, and what the margin says is compared with what five minutes of waiting brings.
 
 **Giving a verdict changes nothing in the mountain.** It comes from a copy, which is run ahead a little at a time during the breath, so that the page doesn't stall. A press of "Put it back" can't wait for that, and runs all five minutes at once. On Her Immensity that was timed at 25 to 55 ms.
 - Proved: the step that runs the copy and gives the verdict leaves the whole mountain as it was, with its gas, pressure, cork and clock.

@@ -52,6 +52,7 @@ fn verdict(outlook: Outlook, engine: Engine) -> Text {
       "{warning} it will jam. Raise the tags a little, or slide a pivot away from the cork."
     :jams => "{warning} it will jam. Slide a pivot a little away from the cork."
     :gallops => "{warning} it will gallop. Lower the tags, or slide a pivot toward the cork."
+    :wheezes => "{warning} it will wheeze. Exchange two counterweights, or hang a different one."
   }
 }
 

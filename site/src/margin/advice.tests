@@ -2,7 +2,7 @@ import ../rules/engine { Edit, farthest_pivot, nearest_pivot }
 import ../rules/parts { Place }
 import ../rules/trials {
   bound_to_launch, drawn_edits, old_unfaithful, rigged, run_for, run_to, soon_to_gallop,
-  soon_to_jam, with_pivots_at,
+  soon_to_jam, soon_to_wheeze, with_pivots_at,
 }
 import ../rules/units { ticks_per_second }
 import ../rules/volcanoes { volcanoes }
@@ -118,6 +118,7 @@ test "a warning says what to try, and doesn't send a tag up to the red line" {
   expect advice_at(65, soon_to_jam()).contains("it will jam. Raise the tags a little")
   expect advice_at(68, bound_to_launch()).contains("it will jam. Slide a pivot a little away")
   expect advice_at(70, soon_to_gallop()).contains("it will gallop. Lower the tags")
+  expect advice_at(75, soon_to_wheeze()).contains("it will wheeze. Exchange two counterweights")
 }
 
 test "a feeble engine wheezes on for five minutes, and all that time the margin says what to change" {

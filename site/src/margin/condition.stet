@@ -17,7 +17,7 @@ table headline(mood: Mood) -> Str {
 
 pub view Condition() {
   live mood = game.attempt.mood()
-  live is_doomed = game.attempt.outlook is some(:jams | :gallops)
+  live is_doomed = game.attempt.outlook is some(outlook) and outlook != :keeps
 
   <section class="condition mood-{@mood.name}" class.doomed={@is_doomed} aria-label="Condition">
     <div role="status">

@@ -169,6 +169,9 @@ pub fn Attempt.put_back(edit self) {
     comes_true(outlook, @mountain, 5 * 60 * ticks_per_second)
   }
 
+  // Nor is a promise made in a wheeze.
+  claim if old @can_put_back() and @outlook == :keeps { @mood() != :wheezing }
+
   if not @can_put_back() { return }
   var edited = copy @mountain
   edited.rerig(@approved else panic("there's an engine to put back"))
@@ -238,7 +241,9 @@ pub fn Attempt.tick(edit self) {
     comes_true(outlook, @mountain, 5 * 60 * ticks_per_second)
   }
 
-  // While a promise has time to run, the player sees no jam, gallop, launch or wheeze.
+  // No promise is made in a wheeze. While one has time to run, the player sees no jam, gallop or
+  // launch, and no wheeze begins.
+  claim if ends_judged_breath(old self, self) and @outlook == :keeps { @mood() != :wheezing }
   claim every left in 1..=keeping_time {
     if comes_true(:keeps, old @mountain, left) {
       comes_true(:keeps, @mountain, left - 1)

@@ -1,7 +1,7 @@
 import ./parts { Place }
 import ./trials {
   bound_to_launch, drawn_edits, fitting, inspected, old_unfaithful, rigged, run_for, run_to,
-  slow_to_jam, soon_to_gallop, soon_to_jam, time_when, with_pivots_at,
+  slow_to_jam, soon_to_gallop, soon_to_jam, soon_to_wheeze, time_when, with_pivots_at,
 }
 import ./volcanoes { volcanoes }
 
@@ -109,6 +109,14 @@ test "a complete run doesn't tame a volcano that's going to gallop" {
   expect attempt.outlook == :gallops
   expect time_when(edit attempt, it => it.mood() == :galloping) == "133.1"
   expect attempt.outlook is none and not attempt.was_tamed
+}
+
+test "a warning of a wheeze costs neither the run, a taming nor the remembered engine" {
+  var attempt = soon_to_wheeze()
+  approved = copy attempt.approved
+  run_to(edit attempt, 75)
+  expect attempt.outlook == :wheezes and attempt.breathing.streak >= 5
+  expect attempt.was_tamed and attempt.approved == approved and attempt.can_put_back()
 }
 
 test "mending an engine that wouldn't keep withdraws the warning, and doesn't cost the run" {

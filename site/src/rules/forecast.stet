@@ -4,12 +4,17 @@ import ./units { Count, ticks_per_second }
 
 pub const keeping_time: Int = 5 * 60 * ticks_per_second
 
-// What comes first if the engine is left alone: the end of the keeping time, a jam or a gallop.
-pub type Outlook = keeps | jams | gallops
+// What comes first if the engine is left alone: the end of the keeping time, or some trouble.
+pub type Outlook = keeps | jams | gallops | wheezes
 
 // It isn't jammed or galloping, and it still has its cork.
 pub spec fn is_calm(mountain: Mountain) -> Bool {
   mountain.cork.seating == :free and mountain.temper == 0
+}
+
+// It isn't wheezing either, and no lid is still sinking from a wheeze.
+spec fn is_untroubled(mountain: Mountain) -> Bool {
+  is_calm(mountain) and not mountain.is_wheezing() and not mountain.has_lid_sinking()
 }
 
 // This is what someone would find by watching the mountain itself for so many ticks.
@@ -18,18 +23,19 @@ pub spec fn comes_true(outlook: Outlook, mountain: Mountain, ticks: Int) -> Bool
 
   if mountain.cork.seating == :jammed { return outlook == :jams }
   if not is_calm(mountain) { return outlook == :gallops }
+  if not is_untroubled(mountain) { return outlook == :wheezes }
   if ticks <= 0 { return outlook == :keeps }
   every next: Mountain {
     if next.follows(mountain) { comes_true(outlook, next, ticks - 1) }
   }
 }
 
-// The mountain will be calm until it catches up with `ahead`, and will then be like it.
+// The mountain will be untroubled until it catches up with `ahead`, and will then be like it.
 spec fn leads_to(mountain: Mountain, ahead: Mountain, ticks: Int) -> Bool {
   decreases ticks
 
   if ticks <= 0 { return mountain.is_like(ahead) }
-  is_calm(mountain) and every next: Mountain {
+  is_untroubled(mountain) and every next: Mountain {
     if next.follows(mountain) { leads_to(next, ahead, ticks - 1) }
   }
 }
@@ -52,7 +58,8 @@ pub fn Forecast.prepare(edit self, mountain: Mountain, effort: Count) {
 
   // It does no more than it's asked to, and only stops short of that at trouble.
   spec goal = min(max(old @ahead.ticks, mountain.ticks) + effort, mountain.ticks + keeping_time)
-  claim mountain.ticks <= @ahead.ticks <= goal and (@ahead.ticks == goal or not is_calm(@ahead))
+  claim mountain.ticks <= @ahead.ticks <= goal
+    and (@ahead.ticks == goal or not is_untroubled(@ahead))
 
   if @ahead.ticks <= mountain.ticks { @ahead = mountain }
   until = min(@ahead.ticks + effort, mountain.ticks + keeping_time)
@@ -81,14 +88,16 @@ pub fn Forecast.outlook(edit self, mountain: Mountain) -> Outlook {
 fn trouble(mountain: Mountain) -> Outlook? {
   match mountain.cork.seating {
     :jammed => :jams
-    :free if mountain.temper == 0 => none
-    :free | :gone => :gallops
+    :gone => :gallops
+    :free if mountain.temper > 0 => :gallops
+    :free if mountain.is_wheezing() or mountain.has_lid_sinking() => :wheezes
+    :free => none
   }
 }
 
-// A calm copy can be run on by a tick, and is still the mountain's future.
+// An untroubled copy can be run on by a tick, and is still the mountain's future.
 proof fn leads_further(mountain: Mountain, ahead: Mountain, further: Mountain, lead: Int) {
-  require lead >= 0, leads_to(mountain, ahead, lead), is_calm(ahead), further.follows(ahead)
+  require lead >= 0, leads_to(mountain, ahead, lead), is_untroubled(ahead), further.follows(ahead)
   decreases lead
   claim leads_to(mountain, further, lead + 1)
 

@@ -71,6 +71,14 @@ pub fn soon_to_gallop() -> Attempt {
   )
 }
 
+// Her Immensity is tamed, has two counterweights exchanged at 65 seconds, and wheezes at 88.
+pub fn soon_to_wheeze() -> Attempt {
+  var attempt = rigged(volcanoes[5], volcanoes[5].answer_as_edits())
+  run_to(edit attempt, 65)
+  attempt.apply(:move(:elephant, :outer_end(:a)))
+  attempt
+}
+
 // The Professor's answer, but with every pivot in one place.
 pub fn with_pivots_at(pivot: Pivot, volcano: Volcano) -> Attempt {
   var attempt = rigged(volcano, volcano.answer_as_edits())
