@@ -1,7 +1,7 @@
 // Neither the drawing nor the workbench moves as the figures and the advice change.
-import ./playing { open_answered_on_phone, play }
+import ./playing { open_answered, open_answered_on_phone, open_inspected, play }
 
-import test_tabs { BrowserTab, css, wait }
+import test_tabs { BoundingBox, BrowserTab, css, wait }
 
 with test_tabs
 
@@ -36,4 +36,78 @@ test "a tag stays where it is under a finger that only moves sideways" {
   tab.finger_move(css("figure"), x + 1.0, y)
   tab.finger_up()
   expect tab.texts(css("#tag-a")) == ["A 70 ft"]
+}
+
+const upright_screens: List<(Int, Int)> =
+  [320, 335, 344, 360, 375, 390, 412, 600, 820].map(width => (width, 900))
+
+const sideways_screens: List<(Int, Int)> =
+  [480, 568, 620, 667, 740, 780, 812, 844, 880, 915].map(width => (width, 360))
+
+const screens: List<(Int, Int)> =
+  upright_screens + sideways_screens + [(860, 600), (940, 790), (1280, 720), (1400, 860)]
+
+// It's all inside the other, so none of it is cut off or lies over something else.
+fn is_within(box: BoundingBox, other: BoundingBox) -> Bool {
+  other.x - 0.5 <= box.x
+    and box.x + box.width <= other.x + other.width + 0.5
+    and other.y - 0.5 <= box.y
+    and box.y + box.height <= other.y + other.height + 0.5
+}
+
+// Where the drawing and the workbench are on each screen, as if the margin hadn't been scrolled.
+fn layouts(tab: BrowserTab) -> List<(Int, BoundingBox, F64)> {
+  screens.map(((width, height)) => {
+    tab.resize(width, height)
+    [figure, drawing, margin, title, advice, tally, bench, ..] = tab.bounding_boxes(
+      css("figure, #drawing, .margin, h1, #advice, .condition dl, .bench")
+    ) else panic("they're all on the page")
+    expect tab.bounding_boxes(css("figcaption b")).count(number => is_within(number, figure)) == 3
+    expect advice.y + advice.height <= tally.y
+    (width, drawing, (margin.y + bench.y - title.y).round())
+  })
+}
+
+fn set_all(tab: BrowserTab, control: Str, setting: Str) {
+  for beam in tab.texts(css("[role=tab]")) {
+    tab.click(beam)
+    tab.type(control, setting)
+  }
+}
+
+test "on no screen does a figure or the advice move the drawing or the workbench" {
+  set_time_limit(300s)
+  tab = open_answered(5)
+  at_first = layouts(tab)
+  play(tab, 65s)
+  expect layouts(tab) == at_first
+
+  // These bring longer figures, a jam, and the longest advice.
+  for (control, setting, time, words) in [
+    ("Pivot", "50", 40s, "hang a weight to close it more slowly"),
+    ("Opens at", "50", 300s, "too low"),
+    ("Pivot", "25", 8s, "too low"),
+    ("Opens at", "90", 0s, "Vented too eagerly"),
+  ] {
+    set_all(tab, control, setting)
+    play(tab, time)
+    expect tab.has_text(css("#advice"), words)
+    expect layouts(tab) == at_first
+  }
+}
+
+// If it shrank, a margin that's scrolled to its foot would slide down, and the workbench with it.
+test "the Society's countdown keeps its height on every screen" {
+  set_time_limit(300s)
+  tab = open_inspected(0)
+  var at_first: List<F64>? = none
+  for time in [0s, 1s, 9s, 45s, 5s, 5s, 5s, 45s] {
+    play(tab, time)
+    heights = screens.map(((width, height)) => {
+      tab.resize(width, height)
+      tab.bounding_box(css("#inspection")).height.round()
+    })
+
+    if at_first is some(earlier) { expect heights == earlier } else { at_first = heights }
+  }
 }
