@@ -144,7 +144,11 @@ The proofs share these limits:
 - Proved: the engine that's remembered is the one that the last good verdict was given on. A new cork keeps it, and a volcano that has just been opened has none. Putting it back rigs that very engine, provided that it differs from the present one, the cork is in and it isn't the opening screen. Otherwise the attempt doesn't change.
 - Proved too: no part is made or lost, and the gas, the cork, the lids, the clock, the run and any inspection are as they were. The breath is marked as touched. A verdict follows if the run is full and no inspection is under way, and not otherwise. It's as true of the next five minutes as any other, so it can be a warning.
 - Only tested: that a press of the button does all that and nothing more, and that it only shows when it would do something. Also that the engine is saved, that a reload forgets the remembered one, and where the focus goes.
-- That no other control moves is only tested while the mountain breathes, on five sizes of screen and in one font. On a narrow phone they can move in a wheeze (see REVIEWS.md).
+- That no other control moves is only tested, while the mountain breathes, on five sizes of screen and in one font.
+
+**Neither the drawing nor the workbench moves because a figure or the advice changes length.** The gas caption has one, two or four lines, by the width of the screen alone. Words that change in the margin always take the room of their longest.
+- Proved: no advice has more letters than the one that the margin leaves room for.
+- Only tested, in one font: that nothing moves on 23 screens from 320 px wide, and that the advice and the caption's three figures fit there.
 
 **Every volcano can be tamed with the parts supplied.**
 - Only tested: each is rigged with the Professor's answer before the clock starts, is tamed within 75 seconds with no jam or gallop on the way, and breathes for five more minutes. Each is also tamed with no pause, at one edit a second. Nothing in the simulation is random, so those runs are the same every time.

@@ -132,8 +132,12 @@ nav .medalled svg {
 .mood-galloping, .mood-jammed, .mood-erupted { --mood: var(--red-ink) }
 .condition h3 { color: var(--mood); font-size: 1.2rem; font-style: italic }
 
-/* It keeps its height, so that the controls below don't move as the advice changes. */
 #advice { min-height: 3lh }
+
+/* Only the longest words take up any room, unseen, and the real ones are laid over them. */
+.room { position: relative; display: block }
+.room::before { content: attr(data-longest); visibility: hidden }
+.room > span { position: absolute; inset: 0 0 auto }
 
 :is(.condition, .society) dl {
   display: grid;
@@ -159,7 +163,7 @@ nav .medalled svg {
 .society header { display: flex; align-items: baseline; justify-content: space-between; gap: 0.5rem }
 .society .pale { color: var(--pale-ink); font-style: italic }
 .society .remark { color: var(--blue-ink); font-style: italic }
-.society [role="timer"] { font-size: 1.2rem; font-variant-numeric: lining-nums tabular-nums; white-space: nowrap }
+.society [role="timer"] { font-size: 1.2rem; font-variant-numeric: lining-nums tabular-nums; text-align: right; white-space: nowrap }
 
 #inspection, #finding {
   --tone: var(--gold-ink);

@@ -36,11 +36,13 @@
 }
 
 figure {
+  container-type: inline-size;
   display: flex;
   flex-direction: column;
   align-items: center;
   margin: 0;
   overflow: hidden;
+  font-size: 0.95rem;
 }
 
 .drawing-frame {
@@ -63,19 +65,26 @@ figure::after { content: ""; flex: 1 }
   width: min(100% - 1rem, (100dvh - 2.5rem) * 1500 / 1080);
 }
 
+/* It never wraps, which would move the drawing. Only the figure's width sets its number of lines. */
 figcaption {
   position: relative;
-  display: flex;
-  flex-wrap: wrap;
-  justify-content: center;
-  gap: 0 0.4em;
+  max-width: 100%;
   margin: 0;
   padding: 0 0.6rem;
   color: var(--pale-ink);
   background: var(--paper);
-  font-size: 0.95rem;
+  font-size: 1em;
   font-style: italic;
+  white-space: nowrap;
 }
+
+figcaption, figcaption div { display: flex; align-items: center; gap: 0 0.4em }
+
+/* If very long figures leave no room, these words give way. */
+figcaption :is(div:first-child, .units) { min-width: 0; overflow: clip; text-overflow: ellipsis }
+
+@container (width < 37em) { figcaption { flex-direction: column; line-height: 1.25 } }
+@container (width < 21em) { figcaption div { flex-direction: column } }
 
 figcaption b {
   color: var(--ink);
@@ -97,7 +106,8 @@ figcaption b {
 @media (orientation: portrait) {
   .notebook { grid-template: auto minmax(0, 1fr) / minmax(0, 1fr) }
   .notebook #drawing { width: min(100% - 0.5rem, 52dvh * 1500 / 1080) }
-  .notebook figcaption { padding: 0 0.2rem 0.2rem; font-size: clamp(0.6rem, 2.6vw, 0.95rem) }
+  .notebook figure { font-size: clamp(0.6rem, 2.6vw, 0.95rem) }
+  .notebook figcaption { padding: 0 0.2rem 0.2rem }
   .notebook .margin { border-top: 4px double #c0523f99; border-left: none }
 }
 

@@ -60,7 +60,7 @@ fn layouts(tab: BrowserTab) -> List<(Int, BoundingBox, F64)> {
   screens.map(((width, height)) => {
     tab.resize(width, height)
     [figure, drawing, margin, title, advice, tally, bench, ..] = tab.bounding_boxes(
-      css("figure, #drawing, .margin, h1, #advice, .condition dl, .bench")
+      css("figure, #drawing, .margin, h1, #advice .room > span, .condition dl, .bench")
     ) else panic("they're all on the page")
     expect tab.bounding_boxes(css("figcaption b")).count(number => is_within(number, figure)) == 3
     expect advice.y + advice.height <= tally.y

@@ -102,9 +102,13 @@ view Works(mountain: Mountain, flown: F64) {
 
 view Ledger(gas: Gas) {
   <figcaption>
-    <span>"Gas, in cubic feet:"</span>
-    <span><b>{gas.entered.with_commas()}</b>" entered"</span>
-    <span>"= "<b>{gas.inside.with_commas()}</b>" inside"</span>
-    <span>"+ "<b>{gas.escaped().with_commas()}</b>" escaped"</span>
+    <div>
+      <span class="units">"Gas, in cubic feet:"</span>
+      <span><b>{gas.entered.with_commas()}</b>" entered"</span>
+    </div>
+    <div>
+      <span>"= "<b>{gas.inside.with_commas()}</b>" inside"</span>
+      <span>"+ "<b>{gas.escaped().with_commas()}</b>" escaped"</span>
+    </div>
   </figcaption>
 }

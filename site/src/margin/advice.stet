@@ -5,7 +5,17 @@ import ../rules/forecast { Outlook }
 import ../rules/mountain { gallop_line }
 import ../rules/parts { Beam }
 
+const stall = "It stalls with a lid open, and only leaks."
+
+const widen_or_slow =
+  "Slide a pivot toward the cork to open its lid wider, or hang a weight to close it more slowly."
+
+// The margin always leaves room for this.
+pub const longest_advice: Text = "{stall} {widen_or_slow}"
+
 pub fn advice(attempt: Attempt) -> Text {
+  claim result.size <= longest_advice.size
+
   engine = attempt.mountain.engine
   if attempt.outlook is some(outlook) { return verdict(outlook, engine) }
   if attempt.mood() != :erupted and are_tags_too_low(engine, attempt.volcano.depth) {
@@ -32,7 +42,7 @@ pub fn advice(attempt: Attempt) -> Text {
         + " toward the cork."
     :wheezing if not attempt.is_feeble() =>
       "Wait a moment. A lid that's left ajar sinks shut under its own weight."
-    :wheezing => "It stalls with a lid open, and only leaks. {way_to_deepen(engine)}"
+    :wheezing => "{stall} {way_to_deepen(engine)}"
     :panting if attempt.breathing.is_assisted => "Now watch a breath, and see what that has done."
     :panting if attempt.breathing.last?.verdict == :hasty =>
       "Deep enough, but too hasty. Ballast on the cork would slow it."
@@ -85,6 +95,6 @@ fn way_to_deepen(engine: Engine) -> Text {
   } else if engine.beams().any(beam => engine.setting(beam).trip != engine.setting(:a).trip) {
     "Put the tags level, so that the lids open together."
   } else {
-    "Slide a pivot toward the cork to open its lid wider, or hang a weight to close it more slowly."
+    widen_or_slow
   }
 }

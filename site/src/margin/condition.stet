@@ -3,7 +3,8 @@ import ../game
 import ../rules/attempt { Mood }
 import ../rules/breathing { Breath, Breathing, shortest_breath }
 import ../rules/units { ticks_per_second }
-import ./advice { advice }
+import ./advice { advice, longest_advice }
+import ./room { Room }
 
 table headline(mood: Mood) -> Str {
   :brooding  => "The mountain broods"
@@ -21,8 +22,8 @@ pub view Condition() {
 
   <section class="condition mood-{@mood.name}" class.doomed={@is_doomed} aria-label="Condition">
     <div role="status">
-      <h3>{headline(@mood)}</h3>
-      <p id="advice">{advice(game.attempt)}</p>
+      <h3><Room longest={headline(:breathing)}>{headline(@mood)}</Room></h3>
+      <p id="advice"><Room longest={longest_advice}>{advice(game.attempt)}</Room></p>
     </div>
     if @mood == :erupted {
       <button class="primary" autofocus on.click={game.recork()}>"Fetch another cork"</button>
@@ -43,7 +44,7 @@ view Tally() {
     <dt>"A full breath"</dt>
     <dd>"at least {game.attempt.volcano.depth} ft and {shortest_breath / ticks_per_second} s"</dd>
     <dt>"The last one"</dt>
-    <dd>{last_breath(game.attempt.breathing)}</dd>
+    <dd><Room longest="00 ft in 000.0 s">{last_breath(game.attempt.breathing)}</Room></dd>
     <dt>"In a row"</dt>
     <dd>
       "{@taken} of {@wanted}"

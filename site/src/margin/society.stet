@@ -3,7 +3,10 @@
 import ../game
 import ../rules/inspection { Finding, Tallies, wanted }
 import ../rules/programme { Elapsed, Spell, seconds_left, spell_at }
+import ./room { Room }
 import ./sayings { remark_on_finding }
+
+const last_notice = "Next, the finding, and ordinary gas"
 
 table title(spell: Spell) -> Str {
   :notice   => "notice"
@@ -48,14 +51,18 @@ view Inspection(elapsed: Elapsed) {
 
   <div id="inspection" class="spell-{@spell.name}" tabindex="-1">
     <header>
-      <h3 aria-live="polite">"The {title(@spell)}: {strength(@spell)}"</h3>
-      <b role="timer">"{seconds_left(elapsed)} s left"</b>
+      <h3 aria-live="polite">
+        <Room longest="The interval: ordinary gas">"The {title(@spell)}: {strength(@spell)}"</Room>
+      </h3>
+      <b role="timer"><Room longest="00 s left">"{seconds_left(elapsed)} s left"</Room></b>
     </header>
     <p id="next-spell">
-      match @spell.next() {
-        some(next) => "Next, the {title(next)}: {strength(next)}"
-        none => "Next, the finding, and ordinary gas"
-      }
+      <Room longest={last_notice}>
+        match @spell.next() {
+          some(next) => "Next, the {title(next)}: {strength(next)}"
+          none => "{last_notice}"
+        }
+      </Room>
     </p>
     <dl>
       <Count label="Surge breaths" taken={@tallies.surge} needed={wanted.surge}/>
@@ -72,7 +79,7 @@ fn strength(spell: Spell) -> Text {
 view Count(label: Str, taken: Int, needed: Int) {
   <dt>{label}</dt>
   <dd>
-    "{taken}, with {needed} wanted"
+    <Room longest="00, with {needed} wanted">"{taken}, with {needed} wanted"</Room>
     for i in 0..needed { <span class="tally-ring" class.blown={i < taken}></span> }
   </dd>
 }
