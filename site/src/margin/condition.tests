@@ -163,8 +163,31 @@ test "in a gallop, tags that are too low are neither lowered nor raised" {
   tab = open_volcano()
   tab.click("Pause")
   play(tab, 19s)
+  expect last_one(tab) == "galloped"
   tab.type("Rope", "bell_rope")
   tab.type("Opens at", "30")
   expect tab.is_visible("The mountain gallops!")
   expect advice_on(tab) == "Slide a pivot toward the cork."
+}
+
+fn last_one(tab: BrowserTab) -> Text { tab.texts(css(".condition dd"))[1] }
+
+test "the last breath reads as jammed from a jam until the next is measured" {
+  set_time_limit(120s)
+  tab = open_answered(0)
+  play(tab, 1s)
+  expect last_one(tab) == "none yet"
+  play(tab, 59s)
+  tab.type("Pivot", "25")
+  play(tab, 4s)
+  tab.click("Put it back")
+  play(tab, 1s)
+  expect last_one(tab) == "39 ft in 8.5 s"
+  for second in 66..=79 {
+    play(tab, 1s)
+    expect last_one(tab) == "jammed" and tab.is_visible("The cork has jammed") == (second < 74)
+  }
+
+  play(tab, 2s)
+  expect last_one(tab) == "40 ft in 6.0 s"
 }
