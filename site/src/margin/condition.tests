@@ -1,8 +1,10 @@
 import ../playing { open_answered, open_doomed_volcano, open_volcano, play, rig }
+import ../rules/attempt { Attempt }
 import ../rules/parts { Part }
-import ../rules/trials { run_to, time_when, with_pivots_at }
+import ../rules/trials { drawn_edits, run_to, time_when, with_pivots_at }
 import ../rules/volcanoes { volcanoes }
 
+import random
 import test_tabs { BrowserTab, becomes_true, css, wait }
 
 with test_tabs
@@ -190,4 +192,29 @@ test "the last breath reads as jammed from a jam until the next is measured" {
 
   play(tab, 2s)
   expect last_one(tab) == "40 ft in 6.0 s"
+}
+
+test "the last one is always the latest breath or trouble, and none yet only before any" (
+  seed: u32,
+) {
+  set_time_limit(120s)
+  var rng = random.new(seed)
+  volcano = volcanoes[rng.below(volcanoes.size)]
+  var attempt = Attempt(volcano)
+  var latest = "none yet"
+  for _ in 0..3 {
+    for change in drawn_edits(volcano, edit rng) { attempt.apply(change) }
+    for _ in 0..rng.below(40 * ticks_per_second) {
+      attempt.tick()
+      match attempt.mood() {
+        :erupted => return
+        :jammed => latest = "jammed"
+        :galloping => latest = "galloped"
+        :wheezing if attempt.mountain.is_wheezing() => latest = "stalled"
+        else => if attempt.breathing.last is some(breath) { latest = measurements(breath) }
+      }
+
+      expect last_breath(attempt.breathing) == latest
+    }
+  }
 }
