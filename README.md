@@ -22,7 +22,9 @@ A finger can scroll the margin from anywhere, even a slider. A slider waits unti
 
 Above the red line the mountain gallops. At the bottom the cork jams, and each jam in a row is harder than the last. There are six volcanoes to tame, and each asks for a run of a few deep, slow breaths.
 
-If the cork stands still for two seconds over an open lid, the mountain wheezes, and each lid whose tag is above the cork starts to sink under its own weight, stretching its rope. It sinks until it's shut, or the cork reaches its tag, and so the pressure builds to a fresh pop. A sound engine breathes from there. A feeble one stalls again, and is said to wheeze from one stall to the next. If it can't even bring the cork below a tag, that lid stays open until the rigging is changed. The margin says what to change, but it doesn't blame an engine for a wheeze that's left over from before the last edit. "The last one" reads "stalled" from a stall until the next measured breath, jam or gallop.
+If the cork stands still for two seconds over an open lid, the mountain wheezes, and each lid whose tag is above the cork starts to sink under its own weight, stretching its rope. It sinks until it's shut, or the cork reaches its tag, and so the pressure builds to a fresh pop. A sound engine breathes from there. A feeble one stalls again, and is said to wheeze from one stall to the next. If it can't even bring the cork below a tag, that lid stays open until the rigging is changed. The margin says what to change, but it doesn't blame an engine for a wheeze that's left over from before the last edit.
+
+"The last one" reads "stalled", "jammed" or "galloped" from when that begins until the next measured breath or other trouble. It only reads "none yet" in an attempt that has had none of these.
 
 The tags are too low when some beam has a rope, and no roped beam's tag is above the depth of that volcano's full breath. The margin then says so at once, in place of its other advice, and says to raise them to just under the red line. A verdict and a flight keep their words, and in a gallop it only says to slide a pivot toward the cork. Slightly higher tags may still be too low, and the margin doesn't say so.
 

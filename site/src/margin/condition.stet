@@ -55,7 +55,7 @@ view Tally() {
 
 fn last_breath(breathing: Breathing) -> Text {
   if breathing.last is some(breath) { return measurements(breath) }
-  if breathing.has_stalled { "stalled" } else { "none yet" }
+  breathing.setback?.name else "none yet"
 }
 
 // The time is rounded down, so that a breath that's too quick never reads as long enough.

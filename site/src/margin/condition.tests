@@ -127,7 +127,7 @@ test "a breath that's lost to a gallop isn't said to have stalled" {
   run_to(edit attempt, 25)
   for rope in [Part.hawser, Part.bell_rope] { attempt.apply(:move(rope, :stores)) }
   _ = time_when(edit attempt, it => it.mood() == :galloping)
-  expect last_breath(attempt.breathing) == "none yet"
+  expect last_breath(attempt.breathing) == "galloped"
 }
 
 const raise_the_tags = "The tags are too low. Raise them to just under the red line."

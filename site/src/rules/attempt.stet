@@ -1,6 +1,6 @@
 // One attempt on a volcano: the mountain, and what has been observed of it.
 import ./ascent { Ascent }
-import ./breathing { Breathing, shortest_breath }
+import ./breathing { Breathing, Setback, shortest_breath }
 import ./engine { Edit, Engine }
 import ./forecast { Forecast, Outlook, comes_true, is_calm, keeping_time }
 import ./inspection { Finding, Tallies }
@@ -279,7 +279,7 @@ pub fn Attempt.tick(edit self) {
 
   spell = @mountain.spell()
   if @is_mountain_in_view() { @mountain.tick(blows_rings: @mood() == :breathing) }
-  if @trouble() is some(trouble) { @breathing.spoil(is_stall: trouble == :wheezing) }
+  if @trouble() is some(trouble) { @breathing.spoil(setback_in(trouble)) }
   streak_before = @breathing.streak
   @breathing.observe(@mountain.cork.height)
   ends_counted_breath = @breathing.streak > streak_before
@@ -292,6 +292,13 @@ pub fn Attempt.tick(edit self) {
   } else if @mountain.ticks % ticks_per_point == 0 {
     @extend_trace()
   }
+}
+
+// A launch begins as a gallop.
+table setback_in(trouble: Mood) -> Setback {
+  :wheezing => :stalled
+  :jammed   => :jammed
+  else      => :galloped
 }
 
 fn Attempt.is_mountain_in_view(self) -> Bool {

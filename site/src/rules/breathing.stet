@@ -8,6 +8,9 @@ const turning_distance: Int = 3 * foot
 
 pub type Verdict = full | shallow | hasty
 
+// What can spoil a breath. The player is shown these names.
+pub type Setback = stalled | jammed | galloped
+
 // A breath runs from one low point to the next. Its depth is how many feet the cork sank.
 pub data Breath { depth: Int, ticks: Count, verdict: Verdict }
 
@@ -16,8 +19,8 @@ pub type Breathing {
   pub readonly last: Breath? = none,
   pub readonly streak: Count = 0,
 
-  // If there's no last breath, this tells whether it was lost to a stall.
-  pub readonly has_stalled: Bool = false,
+  // The latest setback. If there's no last breath, it was lost to this.
+  pub readonly setback: Setback? = none,
 
   // The rest is about the breath that's under way. It has no trough until the cork turns down.
   pub readonly is_assisted: Bool = false,
@@ -32,9 +35,9 @@ pub fn Breathing.new(wanted_depth: Count) -> Breathing { Breathing { wanted_dept
 // A breath in which the engine was touched earns nothing, so nobody can pump the levers by hand.
 pub fn Breathing.assist(edit self) { @is_assisted = true }
 
-pub fn Breathing.spoil(edit self, is_stall: Bool = false) {
+pub fn Breathing.spoil(edit self, setback: Setback) {
   @is_spoiled = true
-  @has_stalled = is_stall
+  @setback = setback
   @last = none
   @streak = 0
 }
@@ -66,12 +69,7 @@ fn Breathing.finish(edit self, depth: Int) {
     if verdict != :full { @streak = 0 } else if not @is_assisted { @streak += 1 }
   }
 
-  self = Breathing {
-    wanted_depth: @wanted_depth,
-    last: @last,
-    streak: @streak,
-    has_stalled: @has_stalled,
-  }
+  self = Breathing { wanted_depth: @wanted_depth, last: @last, streak: @streak, setback: @setback }
 }
 
 fn Breathing.judge(self, depth: Int) -> Verdict {

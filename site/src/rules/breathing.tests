@@ -34,7 +34,7 @@ test "an assisted breath neither adds to the run nor ends it" {
 test "trouble ends the run, and the breath that it came in doesn't start another" {
   var breathing = Breathing(30)
   breathing.breathe(40, 700)
-  breathing.spoil()
+  breathing.spoil(:jammed)
   breathing.breathe(40, 700)
   expect breathing.streak == 0 and breathing.last is none
 }
