@@ -76,7 +76,7 @@ The ticket left these open, and this is what was decided:
 - Each hundredth of a second's gas is rounded down to a whole cubic foot, as a tide's is. So the Aunts' surge is 29,700 a second, and not 29,750.
 - Inviting isn't a touch, so the breath that's under way still counts. A wheeze or a shallow breath doesn't fail an inspection, and takes nothing from a tally.
 - A breath belongs to the spell whose gas was entering as it ended. The margin calls the 10 s of ordinary gas the interval.
-- The invitation, the countdown and the finding are below the workbench, so that no control moves as they come and go. Inviting scrolls the countdown into view.
+- The invitation, the countdown and the finding are below the workbench, so that no control moves as they come and go, unless the margin is scrolled to its foot. Inviting scrolls the countdown into view.
 - The meter counts a gallop's bursts, and reads below average while a mountain wakes. In a flight it slides away with the mountain.
 - Medals are saved apart from the rest of the register, so that a tab that's still running the game from before medals can't write over them.
 
@@ -98,6 +98,17 @@ The ticket left these open, and this is what was decided:
 - A jammed cork is still in, so the button is offered in a jam.
 - A press leaves the same beam on the workbench, and moves the focus to that beam's tab.
 - Her Immensity's four tabs always stand a little closer together, and are smaller on a narrow phone, to leave room for the button.
+
+## Known limits
+
+- If the margin is scrolled to its foot, the workbench can shift as the invitation, the countdown or a finding comes or goes. "On to" pushes it down once, when a volcano is first tamed.
+- A screen reader is given a pivot as a number from 25 to 65, which rises as the × figure falls. The Professor's ×1.38 is 42.
+- In a dark high-contrast mode, the drawing's ink is nearly black on black.
+- A warning after "Put it back" says what to change in the engine, even if the trouble is left over from the meddling.
+- A second choice in a list of parts takes back the first, however long ago that was, if the focus hasn't left the list.
+- If two windows save in the same few milliseconds, one's entry in the register can be lost. A saved register that has been damaged opens empty.
+- A finger that starts by going 15 px sideways on a slider is dragging it, even if it then turns up or down. The margin doesn't scroll for it.
+- A window that's wider than it's tall, and under about 490 px wide, leaves too little room for the drawing and its caption. In a very wide font, long figures can cut the caption's first words short.
 
 ## The rules that it keeps
 
@@ -178,7 +189,7 @@ The proofs share these limits:
 - Checked by the compiler: only a taming, a launch or a medal writes to the register.
 - Only tested: that each taming and launch does get entered.
 
-The advice, the flight, and that the landmarks are clear of the smoke and the moving parts are only tested.
+What the advice says, including when the tags are too low, is only tested. So is "The last one". The flight, and that the landmarks are clear of the smoke and the moving parts, are only tested too.
 
 ## The code
 
