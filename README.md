@@ -159,7 +159,7 @@ The proofs share these limits:
 - Only tested: that a press of the button does all that and nothing more, and that it only shows when it would do something. Also that the engine is saved, that a reload forgets the remembered one, and where the focus goes.
 - That no other control moves is only tested, while the mountain breathes, on five sizes of screen and in one font.
 
-**Neither the drawing nor the workbench moves because a figure or the advice changes length.** The gas caption has one, two or four lines, by the width of the screen alone. Words that change in the margin always take the room of their longest.
+**Neither the drawing nor the workbench moves because a figure or the advice changes length.** The gas caption has one, two or four lines, by the size of the screen alone. Words that change in the margin always take the room of their longest.
 - Proved: no advice has more letters than the one that the margin leaves room for.
 - Only tested, in one font: that nothing moves on 23 screens from 320 px wide, and that the advice and the caption's three figures fit there.
 

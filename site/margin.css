@@ -165,6 +165,10 @@ nav .medalled svg {
 .society .remark { color: var(--blue-ink); font-style: italic }
 .society [role="timer"] { font-size: 1.2rem; font-variant-numeric: lining-nums tabular-nums; text-align: right; white-space: nowrap }
 
+/* The rings give way a little before a tally's words wrap. */
+.society dd { min-width: 0 }
+.society dd .room { flex: none; max-width: calc(100% - 3.6rem) }
+
 #inspection, #finding {
   --tone: var(--gold-ink);
   padding: 0.35rem 0.7rem;
