@@ -1,6 +1,6 @@
 import test_tabs { becomes_true, css, wait }
 import ../rules/attempt { Attempt }
-import ../rules/trials { rigged, run_to }
+import ../rules/samples { answered, run_to }
 import ../rules/units { foot }
 import ../rules/volcanoes { volcanoes }
 import ../playing { level_of, open_volcano, rig }
@@ -40,7 +40,7 @@ test "a rope hangs slack until the cork has taken it up" {
 
 test "all four linkages stay joined up, from the cork to the lid, through a whole breath" {
   beam = Beam.all[each(0..4)]
-  var attempt = rigged(volcanoes[5], volcanoes[5].answer_as_edits())
+  var attempt = answered(volcanoes[5])
   rest = pose_of(attempt.mountain, beam)
   run_to(edit attempt, 30)
   var highest = 0.0

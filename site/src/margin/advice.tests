@@ -1,7 +1,7 @@
 import ../rules/engine { Edit, farthest_pivot, nearest_pivot }
 import ../rules/parts { Place }
-import ../rules/trials {
-  bound_to_launch, drawn_edits, old_unfaithful, rigged, run_for, run_to, soon_to_gallop,
+import ../rules/samples {
+  answered, bound_to_launch, drawn_edits, old_unfaithful, rigged, run_for, run_to, soon_to_gallop,
   soon_to_jam, soon_to_wheeze, with_pivots_at,
 }
 import ../rules/units { ticks_per_second }
@@ -42,7 +42,7 @@ test "whatever the player does, a taming or a promise is good for five minutes" 
   set_time_limit(120s)
   var rng = random.new(seed)
   volcano = each(old_unfaithful, volcanoes[rng.below(volcanoes.size)])
-  var attempt = rigged(volcano, volcano.answer_as_edits())
+  var attempt = answered(volcano)
   for _ in 0..3 {
     meddle(edit attempt, edit rng)
     for _ in 0..rng.below(120 * ticks_per_second) {
@@ -57,7 +57,7 @@ test "whatever the player does, a taming or a promise is good for five minutes" 
 test "each counted breath of a complete run gets the verdict that waiting would give" (seed: u32) {
   set_time_limit(120s)
   var rng = random.new(seed)
-  var attempt = rigged(old_unfaithful, old_unfaithful.answer_as_edits())
+  var attempt = answered(old_unfaithful)
   var has_earned_taming = false
   for _ in 0..3 {
     meddle(edit attempt, edit rng)
@@ -84,7 +84,7 @@ test "a press rigs the engine that was last promised, and gets the verdict that 
   set_time_limit(120s)
   var rng = random.new(seed)
   volcano = volcanoes[rng.below(volcanoes.size)]
-  var attempt = rigged(volcano, volcano.answer_as_edits())
+  var attempt = answered(volcano)
   run_to(edit attempt, 65)
   var promised = copy attempt.mountain.engine
   for _ in 0..3 {

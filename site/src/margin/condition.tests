@@ -1,7 +1,7 @@
 import ../playing { open_answered, open_doomed_volcano, open_volcano, play, rig }
 import ../rules/attempt { Attempt }
 import ../rules/parts { Part }
-import ../rules/trials { drawn_edits, run_to, time_when, with_pivots_at }
+import ../rules/samples { drawn_edits, run_to, time_when, with_pivots_at }
 import ../rules/volcanoes { volcanoes }
 
 import random

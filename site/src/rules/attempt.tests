@@ -1,7 +1,7 @@
 import ./parts { Place }
-import ./trials {
-  bound_to_launch, drawn_edits, fitting, inspected, old_unfaithful, rigged, run_for, run_to,
-  slow_to_jam, soon_to_gallop, soon_to_jam, soon_to_wheeze, time_when, with_pivots_at,
+import ./samples {
+  answered, bound_to_launch, drawn_edits, fitting, inspected, old_unfaithful, rigged, run_for,
+  run_to, slow_to_jam, soon_to_gallop, soon_to_jam, soon_to_wheeze, time_when, with_pivots_at,
 }
 import ./volcanoes { volcanoes }
 
@@ -27,8 +27,7 @@ fn hiccup(changes: [Edit]) -> Attempt {
 
 test "every volcano is tamed by its own parts with no trouble, and breathes for five minutes more" {
   volcano = volcanoes[each(0..volcanoes.size)]
-  var attempt = Attempt(volcano)
-  for change in volcano.answer_as_edits() { attempt.apply(change) }
+  var attempt = answered(volcano)
   for i, rigging in volcano.answer {
     expect attempt.mountain.engine.part_at(:inner_end(Beam.all[i])) == rigging.rope
     expect attempt.mountain.engine.part_at(:outer_end(Beam.all[i])) == rigging.weight
@@ -132,7 +131,7 @@ test "mending an engine that wouldn't keep withdraws the warning, and doesn't co
 }
 
 test "spoiling an engine withdraws the promise, but not the taming" {
-  var attempt = rigged(old_unfaithful, old_unfaithful.answer_as_edits())
+  var attempt = answered(old_unfaithful)
   run_to(edit attempt, 65)
   for change in old_unfaithful.answer_as_edits() { attempt.apply(change) }
   expect attempt.outlook == :keeps
@@ -172,7 +171,7 @@ test "a promise ends with its run, and one more full breath doesn't bring it bac
 
 test "the Professor's answers tame their volcanoes as soon as the run is complete" {
   (rank, ticks) = each((0, 4879), (1, 4787), (2, 5360), (3, 6255), (4, 4310), (5, 5854))
-  var attempt = rigged(volcanoes[rank], volcanoes[rank].answer_as_edits())
+  var attempt = answered(volcanoes[rank])
   _ = time_when(edit attempt, it => it.was_tamed)
   expect attempt.mountain.ticks == ticks
   expect attempt.breathing.streak == volcanoes[rank].breaths
@@ -200,7 +199,7 @@ test "verdicts leave the mountain just as it would have been with nobody to judg
 
 test "no tick runs the forecast on by more than a second, even to give a verdict" {
   volcano = volcanoes[each(0..volcanoes.size)]
-  var attempt = rigged(volcano, volcano.answer_as_edits())
+  var attempt = answered(volcano)
 
   // The second verdict follows an edit, so it needs a new forecast.
   for _ in 0..2 {
@@ -226,7 +225,7 @@ test "nor does the first verdict after an inspection, however soon it comes" {
 }
 
 test "the Professor's answer doesn't jam The Archbishop on its first breath" {
-  var attempt = rigged(volcanoes[4], volcanoes[4].answer_as_edits())
+  var attempt = answered(volcanoes[4])
   expect attempt.watch(20) == [:brooding, :breathing]
 }
 

@@ -1,4 +1,4 @@
-import ./trials { old_unfaithful, rigged, run_to, slow_to_jam, soon_to_jam }
+import ./samples { old_unfaithful, rigged, slow_to_jam, soon_to_jam }
 
 fn outlook_for(mountain: Mountain) -> Outlook {
   var forecast = Forecast(mountain)

@@ -1,6 +1,6 @@
 import ./attempt { Attempt, Mood }
 import ./engine { farthest_pivot, nearest_pivot }
-import ./trials { inspected, rigged, run_for, run_to, time_when, with_pivots_at }
+import ./samples { answered, inspected, run_for, run_to, time_when, with_pivots_at }
 import ./units { ticks_per_second }
 import ./volcanoes { volcanoes }
 
@@ -86,7 +86,7 @@ test "whatever the player does, the finding is what an onlooker would make it" (
   set_time_limit(120s)
   var rng = random.new(seed)
   volcano = volcanoes[rng.below(volcanoes.size)]
-  var attempt = rigged(volcano, volcano.answer_as_edits())
+  var attempt = answered(volcano)
   for _ in 0..3500 + rng.below(6000) { attempt.tick() }
   attempt.invite()
 

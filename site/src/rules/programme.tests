@@ -1,5 +1,5 @@
 import ./mountain { Mountain }
-import ./trials { inspected }
+import ./samples { inspected }
 import ./volcanoes { volcanoes }
 
 // Runs on, and returns each tick at which the cubic feet a second changed, with their new figure.

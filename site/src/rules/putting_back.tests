@@ -2,18 +2,14 @@
 import ./attempt { Attempt }
 import ./engine { Edit }
 import ./inspection { Tallies }
-import ./trials { bound_to_launch, inspected, rigged, run_for, run_to, slow_to_jam, time_when }
+import ./samples {
+  answered, answered_for_a_minute, bound_to_launch, inspected, old_unfaithful, run_for, run_to,
+  slow_to_jam, time_when,
+}
 import ./volcanoes { volcanoes }
 
-// The Professor's answer, a minute into the attempt.
-fn answered(rank: Int) -> Attempt {
-  var attempt = rigged(volcanoes[rank], volcanoes[rank].answer_as_edits())
-  run_to(edit attempt, 60)
-  attempt
-}
-
 test "every part, pivot and tag goes back at once, and the mountain never knows the difference" {
-  var untouched = answered(5)
+  var untouched = answered_for_a_minute(volcanoes[5])
   var attempt = copy untouched
   expect not attempt.can_put_back()
   for change in [
@@ -32,7 +28,7 @@ test "every part, pivot and tag goes back at once, and the mountain never knows 
 }
 
 test "the breath in which it's put back doesn't count, and the run carries on" {
-  var attempt = answered(0)
+  var attempt = answered_for_a_minute(volcanoes[0])
   attempt.apply(:slide(:a, 40))
   _ = time_when(edit attempt, it => not it.breathing.is_assisted)
   streak = attempt.breathing.streak
@@ -43,7 +39,7 @@ test "the breath in which it's put back doesn't count, and the run carries on" {
 }
 
 test "an engine that's rigged again by hand needs no putting back, and waits for its verdict" {
-  var attempt = answered(0)
+  var attempt = answered_for_a_minute(volcanoes[0])
   attempt.apply(:slide(:a, 40))
   attempt.apply(:slide(:a, 42))
   before = copy attempt
@@ -69,7 +65,7 @@ test "a later warning doesn't make it forget the engine, and it can be put back 
 }
 
 test "it's remembered through a launch, and a new cork is judged by the usual rule" {
-  var attempt = answered(0)
+  var attempt = answered_for_a_minute(volcanoes[0])
   engine = copy attempt.mountain.engine
   attempt.apply(:move(:bell_rope, :stores))
   _ = time_when(edit attempt, it => it.mood() == :erupted)
@@ -97,7 +93,7 @@ test "an inspection carries on when it's put back, with no verdict" {
 }
 
 test "with a full run, the verdict comes before the clock moves again" {
-  var attempt = answered(0)
+  var attempt = answered_for_a_minute(volcanoes[0])
   attempt.apply(:slide(:a, 40))
   run_to(edit attempt, 62)
   expect attempt.outlook is none
@@ -106,7 +102,7 @@ test "with a full run, the verdict comes before the clock moves again" {
 }
 
 test "with a run that's a breath short, it waits" {
-  var attempt = answered(0).recorked()
+  var attempt = answered_for_a_minute(volcanoes[0]).recorked()
   _ = time_when(edit attempt, it => it.breathing.streak == 2)
   attempt.apply(:slide(:a, 40))
   attempt.put_back()
@@ -124,7 +120,7 @@ test "the verdict is a warning if the engine's jam has since come within five mi
 }
 
 test "the verdict is a warning if it's put back too late to stop a gallop" {
-  var attempt = answered(0)
+  var attempt = answered_for_a_minute(volcanoes[0])
   attempt.apply(:move(:bell_rope, :stores))
   _ = time_when(edit attempt, it => it.mountain.cork.height > 749_000)
   attempt.put_back()
@@ -134,7 +130,7 @@ test "the verdict is a warning if it's put back too late to stop a gallop" {
 }
 
 test "a good verdict on a press tames the volcano for a new cork" {
-  var attempt = answered(3)
+  var attempt = answered(old_unfaithful)
   run_to(edit attempt, 65)
   attempt = attempt.recorked()
   for change in [Edit.slide(:a, 36), :slide(:b, 41), :move(:anvil, :stores)] {

@@ -15,10 +15,18 @@ pub fn rigged(volcano: Volcano, changes: [Edit]) -> Attempt {
   attempt
 }
 
+// The Professor's answer, rigged before the clock starts.
+pub fn answered(volcano: Volcano) -> Attempt { rigged(volcano, volcano.answer_as_edits()) }
+
+pub fn answered_for_a_minute(volcano: Volcano) -> Attempt {
+  var attempt = answered(volcano)
+  run_to(edit attempt, 60)
+  attempt
+}
+
 // The Professor's answer, with the Society invited after a minute.
 pub fn inspected(volcano: Volcano) -> Attempt {
-  var attempt = rigged(volcano, volcano.answer_as_edits())
-  run_to(edit attempt, 60)
+  var attempt = answered_for_a_minute(volcano)
   attempt.invite()
   attempt
 }
@@ -73,7 +81,7 @@ pub fn soon_to_gallop() -> Attempt {
 
 // Her Immensity is tamed, has two counterweights exchanged at 65 seconds, and wheezes at 88.
 pub fn soon_to_wheeze() -> Attempt {
-  var attempt = rigged(volcanoes[5], volcanoes[5].answer_as_edits())
+  var attempt = answered(volcanoes[5])
   run_to(edit attempt, 65)
   attempt.apply(:move(:elephant, :outer_end(:a)))
   attempt
@@ -81,7 +89,7 @@ pub fn soon_to_wheeze() -> Attempt {
 
 // The Professor's answer, but with every pivot in one place.
 pub fn with_pivots_at(pivot: Pivot, volcano: Volcano) -> Attempt {
-  var attempt = rigged(volcano, volcano.answer_as_edits())
+  var attempt = answered(volcano)
   for beam in attempt.mountain.engine.beams() { attempt.apply(:slide(beam, pivot)) }
   attempt
 }
