@@ -142,7 +142,7 @@ test "a damaged engine is ignored whole, and costs neither the register nor anot
   }
 }
 
-test "an engine with two weights on one hook is ignored too" {
+test "a saved engine with two weights on one hook is ignored" {
   tab = open_volcano("II. Mount Grumble")
   tab.type("Counterweight", "whale")
   tab.type("Ballast on cork", "anvil")

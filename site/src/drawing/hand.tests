@@ -97,7 +97,7 @@ test "turning the page lets go of what's held" {
   expect tab.value("Counterweight") == "nothing"
 }
 
-test "so does leaving the opening screen for the volcano that it shows" {
+test "leaving the opening screen for the volcano that it shows lets go of what's held" {
   tab = open_tab("/")
   tab.click("Pause")
   carry(tab, Point(262.0, 83.0), Point(262.0, 98.0))
@@ -108,7 +108,7 @@ test "so does leaving the opening screen for the volcano that it shows" {
   expect tab.value("Opens at") == "80"
 }
 
-test "so does an eruption, which offers the keyboard another cork" {
+test "a launch lets go of what's held, and offers the keyboard another cork" {
   set_time_limit(120s)
   tab = open_paused()
   carry(tab, stored_piano, hook_a)

@@ -167,7 +167,7 @@ test "the Professor's answer isn't blamed for a wheeze that it inherits" (seed: 
   expect not blames_professor(seed)
 }
 
-test "nor is it blamed if it's rigged in a feeble pop, or stalls just below its tags" {
+test "the Professor's answer isn't blamed if it's rigged in a feeble pop, or stalls below its tags" {
   expect not blames_professor(each(1_814_369_129, 2_241_037_413))
 }
 

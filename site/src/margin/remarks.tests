@@ -17,7 +17,7 @@ test "each breath of a taming gets its remark, once" {
   ]
 }
 
-test "so does each misfortune" {
+test "each misfortune gets its remark, once" {
   tab = open_volcano()
   wait(30s)
   expect tab.texts(css(".remarks li")) == ["Oh.", "Tea spilt.", "Cork fits. Back by lunch."]

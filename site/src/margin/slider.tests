@@ -92,7 +92,7 @@ test "no swipe that's mostly up or down makes an edit, from anywhere on any cont
   }
 }
 
-test "nor does a second finger that lands on a slider while the first is scrolling" {
+test "a second finger that lands on a slider while the first is scrolling makes no edit" {
   set_time_limit(120s)
   tab = open_tamed()
   tab.focus("Ballast on cork")
@@ -103,7 +103,7 @@ test "nor does a second finger that lands on a slider while the first is scrolli
   expect is_unedited(tab)
 }
 
-test "nor does the wheel, over a slider that has the focus" {
+test "the wheel makes no edit, even over a slider that has the focus" {
   set_time_limit(120s)
   tab = open_tamed()
   for slider in ["Opens at", "Pivot"] {
@@ -130,7 +130,7 @@ test "after a swipe, the keyboard and the mouse still set a slider" {
   expect tab.value("Pivot") == "65"
 }
 
-test "so does a tap, even one that wobbles" {
+test "after a swipe, a tap still sets a slider, even if it wobbles" {
   set_time_limit(120s)
   tab = open_answered_on_phone(0, 390, 844)
   tab.focus("Ballast on cork")

@@ -215,7 +215,7 @@ test "no tick runs the forecast on by more than a second, even to give a verdict
   }
 }
 
-test "nor does the first verdict after an inspection, however soon it comes" {
+test "the first verdict after an inspection runs the forecast on by a second at most" {
   var attempt = inspected(volcanoes[each(0..volcanoes.size)])
   while attempt.outlook is none and attempt.mood() != :erupted {
     foreseen = max(attempt.forecast.ahead.ticks, attempt.mountain.ticks)

@@ -101,7 +101,7 @@ test "with a full run, the verdict comes before the clock moves again" {
   expect attempt.outlook == :keeps and attempt.mountain.ticks == 6200
 }
 
-test "with a run that's a breath short, it waits" {
+test "with a run that's a breath short, putting it back brings no verdict" {
   var attempt = answered_for_a_minute(volcanoes[0]).recorked()
   _ = time_when(edit attempt, it => it.breathing.streak == 2)
   attempt.apply(:slide(:a, 40))

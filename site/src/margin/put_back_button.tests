@@ -229,7 +229,7 @@ test "Tab reaches it, and the focus stays at the workbench when it's pressed" {
   expect tab.value("Pivot") == "28" and tab.is_focused("Beam B")
 }
 
-test "the focus stays there too if a verdict takes the button away" {
+test "the focus stays at the workbench if a verdict takes the button away" {
   set_time_limit(120s)
   tab = open_answered(0)
   play(tab, 60s)
