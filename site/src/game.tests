@@ -1,4 +1,6 @@
-import ./playing { ledger, level_of, open_volcano, rig, rigging }
+import ./playing {
+  ledger, level_of, open_volcano, rig, rigging, store_tamings, tamed_numerals, title,
+}
 
 import random
 import test_tabs { BrowserTab, css, open_tab, wait }
@@ -28,8 +30,6 @@ test "Mount Grumble starts afresh with its engine, after another volcano or a re
   // That's just enough gas to float the cork and the piano: 52 tons, over 115 feet.
   expect ledger(tab) == [59_800, 59_800, 0]
 }
-
-fn title(volcano: Volcano) -> Text { "{volcano.numeral}. {volcano.name}" }
 
 fn bare(volcano: Volcano) -> List<Text> {
   List<Text>.filled(volcano.nature.vents.size, bare_beam) + ["nothing"]
@@ -112,7 +112,7 @@ test "the opening screen neither changes nor uses Her Immensity's engine" {
 test "a damaged engine is ignored whole, and costs neither the register nor another engine" {
   set_time_limit(120s)
   tab = open_volcano("VI. Her Immensity")
-  tab.store(:local, "cork-engine-records", `{"by_volcano":{"Mount Grumble":{"is_tamed":true}}}`)
+  store_tamings(tab, ["Mount Grumble"])
   tab.type("Rope", "chain")
   tab.click("I. Little Hiccup")
   rig(tab, "bell_rope", trip: 65, pivot: 42, weight: "anvil")
@@ -138,7 +138,7 @@ test "a damaged engine is ignored whole, and costs neither the register nor anot
     expect rigging(tab) == bare(volcanoes[0])
     expect tab.texts(css(".stored:not(.in-use) text:not(.small)")) == ["Bell rope", "Anvil"]
     tab.click("VI. Her Immensity")
-    expect tab.value("Rope") == "chain" and tab.texts(css("nav .tamed")) == ["II"]
+    expect tab.value("Rope") == "chain" and tamed_numerals(tab) == ["II"]
   }
 }
 

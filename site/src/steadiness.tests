@@ -1,5 +1,5 @@
 // Neither the drawing nor the workbench moves as the figures and the advice change.
-import ./playing { open_answered, open_answered_on_phone, open_inspected, play }
+import ./playing { advice_on, open_answered, open_answered_on_phone, open_inspected, play }
 
 import test_tabs { BoundingBox, BrowserTab, css, wait }
 
@@ -91,7 +91,7 @@ test "on no screen does a figure or the advice move the drawing or the workbench
   ] {
     set_all(tab, control, setting)
     play(tab, time)
-    expect tab.has_text(css("#advice"), words)
+    expect advice_on(tab).contains(words)
     expect layouts(tab) == at_first
   }
 }

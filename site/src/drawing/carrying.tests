@@ -1,4 +1,4 @@
-import ../playing { open_volcano }
+import ../playing { open_volcano, title }
 import ../rules/volcanoes { volcanoes }
 
 import test_tabs { becomes_true, css }
@@ -15,7 +15,7 @@ test "the ring for ballast doesn't stay in the sky when the cork has gone" {
 test "on every volcano, the rings mark just the empty places that would take a part" {
   set_time_limit(120s)
   volcano = volcanoes[each(0..volcanoes.size)]
-  tab = open_volcano("{volcano.numeral}. {volcano.name}")
+  tab = open_volcano(title(volcano))
   tab.type("Counterweight", "anvil")
   empty = "rope " + "rope weight ".repeat(volcano.nature.vents.size - 1) + "ballast"
   expect tab.texts(css(".vacancy")).join(" ") == empty

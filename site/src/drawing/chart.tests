@@ -1,4 +1,4 @@
-import ../playing { level_of, open_volcano, rig }
+import ../playing { last_one, level_of, open_volcano, rig }
 
 import test_tabs { BrowserTab, css, wait }
 
@@ -29,7 +29,7 @@ test "the margin's figures for a breath are those of the pen's line" with test_t
   wait(25s)
   feet = charted(tab)
   crossings = List.filled_by(499, i => i).filter(i => feet[i] < 45.0 <= feet[i + 1])
-  figures = tab.texts(css(".condition dd"))[1].split(' ').list().filter_map(word => word.to_float())
+  figures = last_one(tab).split(' ').list().filter_map(word => word.to_float())
 
   // The margin rounds down, and the line has a point every 0.06 seconds.
   expect (figures[0] + 0.5).is_near((feet.max() else 0.0) - (feet.min() else 0.0), 0.6)

@@ -1,4 +1,4 @@
-import ../playing { ledger, level_of, open_volcano }
+import ../playing { advice_on, ledger, level_of, open_volcano }
 import ../rules/parts { Beam }
 import ./linkage { frame_of }
 
@@ -41,7 +41,7 @@ test "a thrown cork has its altitude recorded, and the next one keeps the engine
   // About 84 tons gives 10,500 feet, and a speed of six feet a second gives 1,800 more.
   written = tab.texts(css("#verdict text"))[0]
   expect 12_000 < feet(written) < 12_600
-  expect tab.has_text(css("#advice"), "It reached {written}.")
+  expect advice_on(tab).contains("It reached {written}.")
 
   tab.click("Fetch another cork")
   expect (tab.value("Counterweight"), tab.value("Pivot")) == ("anvil", "33")

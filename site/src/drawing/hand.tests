@@ -1,4 +1,4 @@
-import ../playing { ledger, level_of, open_volcano }
+import ../playing { ledger, level_of, open_volcano, title }
 import ../rules/volcanoes { volcanoes }
 
 import test_tabs { BrowserTab, becomes_true, css, open_tab, wait }
@@ -129,7 +129,7 @@ test "no kind of drag outlasts the opening screen, whichever volcano is opened" 
   for handle in [tag, pivot, anvil] {
     tab.click("Pause")
     carry(tab, handle, Point(0.0, 200.0))
-    tab.press_in("{volcano.numeral}. {volcano.name}", "enter")
+    tab.press_in(title(volcano), "enter")
     wait(100ms)
     tab.point_at(css("#drawing"), 0.0, 330.0)
     tab.pointer_up()

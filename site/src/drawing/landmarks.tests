@@ -1,4 +1,4 @@
-import ../playing { open_answered, open_volcano }
+import ../playing { open_answered, open_volcano, title }
 import ../rules/volcanoes { volcanoes }
 
 import test_tabs { BrowserTab, becomes_true, css, wait }
@@ -20,7 +20,7 @@ test "no two mountains have the same color, or the same landmark" {
   tab.click("Pause")
   var colors = Set<Text>(), landmarks = Set<Text>()
   for volcano in volcanoes {
-    tab.click("{volcano.numeral}. {volcano.name}")
+    tab.click(title(volcano))
     colors.add(rock_color(tab) else panic("the style sheet has no color for it"))
     landmarks.add("{tab.count(css("#landmark *"))} {tab.bounding_box(css("#landmark")).height}")
   }

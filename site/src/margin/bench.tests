@@ -1,5 +1,5 @@
 import test_tabs { BrowserTab, css, wait }
-import ../playing { ledger, open_volcano }
+import ../playing { ledger, open_volcano, settings }
 
 import random
 
@@ -16,7 +16,7 @@ test "no control changes the gas or the pressure, and nor does the open volcano'
   tab.type("Ballast on cork", "anvil")
   tab.click("I. Little Hiccup")
   wait(2s)
-  expect tab.texts(css("output")) == ["25 ft", "×1.50"]
+  expect settings(tab) == ["25 ft", "×1.50"]
   expect (ledger(tab), tab.texts(css("#pressure"))) == before
 
   tab.click("Run")

@@ -1,4 +1,6 @@
-import ../playing { open_answered, open_doomed_volcano, open_volcano, play, rig }
+import ../playing {
+  advice_on, breath_figures, last_one, open_answered, open_doomed_volcano, open_volcano, play, rig,
+}
 import ../rules/attempt { Attempt }
 import ../rules/parts { Part }
 import ../rules/samples { drawn_edits, run_to, time_when, with_pivots_at }
@@ -16,7 +18,7 @@ fn comes_to(tab: BrowserTab, words: Str) -> Bool {
 test "doing just what the margin says tames the first volcano" {
   set_time_limit(120s)
   tab = open_volcano()
-  expect tab.texts(css(".condition dd")) == ["at least 30 ft and 5 s", "none yet", "0 of 3"]
+  expect breath_figures(tab) == ["at least 30 ft and 5 s", "none yet", "0 of 3"]
   expect comes_to(tab, "Drag a rope")
   tab.type("Rope", "bell_rope")
   expect comes_to(tab, "Lid A will open too late")
@@ -34,21 +36,21 @@ test "the margin's verdict is on the engine as it stands, but a taming stays ear
   rewards = css("#stamp, .onward, nav .tamed")
   wait(70s)
   expect tab.count(css(".condition.doomed")) == 1
-  expect tab.texts(css("#advice"))
-    == ["It breathes now, but won't keep: it will jam. Slide a pivot a little away from the cork."]
+  expect advice_on(tab)
+    == "It breathes now, but won't keep: it will jam. Slide a pivot a little away from the cork."
 
   rig(tab, "chain", trip: 70, pivot: 39, weight: "anvil")
   tab.click("Beam A")
   tab.type("Pivot", "40")
-  expect tab.has_text(css("#advice"), "Hands off!") and tab.has_text(css(".condition"), "4 of 4")
+  expect advice_on(tab).contains("Hands off!") and tab.has_text(css(".condition"), "4 of 4")
   wait(18s)
   expect tab.count(rewards) == 0
   wait(1s)
-  expect tab.has_text(css("#advice"), "It will keep.") and tab.count(rewards) == 3
+  expect advice_on(tab).contains("It will keep.") and tab.count(rewards) == 3
   expect tab.count(css(".condition.doomed")) == 0
 
   tab.type("Pivot", "29")
-  expect tab.has_text(css("#advice"), "Hands off!") and tab.count(rewards) == 3
+  expect advice_on(tab).contains("Hands off!") and tab.count(rewards) == 3
 }
 
 test "venting late is called a gallop" {
@@ -98,8 +100,8 @@ test "the Aunts are told to slide their pivots, and that alone ends their wheeze
   wait(20s)
   tab.click("Pause")
   expect tab.is_visible("The mountain wheezes")
-  expect tab.has_text(css("#advice"), "Slide a pivot toward the cork")
-  expect tab.texts(css(".condition dd"))[1] == "stalled"
+  expect advice_on(tab).contains("Slide a pivot toward the cork")
+  expect last_one(tab) == "stalled"
 
   tab.type("Pivot", "28")
   tab.click("Beam A")
@@ -131,8 +133,6 @@ test "a breath that's lost to a gallop isn't said to have stalled" {
 }
 
 const raise_the_tags = "The tags are too low. Raise them to just under the red line."
-
-fn advice_on(tab: BrowserTab) -> Text { tab.texts(css("#advice"))[0] }
 
 test "a tag that's too low is pointed out at once, and still in a wheeze or a jam" {
   set_time_limit(120s)
@@ -171,8 +171,6 @@ test "in a gallop, tags that are too low are neither lowered nor raised" {
   expect tab.is_visible("The mountain gallops!")
   expect advice_on(tab) == "Slide a pivot toward the cork."
 }
-
-fn last_one(tab: BrowserTab) -> Text { tab.texts(css(".condition dd"))[1] }
 
 test "the last breath reads as jammed from a jam until the next is measured" {
   set_time_limit(120s)

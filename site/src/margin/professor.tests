@@ -1,4 +1,4 @@
-import ../playing { ledger, open_answered, open_volcano, play, rig }
+import ../playing { is_stamped, ledger, open_answered, open_volcano, play, rig, settings }
 import ../rules/volcanoes { volcanoes }
 
 import test_tabs { BrowserTab, becomes_true, css, wait }
@@ -37,7 +37,7 @@ test "the letter tames Old Unfaithful for someone who had tried ballast" with te
   rig(tab, "chain", trip: 70, pivot: 39, weight: "anvil")
   if forbids_ballast { tab.type("Ballast on cork", "nothing") }
   tab.click("Hurry")
-  expect becomes_true(25s, () => tab.count(css("#stamp")) == 1)
+  expect becomes_true(25s, () => is_stamped(tab))
 }
 
 fn postscript(tab: BrowserTab) -> List<Text> {
@@ -59,7 +59,7 @@ test "Old Unfaithful's letter gains a postscript as it's tamed, which wins the m
   tab.click("Invite the Society")
   play(tab, 10s)
   tab.type("Pivot", "27")
-  expect tab.texts(css("output"))[1] == "×2.70"
+  expect settings(tab)[1] == "×2.70"
   play(tab, 50s)
   tab.click("Beam A")
   tab.type("Counterweight", "nothing")

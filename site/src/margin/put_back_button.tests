@@ -1,6 +1,7 @@
 // The "Put it back" button, as a player finds it.
 import ../playing {
-  ledger, open_answered, open_doomed_volcano, open_inspected, play, rig, rigging, will_keep,
+  advice_on, breath_figures, finding, is_stamped, ledger, open_answered, open_doomed_volcano,
+  open_inspected, play, rig, rigging, settings, tamed_numerals, will_keep,
 }
 
 import test_tabs { BrowserTab, becomes_true, css, open_tab, wait }
@@ -11,9 +12,7 @@ const button = "Put it back"
 
 fn is_offered(tab: BrowserTab) -> Bool { tab.is_visible(button) }
 
-fn is_stamped(tab: BrowserTab) -> Bool { tab.count(css("#stamp")) == 1 }
-
-fn leverage(tab: BrowserTab) -> Text { tab.texts(css("output[for=pivot]"))[0] }
+fn leverage(tab: BrowserTab) -> Text { settings(tab)[1] }
 
 test "it undoes some meddling, and the gas goes on as if there had been none" {
   set_time_limit(120s)
@@ -107,9 +106,9 @@ test "an engine that will wheeze is warned of, and doesn't replace the one that 
   tab.click("Beam A")
   tab.type("Counterweight", "elephant")
   play(tab, 10s)
-  expect tab.has_text(css("#advice"), "won't keep: it will wheeze.")
+  expect advice_on(tab).contains("won't keep: it will wheeze.")
   expect tab.count(css(".condition.doomed")) == 1
-  expect tab.texts(css(".condition dd"))[2] == "5 of 5" and is_offered(tab)
+  expect breath_figures(tab)[2] == "5 of 5" and is_offered(tab)
   play(tab, 13s)
   expect tab.is_visible("The mountain breathes")
   play(tab, 1s)
@@ -134,9 +133,9 @@ test "a press in an inspection brings no verdict, and the medal is still won" {
   expect progress == ["10 s left", "8, with 3 wanted", "0, with 2 wanted"]
   tab.click(button)
   expect leverage(tab) == "×1.38" and tab.texts(css("#inspection :is(b, dd)")) == progress
-  expect not tab.has_text(css("#advice"), "keep")
+  expect not advice_on(tab).contains("keep")
   play(tab, 60s)
-  expect tab.texts(css("#finding > *"))[..2]
+  expect finding(tab)[..2]
     == ["The Society's medal!", "8 breaths in the surge and 3 in the lull make a score of 11."]
 }
 
@@ -178,17 +177,17 @@ test "a press that tames the volcano for a new cork stamps it, and enters it in 
   rig(tab, "rubber", trip: 70, pivot: 36, weight: "bell")
   play(tab, 68s)
   tab.store(:local, "cork-engine-records", none)
-  expect tab.has_text(css("#advice"), "won't keep") and not is_stamped(tab)
-  expect tab.texts(css("nav .tamed")) == []
+  expect advice_on(tab).contains("won't keep") and not is_stamped(tab)
+  expect tamed_numerals(tab) == []
 
   tab.click(button)
-  expect will_keep(tab) and is_stamped(tab) and tab.texts(css("nav .tamed")) == ["IV"]
+  expect will_keep(tab) and is_stamped(tab) and tamed_numerals(tab) == ["IV"]
 }
 
 test "it isn't offered after a warning" {
   set_time_limit(120s)
   tab = open_doomed_volcano()
-  expect becomes_true(70s, () => tab.has_text(css("#advice"), "won't keep"))
+  expect becomes_true(70s, () => advice_on(tab).contains("won't keep"))
   tab.type("Pivot", "45")
   expect not is_offered(tab)
 }

@@ -1,4 +1,7 @@
-import ../playing { open_answered, open_doomed_volcano, open_inspected, open_volcano, play, rig }
+import ../playing {
+  finding, open_answered, open_doomed_volcano, open_inspected, open_volcano, play, rig, settings,
+  store_register, store_tamings, tamed_numerals, title,
+}
 
 import test_tabs { BrowserTab, becomes_true, css, wait }
 
@@ -26,7 +29,7 @@ test "a taming is stamped, leads on to the next volcano, and outlasts a reload" 
   tab.click("On to Mount Grumble")
   expect tab.texts(css("h2")) == ["II. Mount Grumble"] and not tab.is_visible("TAMED")
   tab.reload()
-  expect tab.texts(css("nav .tamed")) == ["I"]
+  expect tamed_numerals(tab) == ["I"]
   expect registered(tab)[..6] == ["Little Hiccup", "Tamed", "0", "—", "Mount Grumble", "At large"]
 }
 
@@ -53,22 +56,20 @@ test "corks lost in two tabs are each counted once" {
 
 test "a damaged register is started afresh" {
   tab = open_volcano()
-  tab.store(:local, "cork-engine-records", `{"by_volcano":{"Little Hiccup":{"corks_lost":-1}}}`)
+  store_register(tab, ["Little Hiccup"], `{"corks_lost":-1}`)
   tab.reload()
   expect registered(tab)[..4] == ["Little Hiccup", "At large", "0", "—"]
 }
 
 test "a register with no room for another lost cork doesn't stop the clock" {
   tab = open_volcano("V. The Archbishop")
-  full = `{"by_volcano":{"The Archbishop":{"corks_lost":9223372036854775807}}}`
-  tab.store(:local, "cork-engine-records", full)
+  store_register(tab, ["The Archbishop"], `{"corks_lost":9223372036854775807}`)
   expect becomes_true(20s, () => tab.is_visible("Pop."))
 }
 
 test "a register that an earlier visit saved is read back whole" {
   tab = open_volcano()
-  saved = `{"by_volcano":{"Mount Grumble":{"is_tamed":true,"corks_lost":3,"highest":41250}}}`
-  tab.store(:local, "cork-engine-records", saved)
+  store_register(tab, ["Mount Grumble"], `{"is_tamed":true,"corks_lost":3,"highest":41250}`)
   tab.reload()
   expect registered(tab)[4..8] == ["Mount Grumble", "Tamed", "3", "41,250 feet"]
 }
@@ -94,13 +95,12 @@ test "each volcano leads on just if the register has it as tamed, with any cork"
   set_time_limit(120s)
   parity = each(0, 1)
   tamed = volcanoes.filter(volcano => volcano.rank() % 2 == parity)
-  entries = tamed.map(volcano => `"` + volcano.name + `":{"is_tamed":true}`).join(",")
   tab = open_volcano()
-  tab.store(:local, "cork-engine-records", `{"by_volcano":{` + entries + `}}`)
+  store_tamings(tab, tamed.map(volcano => volcano.name))
   for rank, volcano in volcanoes {
     var wanted = List<Text>()
     if rank % 2 == parity and rank < 5 { wanted.push("On to {volcanoes[rank + 1].name}") }
-    tab.click("{volcano.numeral}. {volcano.name}")
+    tab.click(title(volcano))
     expect tab.texts(css(".onward")) == wanted
     tab.click("Hurry")
     wait(10s)
@@ -121,6 +121,11 @@ test "a taming leads on even if the browser won't save the register" {
 
 const no_medals: List<Text> = List.filled(6, "—")
 
+fn store_hiccups_medal(tab: BrowserTab, score: Int, is_heard: Bool = true) {
+  saved = `{"best_scores":{"Little Hiccup":` + "{score}" + `}}`
+  tab.store(:local, "cork-engine-medals", saved, is_heard: is_heard)
+}
+
 // Little Hiccup, paused 110 seconds from a medal with a score of 11.
 fn open_promising_inspection() -> BrowserTab {
   tab = open_inspected(0)
@@ -135,7 +140,7 @@ test "a medal is entered as the inspection ends, is shown, and outlasts a reload
   play(tab, 109.8s)
   expect medals(tab) == no_medals and tab.count(css("#medal, .medalled, #finding")) == 0
   play(tab, 200ms)
-  expect tab.texts(css("#finding > *"))[..2]
+  expect finding(tab)[..2]
     == ["The Society's medal!", "8 breaths in the surge and 3 in the lull make a score of 11."]
   expect tab.texts(css("#medal")) == ["11"] and tab.texts(css(".medalled")) == ["I"]
 
@@ -143,7 +148,7 @@ test "a medal is entered as the inspection ends, is shown, and outlasts a reload
   expect medals(tab) == ["Won, scoring 11", "—", "—", "—", "—", "—"]
   expect tab.count(css("#medal")) == 0 and tab.count(css(".medalled svg")) == 1
   tab.click("I. Little Hiccup")
-  expect tab.texts(css("output"))[1] == "×1.50" and tab.texts(css("#medal")) == ["11"]
+  expect settings(tab)[1] == "×1.50" and tab.texts(css("#medal")) == ["11"]
   expect tab.count(css("#inspection, #finding")) == 0
 }
 
@@ -160,11 +165,11 @@ test "an inspection that's abandoned has no finding and no medal" {
 test "a failed inspection and a lost cork leave an earlier medal as it was" {
   set_time_limit(120s)
   tab = open_inspected(0)
-  tab.store(:local, "cork-engine-medals", `{"best_scores":{"Little Hiccup":11}}`)
+  store_hiccups_medal(tab, 11)
   play(tab, 10s)
   tab.type("Rope", "nothing")
   play(tab, 1.8s)
-  expect tab.texts(css("#finding p"))[0] == "The mountain galloped in the surge."
+  expect finding(tab)[1] == "The mountain galloped in the surge."
   tab.click("Run")
   expect becomes_true(30s, () => tab.is_visible("Pop."))
   expect registered(tab)[..3] == ["Little Hiccup", "Tamed", "1"] and tab.is_visible(css("#finding"))
@@ -174,9 +179,9 @@ test "a failed inspection and a lost cork leave an earlier medal as it was" {
 
 test "an old register takes a medal from one tab, and a lost cork from another" {
   set_time_limit(240s)
-  saved = `{"by_volcano":{"The Two Aunts":{"is_tamed":true,"corks_lost":2,"highest":41250}}}`
+  record = `{"is_tamed":true,"corks_lost":2,"highest":41250}`
   first = open_answered(0)
-  first.store(:local, "cork-engine-records", saved)
+  store_register(first, ["The Two Aunts"], record)
   expect registered(first)[8..11] == ["The Two Aunts", "Tamed", "2"] and medals(first) == no_medals
   play(first, 60s)
   first.click("Invite the Society")
@@ -194,7 +199,7 @@ test "an old register takes a medal from one tab, and a lost cork from another" 
   }
 
   // This is how a tab would save the register if it were running a build from before medals.
-  second.store(:local, "cork-engine-records", saved)
+  store_register(second, ["The Two Aunts"], record)
   second.reload()
   expect medals(second)[0] == "Won, scoring 11"
 }
@@ -203,10 +208,9 @@ test "the better of two scores is kept, even if this tab never heard of the othe
   set_time_limit(120s)
   (other, best) = each((9, 11), (12, 12))
   tab = open_promising_inspection()
-  saved = `{"best_scores":{"Little Hiccup":` + "{other}" + `}}`
-  tab.store(:local, "cork-engine-medals", saved, is_heard: false)
+  store_hiccups_medal(tab, other, is_heard: false)
   play(tab, 110s)
-  expect tab.has_text(css("#finding"), "a score of 11.")
+  expect finding(tab)[1].contains("a score of 11.")
   tab.reload()
   expect medals(tab)[0] == "Won, scoring {best}"
 }

@@ -1,5 +1,5 @@
 // The workbench's sliders, under a finger.
-import ../playing { open_answered_on_phone, play, will_keep }
+import ../playing { open_answered_on_phone, play, settings, will_keep }
 
 import random
 import test_tabs { BrowserTab, css }
@@ -15,8 +15,6 @@ fn open_tamed() -> BrowserTab {
   play(tab, 60s)
   tab
 }
-
-fn settings(tab: BrowserTab) -> List<Text> { tab.texts(css("output")) }
 
 fn saved_engine(tab: BrowserTab) -> Text? { tab.stored(:local, "cork-engine-rigging-I") }
 

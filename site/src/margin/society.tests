@@ -1,4 +1,6 @@
-import ../playing { ledger, open_answered, open_inspected, play, will_keep }
+import ../playing {
+  finding, ledger, open_answered, open_inspected, play, store_tamings, tamed_numerals, will_keep,
+}
 
 import test_tabs { BrowserTab, css, open_tab, wait }
 
@@ -7,8 +9,6 @@ with test_tabs
 const invitation = "Invite the Society"
 
 fn progress(tab: BrowserTab) -> List<Text> { tab.texts(css("#inspection :is(h3, b, p, dd)")) }
-
-fn finding(tab: BrowserTab) -> List<Text> { tab.texts(css("#finding > *")) }
 
 fn has_inspectors(tab: BrowserTab) -> Bool { tab.count(css("#drawing #inspectors")) == 1 }
 
@@ -69,7 +69,7 @@ test "The Archbishop is found to have jammed in the lull, and can be inspected a
   play(tab, 1s)
   expect ledger(tab)[0] - entered == 40_000
   play(tab, 28s)
-  expect will_keep(tab) and finding(tab).size == 3 and tab.texts(css("nav .tamed")) == ["V"]
+  expect will_keep(tab) and finding(tab).size == 3 and tamed_numerals(tab) == ["V"]
   tab.click(invitation)
   expect finding(tab) == [] and progress(tab)[3..] == ["0, with 3 wanted", "0, with 2 wanted"]
 }
@@ -84,9 +84,9 @@ test "a pass says which spell had too few breaths" {
 test "there's no invitation on the opening screen, even with Her Immensity tamed" {
   tab = open_tab("/")
   tab.set_frame_rate(5)
-  tab.store(:local, "cork-engine-records", `{"by_volcano":{"Her Immensity":{"is_tamed":true}}}`)
+  store_tamings(tab, ["Her Immensity"])
   wait(2s)
-  expect tab.texts(css("nav .tamed")) == ["VI"] and not tab.is_visible(invitation)
+  expect tamed_numerals(tab) == ["VI"] and not tab.is_visible(invitation)
 }
 
 test "the invitation takes a taming in the register, and a mountain that's breathing" {
@@ -94,7 +94,7 @@ test "the invitation takes a taming in the register, and a mountain that's breat
   tab = open_answered(0)
   play(tab, 40s)
   expect tab.is_visible("The mountain breathes") and not tab.is_visible(invitation)
-  tab.store(:local, "cork-engine-records", `{"by_volcano":{"Little Hiccup":{"is_tamed":true}}}`)
+  store_tamings(tab, ["Little Hiccup"])
   expect tab.is_visible(invitation)
   tab.type("Pivot", "52")
   play(tab, 20s)
