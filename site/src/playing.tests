@@ -1,5 +1,6 @@
 // What the page's tests share: ways to open a volcano, steps to take, and what's read back.
-import ./rules/parts { Beam }
+import ./rules/engine { Engine }
+import ./rules/samples { answered, bound_to_launch }
 import ./rules/volcanoes { Volcano, volcanoes }
 
 import test_tabs { BrowserTab, css, open_blank_tab, open_tab, wait }
@@ -18,9 +19,7 @@ pub fn open_volcano(label: Str = "I. Little Hiccup") -> BrowserTab {
 pub fn open_doomed_volcano() -> BrowserTab {
   tab = open_volcano("IV. Old Unfaithful")
   tab.click("Pause")
-  rig(tab, "rubber", trip: 70, pivot: 36, weight: "bell")
-  tab.click("Beam B")
-  rig(tab, "chain", trip: 70, pivot: 41)
+  rig_beams(tab, bound_to_launch().mountain.engine)
   tab.click("Run")
   tab
 }
@@ -47,10 +46,7 @@ fn rig_answer(tab: BrowserTab, rank: Int) {
   tab.set_frame_rate(5)
   tab.click(title(volcano))
   tab.click("Pause")
-  for i, answer in volcano.answer {
-    tab.click("Beam {Beam.all[i].letter}")
-    rig(tab, answer.rope.name, answer.trip, answer.pivot, weight: answer.weight.name)
-  }
+  rig_beams(tab, answered(volcano).mountain.engine)
 }
 
 // The Professor's answer, paused at 60 seconds with the Society just invited.
@@ -66,6 +62,17 @@ pub fn rig(tab: BrowserTab, rope: Str, trip: Int, pivot: Int, weight: Str = "not
   tab.type("Opens at", "{trip}")
   tab.type("Pivot", "{pivot}")
   tab.type("Counterweight", weight)
+}
+
+// Rigs each beam as it is in this engine, and leaves the last one on the workbench.
+pub fn rig_beams(tab: BrowserTab, engine: Engine) {
+  for beam in engine.beams() {
+    setting = engine.setting(beam)
+    rope = engine.part_at(:inner_end(beam))?.name else "nothing"
+    weight = engine.part_at(:outer_end(beam))?.name else "nothing"
+    tab.click("Beam {beam.letter}")
+    rig(tab, rope, setting.trip, setting.pivot, weight: weight)
+  }
 }
 
 // Runs a paused mountain for just this long, and pauses it again.

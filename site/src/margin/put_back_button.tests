@@ -1,8 +1,9 @@
 // The "Put it back" button, as a player finds it.
 import ../playing {
   advice_on, breath_figures, finding, is_stamped, ledger, open_answered, open_doomed_volcano,
-  open_inspected, play, rig, rigging, settings, tamed_numerals, will_keep,
+  open_inspected, play, rig_beams, rigging, settings, tamed_numerals, will_keep,
 }
+import ../rules/samples { bound_to_launch }
 
 import test_tabs { BrowserTab, becomes_true, css, open_tab, wait }
 
@@ -172,9 +173,7 @@ test "a press that tames the volcano for a new cork stamps it, and enters it in 
   expect becomes_true(60s, () => tab.is_visible("Fetch another cork"))
   tab.click("Fetch another cork")
   tab.click("Pause")
-  rig(tab, "chain", trip: 70, pivot: 41)
-  tab.click("Beam A")
-  rig(tab, "rubber", trip: 70, pivot: 36, weight: "bell")
+  rig_beams(tab, bound_to_launch().mountain.engine)
   play(tab, 68s)
   tab.store(:local, "cork-engine-records", none)
   expect advice_on(tab).contains("won't keep") and not is_stamped(tab)

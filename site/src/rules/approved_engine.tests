@@ -3,8 +3,8 @@ import ./attempt { Attempt }
 import ./engine { Edit }
 import ./inspection { Tallies }
 import ./samples {
-  answered, answered_for_a_minute, bound_to_launch, inspected, old_unfaithful, run_for, run_to,
-  slow_to_jam, time_when,
+  answered, answered_for_a_minute, bound_to_launch, doomed_edits, inspected, old_unfaithful,
+  run_for, run_to, slow_to_jam, time_when,
 }
 import ./volcanoes { volcanoes }
 
@@ -133,10 +133,7 @@ test "a good verdict on a press tames the volcano for a new cork" {
   var attempt = answered(old_unfaithful)
   run_to(edit attempt, 65)
   attempt = attempt.recorked()
-  for change in [Edit.slide(:a, 36), :slide(:b, 41), :move(:anvil, :stores)] {
-    attempt.apply(change)
-  }
-
+  for change in doomed_edits { attempt.apply(change) }
   run_to(edit attempt, 68)
   expect attempt.outlook == :jams and not attempt.was_tamed
   attempt.put_back()

@@ -52,14 +52,13 @@ pub fn soon_to_jam() -> Attempt {
   )
 }
 
+// Makes Old Unfaithful's doomed engine, from a bare one or from the Professor's answer.
+pub const doomed_edits: List<Edit> = fitting(:a, :rubber, trip: 70, pivot: 36, weight: :bell)
+  + fitting(:b, :chain, trip: 70, pivot: 41)
+  + [Edit.move(:anvil, :stores)]
+
 // Old Unfaithful completes its run, jams, and throws its cork at 254 seconds.
-pub fn bound_to_launch() -> Attempt {
-  rigged(
-    old_unfaithful,
-    fitting(:a, :rubber, trip: 70, pivot: 36, weight: :bell)
-      + fitting(:b, :chain, trip: 70, pivot: 41),
-  )
-}
+pub fn bound_to_launch() -> Attempt { rigged(old_unfaithful, doomed_edits) }
 
 // Old Unfaithful completes its run at 64 seconds, and breathes on until it jams at 384.
 pub fn slow_to_jam() -> Attempt {
