@@ -1,4 +1,5 @@
-import ./playing { ledger, open_volcano }
+import ./playing { ledger, open_volcano, store_tamings }
+import ./rules/volcanoes { volcanoes }
 
 import test_tabs { becomes_true, css, open_tab, wait }
 
@@ -23,6 +24,18 @@ test "the page opens on a working engine, which earns the visitor nothing" with 
   tab.click("Begin with Little Hiccup")
   expect tab.texts(css("h2")) == ["I. Little Hiccup"]
   expect tab.texts(css("[aria-pressed=true]")) == ["Run"]
+}
+
+test "the opening screen offers the first untamed volcano, or else the first of all"
+    with test_tabs {
+  tab = open_tab("/")
+  store_tamings(tab, ["Little Hiccup", "Mount Grumble", "Old Unfaithful"])
+  expect tab.is_visible("Begin with The Two Aunts")
+  store_tamings(tab, volcanoes.map(volcano => volcano.name))
+  tab.click("Begin with Little Hiccup")
+  expect tab.texts(css("h2")) == ["I. Little Hiccup"]
+  expect tab.texts(css(".bench + .society"))
+    == ["The Society only calls on a mountain that's breathing."]
 }
 
 // It finds the controls by Tab, so that it also tries any that are added later.

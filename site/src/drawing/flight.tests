@@ -1,4 +1,4 @@
-import ../playing { advice_on, ledger, level_of, open_volcano }
+import ../playing { advice_on, ledger, level_of, open_doomed_volcano, open_volcano }
 import ../rules/parts { Beam }
 import ./linkage { frame_of }
 
@@ -46,6 +46,21 @@ test "a thrown cork has its altitude recorded, and the next one keeps the engine
   tab.click("Fetch another cork")
   expect (tab.value("Counterweight"), tab.value("Pivot")) == ("anvil", "33")
   expect tab.count(css(".old-page")) == 0 and ledger(tab)[2] == 0
+}
+
+test "a bare Little Hiccup's certificate has the lowest citation" with test_tabs {
+  tab = open_volcano()
+  wait(40s)
+  expect tab.texts(css("#verdict text"))[..2] == ["12,496 feet", "Some geese have complained."]
+}
+
+test "a doomed Old Unfaithful's certificate has the highest citation" with test_tabs {
+  set_time_limit(120s)
+  tab = open_doomed_volcano()
+  tab.click("Hurry")
+  wait(280s / 3)
+  expect tab.texts(css("#verdict text"))[..2]
+    == ["63,912 feet", "The Astronomer Royal has named it."]
 }
 
 test "with reduced motion, the pages hold still until the verdict" with test_tabs {

@@ -47,6 +47,19 @@ test "a rope won't go where a weight belongs, but a click ties it on" {
   expect tab.count(css("#rig-a #fitted-hawser")) == 1
 }
 
+test "a click fills the first empty place that suits a weight, or else takes over the first" {
+  tab = open_volcano("II. Mount Grumble")
+  tab.click("Pause")
+  tab.click(css("#stored-anvil"))
+  expect tab.count(css("#rig-a #fitted-anvil")) == 1
+  tab.click(css("#stored-piano"))
+  expect tab.count(css("#rig-a #fitted-anvil, #cork #fitted-piano")) == 2
+  tab.click(css("#stored-whale"))
+  expect tab.count(css("#rig-a #fitted-whale, #cork #fitted-piano")) == 2
+  expect tab.count(css("#fitted-anvil")) == 0 and tab.count(css("#stored-anvil:not(.in-use)")) == 1
+  expect tab.texts(css("[role=tabpanel] option[value=piano]")) == ["Piano, 6 tons (on the cork)"]
+}
+
 test "a pivot follows the pointer on either side of the mountain, as far as its slot goes" {
   tab = open_paused()
   drag(tab, Point(410.0, 325.0), Point(350.0, 325.0))

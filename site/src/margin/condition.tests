@@ -1,5 +1,6 @@
 import ../playing {
   advice_on, breath_figures, last_one, open_answered, open_doomed_volcano, open_volcano, play, rig,
+  settings,
 }
 import ../rules/attempt { Attempt }
 import ../rules/parts { Part }
@@ -170,6 +171,36 @@ test "in a gallop, tags that are too low are neither lowered nor raised" {
   tab.type("Opens at", "30")
   expect tab.is_visible("The mountain gallops!")
   expect advice_on(tab) == "Slide a pivot toward the cork."
+}
+
+test "a gallop's own advice waits until there's a rope, with its tag under the red line" {
+  tab = open_volcano()
+  tab.click("Pause")
+  play(tab, 19s)
+  expect tab.is_visible("The mountain gallops!")
+  expect advice_on(tab).starts_with("Nothing is tied to the cork.")
+  tab.type("Rope", "bell_rope")
+  expect advice_on(tab).starts_with("Lid A will open too late.")
+  tab.type("Opens at", "70")
+  expect advice_on(tab)
+    == "It will tire if the pen stays under the red line. Lower the tags, or slide a pivot"
+      + " toward the cork."
+}
+
+test "a mountain that pants is called too shallow, until an edit gives it a breath to watch" {
+  set_time_limit(120s)
+  tab = open_volcano()
+  tab.click("Pause")
+  rig(tab, "bell_rope", trip: 65, pivot: 52, weight: "anvil")
+  play(tab, 60s)
+  expect settings(tab) == ["65 ft", "×0.92"]
+  expect tab.is_visible("The mountain pants") and last_one(tab) == "20 ft in 5.5 s"
+  expect advice_on(tab)
+    == "Too shallow. Slide a pivot toward the cork to open its lid wider, or hang a weight"
+      + " to close it more slowly."
+  tab.type("Pivot", "42")
+  expect settings(tab) == ["65 ft", "×1.38"]
+  expect advice_on(tab) == "Now watch a breath, and see what that has done."
 }
 
 test "the last breath reads as jammed from a jam until the next is measured" {

@@ -1,5 +1,6 @@
 import ../playing {
-  finding, ledger, open_answered, open_inspected, play, store_tamings, tamed_numerals, will_keep,
+  advice_on, finding, ledger, open_answered, open_inspected, play, store_tamings, tamed_numerals,
+  will_keep,
 }
 
 import test_tabs { BrowserTab, css, open_tab, wait }
@@ -72,6 +73,22 @@ test "The Archbishop is found to have jammed in the lull, and can be inspected a
   expect will_keep(tab) and finding(tab).size == 3 and tamed_numerals(tab) == ["V"]
   tab.click(invitation)
   expect finding(tab) == [] and progress(tab)[3..] == ["0, with 3 wanted", "0, with 2 wanted"]
+}
+
+test "a rope that's untied as the Society is invited fails the inspection in the notice" {
+  set_time_limit(120s)
+  tab = open_inspected(0)
+  expect advice_on(tab)
+    == "Rerig as the gas changes, and then hands off. A breath that you touch doesn't count."
+  tab.type("Rope", "nothing")
+  play(tab, 2s)
+  expect finding(tab) == []
+  play(tab, 1s)
+  expect finding(tab) == [
+    "The inspection is failed",
+    "The mountain galloped in the notice.",
+    "They have left their sandwiches.",
+  ]
 }
 
 test "a pass says which spell had too few breaths" {
