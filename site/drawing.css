@@ -141,7 +141,7 @@ text:is(.alarm, .haloed) { stroke: var(--paper); stroke-width: 6; paint-order: s
 .rip { fill: #4a3a3c; stroke: var(--clean-paper); stroke-width: 7; stroke-linejoin: miter }
 .tea-ring { stroke: #a9793630; stroke-width: 10; stroke-dasharray: 310 22 130 40 }
 .seal { fill: var(--red-ink); stroke: var(--red-ink); stroke-width: 16; stroke-dasharray: 1 17 }
-#verdict { animation: appear 0.8s }
+#altitude { animation: appear 0.8s }
 
 @keyframes appear { from { opacity: 0 } }
 

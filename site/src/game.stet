@@ -214,7 +214,7 @@ fn register_launch(name: Text, altitude: Count) {
 }
 
 fn register_taming(name: Text) {
-  proved require @attempt.was_tamed and @attempt.outlook == :keeps
+  proved require @attempt.was_tamed and @attempt.verdict == :keeps
   proved require name == @attempt.volcano.name and not @is_exhibition
 
   @saved.change(it => it.note_taming(name))

@@ -70,7 +70,7 @@ view Certificate(ascent: Ascent, volcano_name: Str) {
   <text class="large" x="-420" y="555">{volcano_name}</text>
   <text class="large" x="-420" y="610">"did this day attain"</text>
   if ascent.is_over() {
-    <g id="verdict">
+    <g id="altitude">
       <text class="huge red" x="430" y="480">"{ascent.altitude.with_commas()} feet"</text>
       <path d="M240 505q190-10 380 0M280 514q150-8 300 0"/>
       <text class="large" x="430" y="590">{citation(ascent.altitude)}</text>

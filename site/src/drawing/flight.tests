@@ -30,7 +30,7 @@ test "a thrown cork has its altitude recorded, and the next one keeps the engine
   tab.type("Counterweight", "anvil")
   tab.type("Pivot", "33")
   expect becomes_true(40s, () => tab.is_visible("The cork has left the diagram."))
-  expect tab.is_visible("Sitting on it") and not tab.is_visible(css("#verdict"))
+  expect tab.is_visible("Sitting on it") and not tab.is_visible(css("#altitude"))
 
   // It's half way up after half of its 12.8 seconds.
   wait(6.4s)
@@ -39,7 +39,7 @@ test "a thrown cork has its altitude recorded, and the next one keeps the engine
   expect tab.count(css("#smoke-crater .smoke")) > 0 and ledger(tab) == [187_513, 12_401, 175_112]
 
   // About 84 tons gives 10,500 feet, and a speed of six feet a second gives 1,800 more.
-  written = tab.texts(css("#verdict text"))[0]
+  written = tab.texts(css("#altitude text"))[0]
   expect 12_000 < feet(written) < 12_600
   expect advice_on(tab).contains("It reached {written}.")
 
@@ -51,7 +51,7 @@ test "a thrown cork has its altitude recorded, and the next one keeps the engine
 test "a bare Little Hiccup's certificate has the lowest citation" with test_tabs {
   tab = open_volcano()
   wait(40s)
-  expect tab.texts(css("#verdict text"))[..2] == ["12,496 feet", "Some geese have complained."]
+  expect tab.texts(css("#altitude text"))[..2] == ["12,496 feet", "Some geese have complained."]
 }
 
 test "a doomed Old Unfaithful's certificate has the highest citation" with test_tabs {
@@ -59,11 +59,11 @@ test "a doomed Old Unfaithful's certificate has the highest citation" with test_
   tab = open_doomed_volcano()
   tab.click("Hurry")
   wait(280s / 3)
-  expect tab.texts(css("#verdict text"))[..2]
+  expect tab.texts(css("#altitude text"))[..2]
     == ["63,912 feet", "The Astronomer Royal has named it."]
 }
 
-test "with reduced motion, the pages hold still until the verdict" with test_tabs {
+test "with reduced motion, the pages hold still until the altitude is recorded" with test_tabs {
   set_time_limit(120s)
   tab = open_volcano()
   tab.set_reduced_motion(true)
@@ -73,7 +73,7 @@ test "with reduced motion, the pages hold still until the verdict" with test_tab
   expect becomes_true(10s, () => tab.is_visible("Pop."))
   wait(2s)
   expect level_of(tab, "#drawing > g:first-child") == 0.0
-  expect becomes_true(10s, () => tab.count(css("#verdict")) == 1)
+  expect becomes_true(10s, () => tab.count(css("#altitude")) == 1)
   expect level_of(tab, "#drawing > g:first-child") > 4000.0
   expect tab.is_visible("GRAND CRU")
 }
@@ -83,7 +83,7 @@ test "after a launch, the caption only counts gas that can be seen leaving" with
   tab = open_volcano("V. The Archbishop")
   expect becomes_true(20s, () => tab.is_visible("Pop."))
   at_launch = ledger(tab)
-  while not tab.is_visible(css("#verdict")) {
+  while not tab.is_visible(css("#altitude")) {
     before = ledger(tab)
     wait(400ms)
     if ledger(tab) != before {

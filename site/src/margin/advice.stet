@@ -1,7 +1,7 @@
 // What to try next.
 import ../rules/attempt { Attempt }
 import ../rules/engine { Engine, trip_step }
-import ../rules/forecast { Outlook }
+import ../rules/forecast { Verdict }
 import ../rules/mountain { gallop_line }
 import ../rules/parts { Beam }
 
@@ -17,7 +17,7 @@ pub fn advice(attempt: Attempt) -> Text {
   claim result.size <= longest_advice.size
 
   engine = attempt.mountain.engine
-  if attempt.outlook is some(outlook) { return verdict(outlook, engine) }
+  if attempt.verdict is some(verdict) { return verdict_in_words(verdict, engine) }
   if attempt.mood() != :erupted and are_tags_too_low(engine, attempt.volcano.depth) {
     // In a gallop, a higher tag would only let less gas out.
     if attempt.mood() == :galloping { return "Slide a pivot toward the cork." }
@@ -44,7 +44,7 @@ pub fn advice(attempt: Attempt) -> Text {
       "Wait a moment. A lid that's left ajar sinks shut under its own weight."
     :wheezing => "{stall} {way_to_deepen(engine)}"
     :panting if attempt.breathing.is_assisted => "Now watch a breath, and see what that has done."
-    :panting if attempt.breathing.last?.verdict == :hasty =>
+    :panting if attempt.breathing.last?.grade == :hasty =>
       "Deep enough, but too hasty. Ballast on the cork would slow it."
     :panting => "Too shallow. {way_to_deepen(engine)}"
     :brooding => "Watch the pen. When it reaches a tag, that lid flies open."
@@ -54,9 +54,9 @@ pub fn advice(attempt: Attempt) -> Text {
   }
 }
 
-fn verdict(outlook: Outlook, engine: Engine) -> Text {
+fn verdict_in_words(verdict: Verdict, engine: Engine) -> Text {
   warning = "It breathes now, but won't keep:"
-  match outlook {
+  match verdict {
     :keeps => "It will keep. You may meddle with it, of course."
     :jams if has_room_above_tags(engine) =>
       "{warning} it will jam. Raise the tags a little, or slide a pivot away from the cork."

@@ -100,7 +100,7 @@ test "a press rigs the engine that was last promised, and gets the verdict that 
     attempt.put_back()
     expect attempt.mountain.engine == promised
     if attempt.breathing.streak < volcano.breaths {
-      expect attempt.outlook is none
+      expect attempt.verdict is none
     } else if first_trouble(attempt) is some(trouble) {
       expect advice(attempt).contains("won't keep: it will {trouble}.")
     } else {
@@ -197,7 +197,7 @@ test "the tags are called too low just when they leave no room for a breath, in 
     for _ in 0..=rng.below(30) {
       words = advice(attempt)
       is_low = has_room_for_a_breath(attempt) == false
-      if not is_low or attempt.outlook is not none or attempt.mood() == :erupted {
+      if not is_low or attempt.verdict is not none or attempt.mood() == :erupted {
         expect not words.contains("too low")
       } else if attempt.mood() == :galloping {
         expect words == "Slide a pivot toward the cork."

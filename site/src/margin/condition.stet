@@ -18,7 +18,7 @@ table headline(mood: Mood) -> Str {
 
 pub view Condition() {
   live mood = game.attempt.mood()
-  live is_doomed = game.attempt.outlook is some(outlook) and outlook != :keeps
+  live is_doomed = game.attempt.verdict is some(verdict) and verdict != :keeps
 
   <section class="condition mood-{@mood.name}" class.doomed={@is_doomed} aria-label="Condition">
     <div role="status">

@@ -81,7 +81,7 @@ test "with two beams, it points out an idle one, and then uneven tags" {
 }
 
 test "a breath that's just too quick isn't rounded up to five seconds" {
-  expect measurements(Breath { depth: 41, ticks: 499, verdict: :hasty }) == "41 ft in 4.9 s"
+  expect measurements(Breath { depth: 41, ticks: 499, grade: :hasty }) == "41 ft in 4.9 s"
 }
 
 test "a jam before any venting is blamed on the ballast" {

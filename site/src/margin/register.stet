@@ -6,14 +6,14 @@ import fields
 import extra/data_table
 import widgets/dialog
 
-data Line { volcano: Text, verdict: Text, corks_lost: Int, highest: Text, medal: Text }
+data Line { volcano: Text, standing: Text, corks_lost: Int, highest: Text, medal: Text }
 Line is fields.Fields
 
 fn line_about(volcano: Str) -> Line {
   record = game.records.about(volcano)
   Line {
     volcano,
-    verdict: if record.is_tamed { "Tamed" } else { "At large" },
+    standing: if record.is_tamed { "Tamed" } else { "At large" },
     corks_lost: record.corks_lost,
     highest: if record.corks_lost == 0 { "—" } else { "{record.highest.with_commas()} feet" },
     medal: game.medals.best_score(volcano).map(score => "Won, scoring {score}") else "—",
@@ -24,7 +24,7 @@ pub view Register(on.close) {
   live lines = volcanoes.map(volcano => line_about(volcano.name))
   live columns = [
     data_table.column("volcano", "Volcano", sortable: false),
-    data_table.column("verdict", "Verdict", sortable: false),
+    data_table.column("standing", "Verdict", sortable: false),
     data_table.column("corks_lost", "Corks lost", sortable: false, numeric: true),
     data_table.column("highest", "Greatest altitude", sortable: false, numeric: true),
     data_table.column("medal", "Medal", sortable: false),

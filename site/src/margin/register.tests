@@ -49,8 +49,8 @@ test "corks lost in two tabs are each counted once" {
   first = open_volcano()
   second = open_volcano()
   first.click("Hurry")
-  expect becomes_true(60s, () => second.is_visible(css("#verdict")))
-  altitude = first.texts(css("#verdict text"))[0]
+  expect becomes_true(60s, () => second.is_visible(css("#altitude")))
+  altitude = first.texts(css("#altitude text"))[0]
   expect registered(first)[..4] == ["Little Hiccup", "At large", "2", altitude]
 }
 

@@ -44,13 +44,13 @@ test "an engine that's rigged again by hand needs no putting back, and waits for
   attempt.apply(:slide(:a, 42))
   before = copy attempt
   attempt.put_back()
-  expect attempt == before and not attempt.can_put_back() and attempt.outlook is none
+  expect attempt == before and not attempt.can_put_back() and attempt.verdict is none
 }
 
 test "an engine that was only warned about is never put back" {
   var attempt = bound_to_launch()
   run_to(edit attempt, 68)
-  expect attempt.outlook == :jams
+  expect attempt.verdict == :jams
   attempt.apply(:slide(:a, 40))
   expect not attempt.can_put_back()
 }
@@ -61,7 +61,7 @@ test "a later warning doesn't make it forget the engine, and it can be put back 
   _ = time_when(edit attempt, it => it.mood() == :jammed)
   attempt.apply(:slide(:a, 40))
   attempt.put_back()
-  expect attempt.mountain.engine == engine and attempt.mood() == :jammed and attempt.outlook is none
+  expect attempt.mountain.engine == engine and attempt.mood() == :jammed and attempt.verdict is none
 }
 
 test "it's remembered through a launch, and a new cork is judged by the usual rule" {
@@ -76,8 +76,8 @@ test "it's remembered through a launch, and a new cork is judged by the usual ru
   attempt = attempt.recorked()
   attempt.put_back()
   expect attempt.mountain.engine == engine
-  _ = time_when(edit attempt, it => it.outlook is not none or it.was_tamed)
-  expect attempt.mountain.ticks == 4879 and attempt.outlook == :keeps
+  _ = time_when(edit attempt, it => it.verdict is not none or it.was_tamed)
+  expect attempt.mountain.ticks == 4879 and attempt.verdict == :keeps
 }
 
 test "an inspection carries on when it's put back, with no verdict" {
@@ -86,7 +86,7 @@ test "an inspection carries on when it's put back, with no verdict" {
   attempt.apply(:slide(:a, 40))
   run_to(edit attempt, 120)
   attempt.put_back()
-  expect attempt.mountain.engine.setting(:a).pivot == 42 and attempt.outlook is none
+  expect attempt.mountain.engine.setting(:a).pivot == 42 and attempt.verdict is none
   expect attempt.mountain.programme == 6000 and attempt.tallies == Tallies { surge: 8, lull: 0 }
   run_for(edit attempt, 60)
   expect attempt.finding == :medal(11)
@@ -96,9 +96,9 @@ test "with a full run, the verdict comes before the clock moves again" {
   var attempt = answered_for_a_minute(volcanoes[0])
   attempt.apply(:slide(:a, 40))
   run_to(edit attempt, 62)
-  expect attempt.outlook is none
+  expect attempt.verdict is none
   attempt.put_back()
-  expect attempt.outlook == :keeps and attempt.mountain.ticks == 6200
+  expect attempt.verdict == :keeps and attempt.mountain.ticks == 6200
 }
 
 test "with a run that's a breath short, putting it back brings no verdict" {
@@ -106,16 +106,16 @@ test "with a run that's a breath short, putting it back brings no verdict" {
   _ = time_when(edit attempt, it => it.breathing.streak == 2)
   attempt.apply(:slide(:a, 40))
   attempt.put_back()
-  expect attempt.outlook is none and not attempt.was_tamed
+  expect attempt.verdict is none and not attempt.was_tamed
 }
 
 test "the verdict is a warning if the engine's jam has since come within five minutes" {
   var attempt = slow_to_jam()
   run_to(edit attempt, 85)
-  expect attempt.outlook == :keeps
+  expect attempt.verdict == :keeps
   attempt.apply(:slide(:a, 40))
   attempt.put_back()
-  expect attempt.outlook == :jams
+  expect attempt.verdict == :jams
   expect time_when(edit attempt, it => it.mood() == :jammed) == "384.5"
 }
 
@@ -124,7 +124,7 @@ test "the verdict is a warning if it's put back too late to stop a gallop" {
   attempt.apply(:move(:bell_rope, :stores))
   _ = time_when(edit attempt, it => it.mountain.cork.height > 749_000)
   attempt.put_back()
-  expect attempt.outlook == :gallops
+  expect attempt.verdict == :gallops
   run_for(edit attempt, 1)
   expect attempt.mood() == :galloping
 }
@@ -135,7 +135,7 @@ test "a good verdict on a press tames the volcano for a new cork" {
   attempt = attempt.recorked()
   for change in doomed_edits { attempt.apply(change) }
   run_to(edit attempt, 68)
-  expect attempt.outlook == :jams and not attempt.was_tamed
+  expect attempt.verdict == :jams and not attempt.was_tamed
   attempt.put_back()
-  expect attempt.outlook == :keeps and attempt.was_tamed
+  expect attempt.verdict == :keeps and attempt.was_tamed
 }

@@ -2,7 +2,7 @@
 import ./ascent { Ascent }
 import ./breathing { Breathing, Setback, shortest_breath }
 import ./engine { Edit, Engine }
-import ./forecast { Forecast, Outlook, comes_true, is_calm, keeping_time }
+import ./forecast { Forecast, Verdict, comes_true, is_calm, keeping_time }
 import ./inspection { Finding, Tallies }
 import ./mountain { Mountain, gallop_line, stalling_time }
 import ./parts { Beam, Part }
@@ -33,7 +33,7 @@ pub type Attempt {
 
   // The verdict on the engine as it stands. It lasts until an edit, an invitation or the end of the
   // run.
-  pub readonly outlook: Outlook? = none,
+  pub readonly verdict: Verdict? = none,
 
   // The last engine that was said to keep. It outlasts that verdict, and even the cork.
   pub readonly approved: Engine? = none,
@@ -54,15 +54,15 @@ pub type Attempt {
 
   // No inspection outlasts a jam or a gallop, and there's no verdict or finding during one.
   claim if @mountain.programme is not none {
-    is_calm(@mountain) and @outlook is none and @finding is none
+    is_calm(@mountain) and @verdict is none and @finding is none
   }
 
   // Putting an engine back can't make a part or lose one.
   claim if @approved is some(engine) { engine.has_parts_of(@mountain.engine) }
 
   // The engine that's remembered is the one that's said to keep, or else the last that was.
-  claim if @outlook == :keeps { identical(@approved, some(@mountain.engine)) }
-  claim every pub method { @outlook == :keeps or identical(@approved, old @approved) }
+  claim if @verdict == :keeps { identical(@approved, some(@mountain.engine)) }
+  claim every pub method { @verdict == :keeps or identical(@approved, old @approved) }
 
   // Only time changes the gas, the cork or a lid. An invitation has its own claim to that effect.
   claim every pub method except [tick, invite] { @mountain.is_rerigged(old @mountain) }
@@ -81,7 +81,7 @@ pub spec fn Attempt.is_new(self) -> Bool {
     and @mountain.ticks == 0
     and @breathing.streak == 0
     and not @was_tamed
-    and @outlook is none
+    and @verdict is none
     and @mountain.programme is none
     and @finding is none
 }
@@ -133,7 +133,7 @@ pub fn Attempt.apply(edit self, change: Edit) {
   }
 
   // Changing the engine withdraws the verdict, but costs neither the run nor a taming.
-  claim @outlook == if @mountain.engine == old @mountain.engine { old @outlook } else { none }
+  claim @verdict == if @mountain.engine == old @mountain.engine { old @verdict } else { none }
   claim @breathing.streak == old @breathing.streak and @was_tamed == old @was_tamed
 
   // It does cost the breath that's under way.
@@ -155,9 +155,9 @@ pub spec fn Attempt.is_put_back(self, earlier: Attempt) -> Bool {
   identical(some(@mountain.engine), earlier.approved)
     and @breathing.is_assisted
     and @breathing.streak == earlier.breathing.streak
-    and (@outlook is not none)
+    and (@verdict is not none)
       == (@breathing.streak >= @volcano.breaths and @mountain.programme is none)
-    and @was_tamed == (earlier.was_tamed or @outlook == :keeps)
+    and @was_tamed == (earlier.was_tamed or @verdict == :keeps)
 }
 
 pub fn Attempt.put_back(edit self) {
@@ -165,12 +165,12 @@ pub fn Attempt.put_back(edit self) {
   claim @mountain.engine.has_parts_of(old @mountain.engine)
 
   // The player is never promised five minutes that this mountain won't have.
-  claim if old @can_put_back() and @outlook is some(outlook) {
-    comes_true(outlook, @mountain, 5 * 60 * ticks_per_second)
+  claim if old @can_put_back() and @verdict is some(verdict) {
+    comes_true(verdict, @mountain, 5 * 60 * ticks_per_second)
   }
 
   // Nor is a promise made in a wheeze.
-  claim if old @can_put_back() and @outlook == :keeps { @mood() != :wheezing }
+  claim if old @can_put_back() and @verdict == :keeps { @mood() != :wheezing }
 
   if not @can_put_back() { return }
   var edited = copy @mountain
@@ -188,7 +188,7 @@ fn Attempt.adopt(edit self, take edited: Mountain) {
   @mountain = edited
   @breathing.assist()
   @trial = :untried
-  @outlook = none
+  @verdict = none
   @forecast = Forecast(@mountain)
 }
 
@@ -210,7 +210,7 @@ pub fn Attempt.invite(edit self) {
   @mountain.begin_programme()
   @tallies = Tallies {}
   @finding = none
-  @outlook = none
+  @verdict = none
   @forecast = Forecast(@mountain)
 }
 
@@ -230,20 +230,20 @@ spec fn ends_breath_between(earlier: Attempt, later: Attempt, from: Int, to: Int
 pub fn Attempt.tick(edit self) {
   // Only a judged breath brings a new verdict, and only a good verdict tames the volcano.
   claim if ends_judged_breath(old self, self) {
-    @outlook is not none and @was_tamed == (old @was_tamed or @outlook == :keeps)
+    @verdict is not none and @was_tamed == (old @was_tamed or @verdict == :keeps)
   } else {
     @was_tamed == old @was_tamed
-      and @outlook == if @breathing.streak < @volcano.breaths { none } else { old @outlook }
+      and @verdict == if @breathing.streak < @volcano.breaths { none } else { old @verdict }
   }
 
   // Each verdict is what five minutes of leaving this mountain alone would bring.
-  claim if ends_judged_breath(old self, self) and @outlook is some(outlook) {
-    comes_true(outlook, @mountain, 5 * 60 * ticks_per_second)
+  claim if ends_judged_breath(old self, self) and @verdict is some(verdict) {
+    comes_true(verdict, @mountain, 5 * 60 * ticks_per_second)
   }
 
   // No promise is made in a wheeze. While one has time to run, the player sees no jam, gallop or
   // launch, and no wheeze begins.
-  claim if ends_judged_breath(old self, self) and @outlook == :keeps { @mood() != :wheezing }
+  claim if ends_judged_breath(old self, self) and @verdict == :keeps { @mood() != :wheezing }
   claim every left in 1..=keeping_time {
     if comes_true(:keeps, old @mountain, left) {
       comes_true(:keeps, @mountain, left - 1)
@@ -327,10 +327,10 @@ fn Attempt.judge(edit self, is_verdict_due: Bool) {
   claim identical(@mountain, old @mountain) and @breathing == old @breathing
 
   breaths_to_go = max(0, @volcano.breaths - @breathing.streak)
-  if breaths_to_go > 0 { @outlook = none }
+  if breaths_to_go > 0 { @verdict = none }
   if breaths_to_go == 0 and is_verdict_due {
-    @outlook = @forecast.outlook(@mountain)
-    if @outlook == :keeps {
+    @verdict = @forecast.verdict(@mountain)
+    if @verdict == :keeps {
       @was_tamed = true
       @approved = @mountain.engine
     }
@@ -369,7 +369,7 @@ pub fn Attempt.mood(self) -> Mood {
   if @trouble() is some(trouble) { return trouble }
   if @is_feeble() or @mountain.has_lid_sinking() { return :wheezing }
   breath = @breathing.last else return :brooding
-  if breath.verdict == :full { :breathing } else { :panting }
+  if breath.grade == :full { :breathing } else { :panting }
 }
 
 fn Attempt.milestone(self) -> Milestone? {

@@ -87,7 +87,7 @@ test "ballast makes each foot of a breath take longer, as the margin says" {
 test "a complete run doesn't tame a volcano that's about to jam" {
   var attempt = soon_to_jam()
   run_to(edit attempt, 65)
-  expect attempt.breathing.streak == 4 and attempt.outlook == :jams
+  expect attempt.breathing.streak == 4 and attempt.verdict == :jams
   expect time_when(edit attempt, it => it.mood() == :jammed) == "70.5"
   run_to(edit attempt, 300)
   expect not attempt.was_tamed
@@ -96,7 +96,7 @@ test "a complete run doesn't tame a volcano that's about to jam" {
 test "a complete run doesn't tame a volcano that goes on to throw its cork" {
   var attempt = bound_to_launch()
   run_to(edit attempt, 68)
-  expect attempt.breathing.streak == 4 and attempt.outlook == :jams
+  expect attempt.breathing.streak == 4 and attempt.verdict == :jams
   expect time_when(edit attempt, it => it.mood() == :erupted) == "254.1"
   expect attempt.ascent?.altitude == 63_912
   expect not attempt.was_tamed
@@ -105,16 +105,16 @@ test "a complete run doesn't tame a volcano that goes on to throw its cork" {
 test "a complete run doesn't tame a volcano that's going to gallop" {
   var attempt = soon_to_gallop()
   expect time_when(edit attempt, it => it.breathing.streak == 4) == "69.2"
-  expect attempt.outlook == :gallops
+  expect attempt.verdict == :gallops
   expect time_when(edit attempt, it => it.mood() == :galloping) == "133.1"
-  expect attempt.outlook is none and not attempt.was_tamed
+  expect attempt.verdict is none and not attempt.was_tamed
 }
 
 test "a warning of a wheeze costs neither the run, a taming nor the remembered engine" {
   var attempt = soon_to_wheeze()
   approved = copy attempt.approved
   run_to(edit attempt, 75)
-  expect attempt.outlook == :wheezes and attempt.breathing.streak >= 5
+  expect attempt.verdict == :wheezes and attempt.breathing.streak >= 5
   expect attempt.was_tamed and attempt.approved == approved and attempt.can_put_back()
 }
 
@@ -123,10 +123,10 @@ test "mending an engine that wouldn't keep withdraws the warning, and doesn't co
   run_to(edit attempt, 70)
   for change in [Edit.slide(:a, 40), :slide(:b, 39), :move(:anvil, :outer_end(:b))] {
     attempt.apply(change)
-    expect attempt.outlook is none and attempt.breathing.streak == 4
+    expect attempt.verdict is none and attempt.breathing.streak == 4
   }
 
-  expect time_when(edit attempt, it => it.outlook is not none) == "88.5"
+  expect time_when(edit attempt, it => it.verdict is not none) == "88.5"
   expect attempt.was_tamed
 }
 
@@ -134,23 +134,23 @@ test "spoiling an engine withdraws the promise, but not the taming" {
   var attempt = answered(old_unfaithful)
   run_to(edit attempt, 65)
   for change in old_unfaithful.answer_as_edits() { attempt.apply(change) }
-  expect attempt.outlook == :keeps
+  expect attempt.verdict == :keeps
   for change in [
     Edit.move(:bell, :stores), :cut(:a, 60), :slide(:a, 29), :cut(:b, 60), :slide(:b, 45),
   ] {
     attempt.apply(change)
-    expect attempt.outlook is none
+    expect attempt.verdict is none
   }
 
-  expect time_when(edit attempt, it => it.outlook == :keeps or it.mood() == :jammed) == "120.2"
+  expect time_when(edit attempt, it => it.verdict == :keeps or it.mood() == :jammed) == "120.2"
   expect attempt.mood() == :jammed and attempt.was_tamed
 }
 
 test "a jam that was too far off to deny a taming is warned of once it's within five minutes" {
   var attempt = slow_to_jam()
   expect time_when(edit attempt, it => it.was_tamed) == "64.1"
-  expect time_when(edit attempt, it => it.outlook != :keeps) == "85.4"
-  expect attempt.outlook == :jams
+  expect time_when(edit attempt, it => it.verdict != :keeps) == "85.4"
+  expect attempt.verdict == :jams
   expect time_when(edit attempt, it => it.mood() == :jammed) == "384.5"
   expect attempt.was_tamed
 }
@@ -162,11 +162,11 @@ test "a promise ends with its run, and one more full breath doesn't bring it bac
       + fitting(:b, :rubber, trip: 70, pivot: 26),
   )
   run_to(edit attempt, 100)
-  expect attempt.outlook == :keeps
+  expect attempt.verdict == :keeps
   expect time_when(edit attempt, it => it.mood() == :panting) == "109.5"
-  expect attempt.outlook is none
+  expect attempt.verdict is none
   _ = time_when(edit attempt, it => it.mood() == :breathing)
-  expect attempt.breathing.streak == 1 and attempt.outlook is none and attempt.was_tamed
+  expect attempt.breathing.streak == 1 and attempt.verdict is none and attempt.was_tamed
 }
 
 test "the Professor's answers tame their volcanoes as soon as the run is complete" {
@@ -180,10 +180,10 @@ test "the Professor's answers tame their volcanoes as soon as the run is complet
 test "a new cork is judged afresh, and not by what was foreseen for the last" {
   var attempt = slow_to_jam()
   run_to(edit attempt, 90)
-  expect attempt.outlook == :jams
+  expect attempt.verdict == :jams
   attempt = attempt.recorked()
-  _ = time_when(edit attempt, it => it.outlook is not none)
-  expect attempt.outlook == :keeps and attempt.breathing.streak == 4
+  _ = time_when(edit attempt, it => it.verdict is not none)
+  expect attempt.verdict == :keeps and attempt.breathing.streak == 4
 }
 
 test "verdicts leave the mountain just as it would have been with nobody to judge it" {
@@ -203,7 +203,7 @@ test "no tick runs the forecast on by more than a second, even to give a verdict
 
   // The second verdict follows an edit, so it needs a new forecast.
   for _ in 0..2 {
-    while attempt.outlook is none {
+    while attempt.verdict is none {
       foreseen = max(attempt.forecast.ahead.ticks, attempt.mountain.ticks)
       attempt.tick()
       expect attempt.forecast.ahead.ticks - foreseen <= ticks_per_second
@@ -211,13 +211,13 @@ test "no tick runs the forecast on by more than a second, even to give a verdict
 
     attempt.apply(:cut(:a, 90))
     attempt.apply(:cut(:a, volcano.answer[0].trip))
-    expect attempt.outlook is none
+    expect attempt.verdict is none
   }
 }
 
 test "the first verdict after an inspection runs the forecast on by a second at most" {
   var attempt = inspected(volcanoes[each(0..volcanoes.size)])
-  while attempt.outlook is none and attempt.mood() != :erupted {
+  while attempt.verdict is none and attempt.mood() != :erupted {
     foreseen = max(attempt.forecast.ahead.ticks, attempt.mountain.ticks)
     attempt.tick()
     expect attempt.forecast.ahead.ticks - foreseen <= ticks_per_second

@@ -1,4 +1,4 @@
-// Reads the cork's rise and fall as breaths, and judges each one.
+// Reads the cork's rise and fall as breaths, and grades each one.
 import ./units { Count, Height, foot, ticks_per_second }
 
 pub const shortest_breath: Int = 5 * ticks_per_second
@@ -6,13 +6,13 @@ pub const shortest_breath: Int = 5 * ticks_per_second
 // A smaller reversal than this is just a tremor.
 const turning_distance: Int = 3 * foot
 
-pub type Verdict = full | shallow | hasty
+pub type Grade = full | shallow | hasty
 
 // What can spoil a breath. The player is shown these names.
 pub type Setback = stalled | jammed | galloped
 
 // A breath runs from one low point to the next. Its depth is how many feet the cork sank.
-pub data Breath { depth: Int, ticks: Count, verdict: Verdict }
+pub data Breath { depth: Int, ticks: Count, grade: Grade }
 
 pub type Breathing {
   wanted_depth: Count,
@@ -64,14 +64,14 @@ pub fn Breathing.observe(edit self, height: Height) {
 
 fn Breathing.finish(edit self, depth: Int) {
   if not @is_spoiled {
-    verdict = @judge(depth)
-    @last = Breath { depth, ticks: @ticks, verdict }
-    if verdict != :full { @streak = 0 } else if not @is_assisted { @streak += 1 }
+    grade = @grade(depth)
+    @last = Breath { depth, ticks: @ticks, grade }
+    if grade != :full { @streak = 0 } else if not @is_assisted { @streak += 1 }
   }
 
   self = Breathing { wanted_depth: @wanted_depth, last: @last, streak: @streak, setback: @setback }
 }
 
-fn Breathing.judge(self, depth: Int) -> Verdict {
+fn Breathing.grade(self, depth: Int) -> Grade {
   if depth < @wanted_depth { :shallow } else if @ticks < shortest_breath { :hasty } else { :full }
 }

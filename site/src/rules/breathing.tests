@@ -6,12 +6,12 @@ fn Breathing.breathe(edit self, depth: Count, ticks: Count) {
 }
 
 test "a breath has to be both deep enough and slow enough" {
-  (depth, ticks, verdict, streak) =
-    each((30, 500, Verdict.full, 2), (29, 500, Verdict.shallow, 0), (30, 499, Verdict.hasty, 0))
+  (depth, ticks, grade, streak) =
+    each((30, 500, Grade.full, 2), (29, 500, Grade.shallow, 0), (30, 499, Grade.hasty, 0))
   var breathing = Breathing(30)
   breathing.breathe(40, 700)
   breathing.breathe(depth, ticks)
-  expect breathing.last == Breath { depth, ticks, verdict }
+  expect breathing.last == Breath { depth, ticks, grade }
   expect breathing.streak == streak
 }
 

@@ -5,7 +5,7 @@ import ./units { Count, ticks_per_second }
 pub const keeping_time: Int = 5 * 60 * ticks_per_second
 
 // What comes first if the engine is left alone: the end of the keeping time, or some trouble.
-pub type Outlook = keeps | jams | gallops | wheezes
+pub type Verdict = keeps | jams | gallops | wheezes
 
 // It isn't jammed or galloping, and it still has its cork.
 pub spec fn is_calm(mountain: Mountain) -> Bool {
@@ -18,15 +18,15 @@ spec fn is_untroubled(mountain: Mountain) -> Bool {
 }
 
 // This is what someone would find by watching the mountain itself for so many ticks.
-pub spec fn comes_true(outlook: Outlook, mountain: Mountain, ticks: Int) -> Bool {
+pub spec fn comes_true(verdict: Verdict, mountain: Mountain, ticks: Int) -> Bool {
   decreases ticks
 
-  if mountain.cork.seating == :jammed { return outlook == :jams }
-  if not is_calm(mountain) { return outlook == :gallops }
-  if not is_untroubled(mountain) { return outlook == :wheezes }
-  if ticks <= 0 { return outlook == :keeps }
+  if mountain.cork.seating == :jammed { return verdict == :jams }
+  if not is_calm(mountain) { return verdict == :gallops }
+  if not is_untroubled(mountain) { return verdict == :wheezes }
+  if ticks <= 0 { return verdict == :keeps }
   every next: Mountain {
-    if next.follows(mountain) { comes_true(outlook, next, ticks - 1) }
+    if next.follows(mountain) { comes_true(verdict, next, ticks - 1) }
   }
 }
 
@@ -51,7 +51,7 @@ pub spec fn Forecast.is_for(self, mountain: Mountain) -> Bool {
   lead <= 0 or (lead <= keeping_time and leads_to(mountain, @ahead, lead))
 }
 
-// Does up to `effort` ticks of the work that an outlook for `mountain` would take.
+// Does up to `effort` ticks of the work that a verdict for `mountain` would take.
 pub fn Forecast.prepare(edit self, mountain: Mountain, effort: Count) {
   proved require @is_for(mountain)
   claim leads_to(mountain, @ahead, @ahead.ticks - mountain.ticks) and @is_for(mountain)
@@ -73,19 +73,19 @@ pub fn Forecast.prepare(edit self, mountain: Mountain, effort: Count) {
   }
 }
 
-pub fn Forecast.outlook(edit self, mountain: Mountain) -> Outlook {
+pub fn Forecast.verdict(edit self, mountain: Mountain) -> Verdict {
   proved require @is_for(mountain)
   claim @is_for(mountain)
   claim comes_true(result, mountain, 5 * 60 * ticks_per_second)
 
   @prepare(mountain, effort: keeping_time)
-  outlook = trouble(@ahead) else :keeps
-  proof comes_true_earlier(outlook, mountain, @ahead, @ahead.ticks - mountain.ticks, keeping_time)
-  outlook
+  verdict = trouble(@ahead) else :keeps
+  proof comes_true_earlier(verdict, mountain, @ahead, @ahead.ticks - mountain.ticks, keeping_time)
+  verdict
 }
 
 // A cork has to pass the red line on its way out, so a launch begins as a gallop.
-fn trouble(mountain: Mountain) -> Outlook? {
+fn trouble(mountain: Mountain) -> Verdict? {
   match mountain.cork.seating {
     :jammed => :jams
     :gone => :gallops
@@ -114,7 +114,7 @@ proof fn leads_further(mountain: Mountain, ahead: Mountain, further: Mountain, l
 
 // What's true of the copy for the rest of the time is true of the mountain for all of it.
 proof fn comes_true_earlier(
-  outlook: Outlook,
+  verdict: Verdict,
   mountain: Mountain,
   ahead: Mountain,
   lead: Int,
@@ -122,15 +122,15 @@ proof fn comes_true_earlier(
 ) {
   require 0 <= lead <= ticks,
     leads_to(mountain, ahead, lead),
-    comes_true(outlook, ahead, ticks - lead)
+    comes_true(verdict, ahead, ticks - lead)
   decreases lead
-  claim comes_true(outlook, mountain, ticks)
+  claim comes_true(verdict, mountain, ticks)
 
   if lead > 0 {
     prove every next: Mountain {
-      if next.follows(mountain) { comes_true(outlook, next, ticks - 1) }
+      if next.follows(mountain) { comes_true(verdict, next, ticks - 1) }
     } by {
-      comes_true_earlier(outlook, next, ahead, lead - 1, ticks - 1)
+      comes_true_earlier(verdict, next, ahead, lead - 1, ticks - 1)
     }
   }
 }

@@ -1,8 +1,8 @@
 import ./samples { old_unfaithful, rigged, slow_to_jam, soon_to_jam }
 
-fn outlook_for(mountain: Mountain) -> Outlook {
+fn verdict_for(mountain: Mountain) -> Verdict {
   var forecast = Forecast(mountain)
-  forecast.outlook(mountain)
+  forecast.verdict(mountain)
 }
 
 test "a jam in exactly five minutes is foreseen, and one a tick later isn't" {
@@ -10,21 +10,21 @@ test "a jam in exactly five minutes is foreseen, and one a tick later isn't" {
   while jammed.cork.seating != :jammed { jammed.tick(true) }
   var mountain = slow_to_jam().mountain
   while jammed.ticks - mountain.ticks > 30_001 { mountain.tick(true) }
-  expect outlook_for(mountain) == :keeps
+  expect verdict_for(mountain) == :keeps
   mountain.tick(true)
-  expect outlook_for(mountain) == :jams
+  expect verdict_for(mountain) == :jams
 }
 
 test "a mountain that will throw its cork is seen to gallop first" {
-  expect outlook_for(rigged(old_unfaithful, []).mountain) == :gallops
+  expect verdict_for(rigged(old_unfaithful, []).mountain) == :gallops
 }
 
-test "work that's done beforehand never changes the outlook" (steps: [(u8, u16); 3]) {
+test "work that's done beforehand never changes the verdict" (steps: [(u8, u16); 3]) {
   var mountain = each(soon_to_jam(), slow_to_jam()).mountain
   var forecast = Forecast(mountain)
   for (quarter_seconds, effort) in steps {
     forecast.prepare(mountain, effort)
     for _ in 0..Int(quarter_seconds) * ticks_per_second / 4 { mountain.tick(true) }
-    expect forecast.outlook(mountain) == outlook_for(mountain)
+    expect forecast.verdict(mountain) == verdict_for(mountain)
   }
 }

@@ -8,12 +8,12 @@ import random
 
 test "left alone, Little Hiccup passes with no medal, and has no verdict until it's over" {
   var attempt = inspected(volcanoes[0])
-  expect attempt.outlook is none and attempt.was_tamed
-  expect time_when(edit attempt, it => it.finding is not none or it.outlook is not none) == "180.0"
+  expect attempt.verdict is none and attempt.was_tamed
+  expect time_when(edit attempt, it => it.finding is not none or it.verdict is not none) == "180.0"
   expect attempt.finding == :passed and attempt.tallies.surge < 3 and attempt.tallies.lull == 3
-  expect attempt.outlook is none
+  expect attempt.verdict is none
   run_to(edit attempt, 190)
-  expect attempt.outlook == :keeps and attempt.finding == :passed
+  expect attempt.verdict == :keeps and attempt.finding == :passed
 }
 
 test "a slide of the pivot wins Little Hiccup's medal, on the last tick and no sooner" {
@@ -30,7 +30,7 @@ test "left alone, The Archbishop jams in the lull, recovers, and can be inspecte
   _ = time_when(edit attempt, it => it.mood() == :jammed)
   expect 14_000 < attempt.mountain.ticks < 14_100 and attempt.finding == :jammed(:lull)
   run_to(edit attempt, 170)
-  expect attempt.outlook == :keeps and attempt.finding == :jammed(:lull)
+  expect attempt.verdict == :keeps and attempt.finding == :jammed(:lull)
   attempt.invite()
   expect attempt.mountain.spell() == :notice
   expect attempt.tallies == Tallies { surge: 0, lull: 0 } and attempt.finding is none
@@ -92,7 +92,7 @@ test "whatever the player does, the finding is what an onlooker would make it" (
 
   var surge = 0, lull = 0
   for tick in 0..120 * ticks_per_second {
-    expect attempt.finding is none and attempt.outlook is none
+    expect attempt.finding is none and attempt.verdict is none
     if rng.below(3000) == 0 {
       beam = attempt.mountain.engine.beams()[rng.below(volcano.answer.size)]
       pivot = attempt.mountain.engine.setting(beam).pivot + rng.below(15) - 7
