@@ -142,6 +142,18 @@ test "a damaged engine is ignored whole, and costs neither the register nor anot
   }
 }
 
+test "an engine is saved and read in the form that browsers already hold" {
+  text = `{"beam_count":1,"places":[["bell_rope",{"inner_end":"a"}],["anvil","cork_top"]],`
+    + `"settings":[{"pivot":42,"trip":65},{"pivot":55,"trip":80},{"pivot":55,"trip":80},`
+    + `{"pivot":55,"trip":80}]}`
+  tab = open_tab("/")
+  tab.store(:local, "cork-engine-rigging-I", text)
+  tab.click("I. Little Hiccup")
+  expect rigging(tab) == ["bell_rope at 65, 42, nothing", "anvil"]
+  tab.type("Opens at", "70")
+  expect tab.stored(:local, "cork-engine-rigging-I") == text.replace("65", "70")
+}
+
 test "a saved engine with two weights on one hook is ignored" {
   tab = open_volcano("II. Mount Grumble")
   tab.type("Counterweight", "whale")
