@@ -102,7 +102,7 @@ text.letter { fill: white; font-style: normal; font-weight: bold }
 .danger-zone { fill: #d4472a22; stroke: none }
 .jam-zone { fill: #2b243333; stroke: none }
 .red-line { stroke: var(--red-ink) }
-.trip-line { stroke: var(--beam); stroke-width: 1.5; stroke-dasharray: 2 8 }
+.tag-line { stroke: var(--beam); stroke-width: 1.5; stroke-dasharray: 2 8 }
 
 /* The meter */
 #meter { --tone: var(--ink) }

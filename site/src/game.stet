@@ -151,7 +151,7 @@ pub fn apply(change: Edit) {
   @attempt.apply(change)
   if @attempt.mountain.engine != before and not @is_exhibition { keep_engine() }
   match change {
-    :slide(beam, _) | :cut(beam, _) => choose(beam)
+    :slide(beam, _) | :set_tag(beam, _) => choose(beam)
     :move(_, :inner_end(beam)) | :move(_, :outer_end(beam)) => choose(beam)
     :move(_, _) => {}
   }

@@ -13,7 +13,7 @@ test "Mount Grumble starts afresh with its engine, after another volcano or a re
   set_time_limit(120s)
   tab = open_volcano("II. Mount Grumble")
   tab.click("Pause")
-  rig(tab, "chain", trip: 65, pivot: 30, weight: "elephant")
+  rig(tab, "chain", tag: 65, pivot: 30, weight: "elephant")
   tab.type("Ballast on cork", "piano")
   tab.click("Run")
   wait(20s)
@@ -115,7 +115,7 @@ test "a damaged engine is ignored whole, and costs neither the register nor anot
   store_tamings(tab, ["Mount Grumble"])
   tab.type("Rope", "chain")
   tab.click("I. Little Hiccup")
-  rig(tab, "bell_rope", trip: 65, pivot: 42, weight: "anvil")
+  rig(tab, "bell_rope", tag: 65, pivot: 42, weight: "anvil")
   text = tab.stored(:local, "cork-engine-rigging-I") else panic("nothing was saved")
 
   for (sound, damaged) in [

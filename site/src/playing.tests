@@ -57,9 +57,9 @@ pub fn open_inspected(rank: Int) -> BrowserTab {
   tab
 }
 
-pub fn rig(tab: BrowserTab, rope: Str, trip: Int, pivot: Int, weight: Str = "nothing") {
+pub fn rig(tab: BrowserTab, rope: Str, tag: Int, pivot: Int, weight: Str = "nothing") {
   tab.type("Rope", rope)
-  tab.type("Opens at", "{trip}")
+  tab.type("Opens at", "{tag}")
   tab.type("Pivot", "{pivot}")
   tab.type("Counterweight", weight)
 }
@@ -71,7 +71,7 @@ pub fn rig_beams(tab: BrowserTab, engine: Engine) {
     rope = engine.part_at(:inner_end(beam))?.name else "nothing"
     weight = engine.part_at(:outer_end(beam))?.name else "nothing"
     tab.click("Beam {beam.letter}")
-    rig(tab, rope, setting.trip, setting.pivot, weight: weight)
+    rig(tab, rope, setting.tag, setting.pivot, weight: weight)
   }
 }
 

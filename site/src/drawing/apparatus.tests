@@ -7,7 +7,7 @@ import ../playing { level_of, open_volcano, rig }
 
 test "the roped beam tilts by just enough to lift its lid, and the other stays put" with test_tabs {
   tab = open_volcano("III. The Two Aunts")
-  rig(tab, "bell_rope", trip: 40, pivot: 40)
+  rig(tab, "bell_rope", tag: 40, pivot: 40)
   tab.click("Beam B")
   tab.type("Counterweight", "bell")
   shut = level_of(tab, "#rig-a .lid")
@@ -30,7 +30,7 @@ test "the roped beam tilts by just enough to lift its lid, and the other stays p
 test "a rope hangs slack until the cork has taken it up" {
   var attempt = Attempt(volcanoes[0])
   attempt.apply(:move(:bell_rope, :inner_end(:a)))
-  attempt.apply(:cut(:a, 55))
+  attempt.apply(:set_tag(:a, 55))
 
   // It goes taut at 37 feet, and the cork starts at 15.
   expect pose_of(attempt.mountain, :a).slack == 22.0 * 1.5

@@ -2,7 +2,7 @@
 // opens.
 import ../game
 import ../rules/attempt { trace_length }
-import ../rules/engine { highest_trip, lowest_trip }
+import ../rules/engine { highest_tag, lowest_tag }
 import ../rules/mountain { gallop_line }
 import ../rules/parts { Beam }
 import ../rules/units { Height }
@@ -31,8 +31,8 @@ pub view Chart() {
   <Roll/>
   <path class="red-line" d="M{left} {level(gallop_line)}H{tag_x(game.engine.beam_count) - 50.0}"/>
   for beam in game.engine.beams() {
-    y = level(game.engine.setting(beam).trip)
-    <path class="trip-line beam-{beam.name}" d="M{tag_x(Int(beam))} {y}H{left}"/>
+    y = level(game.engine.setting(beam).tag)
+    <path class="tag-line beam-{beam.name}" d="M{tag_x(Int(beam))} {y}H{left}"/>
   }
   <text class="small pale" x={tag_x(0) + 140.0} y="21">
     "Each lid opens when the pen reaches its tag"
@@ -65,22 +65,22 @@ view Roller(x: F64) {
 }
 
 pub view Tag(beam: Beam) {
-  live trip = game.engine.setting(beam).trip
+  live tag = game.engine.setting(beam).tag
   live x = tag_x(Int(beam))
 
   <path
     class="faint"
-    d="M{@x} {level(highest_trip + 12)}m-6 7l6-7l6 7m-6-7V{level(lowest_trip - 12)}m-6-7l6 7l6-7"
+    d="M{@x} {level(highest_tag + 12)}m-6 7l6-7l6 7m-6-7V{level(lowest_tag - 12)}m-6-7l6 7l6-7"
   />
   <g
     id="tag-{beam.name}"
     class="handle tag beam-{beam.name}"
-    transform={translate(Point(@x, level(@trip)))}
-    on.pointerdown={hand.grasp(:tag(beam, @trip), event)}
+    transform={translate(Point(@x, level(@tag)))}
+    on.pointerdown={hand.grasp(:tag(beam, @tag), event)}
   >
     <rect class="reach" x="-36" y="-20" width="66" height="40"/>
     <path class="painted" d="M-54 0l14-15h86v30h-86z"/>
-    <text class="letter" y="7">"{beam.letter} {@trip} ft"</text>
+    <text class="letter" y="7">"{beam.letter} {@tag} ft"</text>
   </g>
 }
 

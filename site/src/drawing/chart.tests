@@ -12,7 +12,7 @@ fn charted(tab: BrowserTab) -> List<F64> {
 
 test "the pen's line ends at the cork's height, and peaks just past the tag" with test_tabs {
   tab = open_volcano()
-  rig(tab, "bell_rope", trip: 60, pivot: 42)
+  rig(tab, "bell_rope", tag: 60, pivot: 42)
   expect level_of(tab, "#tag-a") == 98.0 and tab.texts(css("#tag-a")) == ["A 60 ft"]
   wait(40s)
   feet = charted(tab)
@@ -24,7 +24,7 @@ test "the pen's line ends at the cork's height, and peaks just past the tag" wit
 test "the margin's figures for a breath are those of the pen's line" with test_tabs {
   set_time_limit(120s)
   tab = open_volcano()
-  rig(tab, "bell_rope", trip: 65, pivot: 38)
+  rig(tab, "bell_rope", tag: 65, pivot: 38)
   tab.click("Hurry")
   wait(25s)
   feet = charted(tab)

@@ -2,7 +2,7 @@
 // was until it's dropped, so a drag that's interrupted can't lose it.
 import ../game
 import ../rules/engine {
-  Pivot, Trip, farthest_pivot, highest_trip, lowest_trip, nearest_pivot, trip_step,
+  Pivot, TagHeight, farthest_pivot, highest_tag, lowest_tag, nearest_pivot, tag_step,
 }
 import ../rules/parts { Beam, Part, Place }
 import ./ink { Point }
@@ -16,7 +16,7 @@ import page
 const click_distance = 14.0
 
 // A pivot and a tag each remember their setting when they were grasped.
-pub type Handle = part(Part) | pivot(Beam, Pivot) | tag(Beam, Trip)
+pub type Handle = part(Part) | pivot(Beam, Pivot) | tag(Beam, TagHeight)
 
 pub data Grip { handle: Handle, pointer: Int, from: Point, at: Point, has_moved: Bool = false }
 
@@ -73,9 +73,9 @@ fn adjust(handle: Handle, moved: Point) {
       steps = whole(moved.x * side_of(beam) * 100.0 / frame_of(beam).length)
       game.apply(:slide(beam, (pivot + steps).clamp(nearest_pivot, farthest_pivot)))
     }
-    :tag(beam, trip) => {
-      steps = whole(-moved.y / units_per_foot / F64(trip_step))
-      game.apply(:cut(beam, (trip + steps * trip_step).clamp(lowest_trip, highest_trip)))
+    :tag(beam, tag) => {
+      steps = whole(-moved.y / units_per_foot / F64(tag_step))
+      game.apply(:set_tag(beam, (tag + steps * tag_step).clamp(lowest_tag, highest_tag)))
     }
   }
 }

@@ -26,7 +26,7 @@ fn opacity_of(tab: BrowserTab, selector: Str) -> F64 {
 test "whenever the account shows gas leaving, there's smoke at the open vent" with test_tabs {
   tab = open_volcano("III. The Two Aunts")
   tab.click("Beam B")
-  rig(tab, "bell_rope", trip: 45, pivot: 30, weight: "bell")
+  rig(tab, "bell_rope", tag: 45, pivot: 30, weight: "bell")
   var escaped = 0
   for _ in 0..60 {
     wait(400ms)
@@ -44,7 +44,7 @@ test "a mountain that breathes blows rings, and one that pants doesn't" with tes
   set_time_limit(120s)
   (pivot, blows_rings) = each((42, true), (52, false))
   tab = open_volcano()
-  rig(tab, "bell_rope", trip: 65, pivot: pivot, weight: "anvil")
+  rig(tab, "bell_rope", tag: 65, pivot: pivot, weight: "anvil")
   wait(30s)
   expect becomes_true(15s, () => tab.count(css(".ring")) > 0) == blows_rings
 }
@@ -55,7 +55,7 @@ test "each vent's jet comes from under its own lid, and from no other" with test
   tab = open_volcano("VI. Her Immensity")
   tab.click("Beam {beam.letter}")
   lid = as_drawn(tab, "#rig-{beam.name} .lid")
-  rig(tab, "bell_rope", trip: 25, pivot: 45, weight: "bell")
+  rig(tab, "bell_rope", tag: 25, pivot: 45, weight: "bell")
   selector = "#smoke-{beam.name} .jet"
   expect becomes_true(10s, () => ledger(tab)[2] > 0)
 
@@ -79,7 +79,7 @@ test "a puff or a ring rises in plain sight for four seconds, and only then fade
   set_time_limit(120s)
   selector = each("#smoke-a .smoke:first-of-type:not(.jet)", "#smoke-a .ring")
   tab = open_volcano()
-  rig(tab, "bell_rope", trip: 65, pivot: 42, weight: "anvil")
+  rig(tab, "bell_rope", tag: 65, pivot: 42, weight: "anvil")
   var last = middle(as_drawn(tab, "#rig-a .lid")) + Point(0.0, 20.0)
   expect becomes_true(45s, () => tab.count(css(selector)) == 1)
   for least_opacity in [0.99, 0.9, 0.75, 0.5, 0.25] {

@@ -1,6 +1,6 @@
 // What to try next.
 import ../rules/attempt { Attempt }
-import ../rules/engine { Engine, trip_step }
+import ../rules/engine { Engine, tag_step }
 import ../rules/forecast { Verdict }
 import ../rules/mountain { gallop_line }
 import ../rules/parts { Beam }
@@ -67,13 +67,13 @@ fn verdict_in_words(verdict: Verdict, engine: Engine) -> Text {
 }
 
 fn has_room_above_tags(engine: Engine) -> Bool {
-  roped_beams(engine).all(beam => engine.setting(beam).trip + trip_step < gallop_line)
+  roped_beams(engine).all(beam => engine.setting(beam).tag + tag_step < gallop_line)
 }
 
 // The cork turns back soon after its highest tag, so it has no room to sink by a full breath.
 fn are_tags_too_low(engine: Engine, depth: Int) -> Bool {
   roped = roped_beams(engine)
-  not roped.is_empty() and roped.all(beam => engine.setting(beam).trip <= depth)
+  not roped.is_empty() and roped.all(beam => engine.setting(beam).tag <= depth)
 }
 
 fn roped_beams(engine: Engine) -> List<Beam> {
@@ -82,17 +82,17 @@ fn roped_beams(engine: Engine) -> List<Beam> {
 
 // A mistake that can be seen in the rigging, without waiting for what it leads to.
 fn oversight(engine: Engine) -> Text? {
-  first = roped_beams(engine).min_by(beam => engine.setting(beam).trip)
+  first = roped_beams(engine).min_by(beam => engine.setting(beam).tag)
     else return "Nothing is tied to the cork. Drag a rope from the stores to the ring marked “rope”."
 
-  if engine.setting(first).trip < gallop_line { return none }
+  if engine.setting(first).tag < gallop_line { return none }
   "Lid {first.letter} will open too late. Drag its tag, at the top right, below the red line."
 }
 
 fn way_to_deepen(engine: Engine) -> Text {
   if engine.beams().first_where(beam => not roped_beams(engine).has(beam)) is some(idle) {
     "Beam {idle.letter} is idle, and could do with a rope."
-  } else if engine.beams().any(beam => engine.setting(beam).trip != engine.setting(:a).trip) {
+  } else if engine.beams().any(beam => engine.setting(beam).tag != engine.setting(:a).tag) {
     "Put the tags level, so that the lids open together."
   } else {
     widen_or_slow

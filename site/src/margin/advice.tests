@@ -137,8 +137,11 @@ test "a feeble engine wheezes on for five minutes, and all that time the margin 
 
 test "the margin doesn't wait for a lid that the cork is holding open from above its tag" {
   var attempt = with_pivots_at(65, volcanoes[4])
-  (trip, words) = each((25, "The tags are too low"), (70, "Put the tags level"))
-  for change in [Edit.cut(:a, 25), :cut(:b, 25), :cut(:c, trip)] { attempt.apply(change) }
+  (tag, words) = each((25, "The tags are too low"), (70, "Put the tags level"))
+  for change in [Edit.set_tag(:a, 25), :set_tag(:b, 25), :set_tag(:c, tag)] {
+    attempt.apply(change)
+  }
+
   run_to(edit attempt, 60)
   attempt.apply(:slide(:a, 64))
   run_for(edit attempt, 30)
@@ -176,7 +179,7 @@ fn has_room_for_a_breath(attempt: Attempt) -> Bool? {
   engine = attempt.mountain.engine
   var highest: Int? = none
   for _, place in engine.places {
-    if place is :inner_end(beam) { highest = max(highest else 0, engine.setting(beam).trip) }
+    if place is :inner_end(beam) { highest = max(highest else 0, engine.setting(beam).tag) }
   }
 
   (try highest) > attempt.volcano.depth
@@ -191,7 +194,7 @@ test "the tags are called too low just when they leave no room for a breath, in 
   var attempt = rigged(volcano, drawn_edits(volcano, edit rng))
   for _ in 0..6 {
     for beam in attempt.mountain.engine.beams() {
-      attempt.apply(:cut(beam, volcano.depth + trip_step * (rng.below(3) - 1)))
+      attempt.apply(:set_tag(beam, volcano.depth + tag_step * (rng.below(3) - 1)))
     }
 
     for _ in 0..=rng.below(30) {

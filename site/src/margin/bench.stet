@@ -3,7 +3,7 @@ import widgets/tabs
 import ../game
 import ../kept
 import ../rules/engine {
-  Edit, Engine, farthest_pivot, highest_trip, leverage, lowest_trip, nearest_pivot, trip_step,
+  Edit, Engine, farthest_pivot, highest_tag, leverage, lowest_tag, nearest_pivot, tag_step,
 }
 import ../rules/parts { Beam, Part, Place }
 import ./slider { Slider }
@@ -46,16 +46,16 @@ view BeamControls(beam: Beam) {
 
   <PartChoice label="Rope" place={:inner_end(beam)}/>
   <div class="control">
-    <label for="trip">"Opens at"</label>
+    <label for="tag">"Opens at"</label>
     <Slider
-      id="trip"
-      min={lowest_trip}
-      max={highest_trip}
-      step={trip_step}
-      setting={@setting.trip}
-      on.slide={game.apply(:cut(beam, value))}
+      id="tag"
+      min={lowest_tag}
+      max={highest_tag}
+      step={tag_step}
+      setting={@setting.tag}
+      on.slide={game.apply(:set_tag(beam, value))}
     />
-    <output for="trip">"{@setting.trip} ft"</output>
+    <output for="tag">"{@setting.tag} ft"</output>
   </div>
   <div class="control">
     <label for="pivot">"Pivot"</label>

@@ -40,7 +40,7 @@ test "the margin's verdict is on the engine as it stands, but a taming stays ear
   expect advice_on(tab)
     == "It breathes now, but won't keep: it will jam. Slide a pivot a little away from the cork."
 
-  rig(tab, "chain", trip: 70, pivot: 39, weight: "anvil")
+  rig(tab, "chain", tag: 70, pivot: 39, weight: "anvil")
   tab.click("Beam A")
   tab.type("Pivot", "40")
   expect advice_on(tab).contains("Hands off!") and tab.has_text(css(".condition"), "4 of 4")
@@ -56,14 +56,14 @@ test "the margin's verdict is on the engine as it stands, but a taming stays ear
 
 test "venting late is called a gallop" {
   tab = open_volcano()
-  rig(tab, "bell_rope", trip: 85, pivot: 55)
+  rig(tab, "bell_rope", tag: 85, pivot: 55)
   expect comes_to(tab, "The mountain gallops!")
 }
 
 test "a jam gives at the pressure that's written beside it" {
   set_time_limit(120s)
   tab = open_volcano()
-  rig(tab, "bell_rope", trip: 35, pivot: 30)
+  rig(tab, "bell_rope", tag: 35, pivot: 30)
   expect comes_to(tab, "Vented too eagerly")
   expect tab.is_visible("gives at 100 tons")
   expect becomes_true(30s, () => tab.texts(css("#pressure")) is ["98 tons"] | ["99 tons"])
@@ -73,7 +73,7 @@ test "a jam gives at the pressure that's written beside it" {
 
 test "with two beams, it points out an idle one, and then uneven tags" {
   tab = open_volcano("III. The Two Aunts")
-  rig(tab, "hawser", trip: 45, pivot: 40)
+  rig(tab, "hawser", tag: 45, pivot: 40)
   expect comes_to(tab, "Beam B is idle")
   tab.click("Beam B")
   tab.type("Rope", "bell_rope")
@@ -94,9 +94,9 @@ test "the Aunts are told to slide their pivots, and that alone ends their wheeze
   set_time_limit(120s)
   tab = open_volcano("III. The Two Aunts")
   tab.click("Pause")
-  rig(tab, "hawser", trip: 70, pivot: 45, weight: "piano")
+  rig(tab, "hawser", tag: 70, pivot: 45, weight: "piano")
   tab.click("Beam B")
-  rig(tab, "bell_rope", trip: 70, pivot: 45, weight: "bell")
+  rig(tab, "bell_rope", tag: 70, pivot: 45, weight: "bell")
   tab.click("Hurry")
   wait(20s)
   tab.click("Pause")
@@ -140,7 +140,7 @@ test "a tag that's too low is pointed out at once, and still in a wheeze or a ja
   (pivot, time, state) = each((55, 60s, "The mountain wheezes"), (45, 15s, "The cork has jammed"))
   tab = open_volcano()
   tab.click("Pause")
-  rig(tab, "bell_rope", trip: 35, pivot: pivot, weight: "anvil")
+  rig(tab, "bell_rope", tag: 35, pivot: pivot, weight: "anvil")
   expect advice_on(tab) == "Watch the pen. When it reaches a tag, that lid flies open."
   tab.type("Opens at", "30")
   expect advice_on(tab) == raise_the_tags
@@ -191,7 +191,7 @@ test "a mountain that pants is called too shallow, until an edit gives it a brea
   set_time_limit(120s)
   tab = open_volcano()
   tab.click("Pause")
-  rig(tab, "bell_rope", trip: 65, pivot: 52, weight: "anvil")
+  rig(tab, "bell_rope", tag: 65, pivot: 52, weight: "anvil")
   play(tab, 60s)
   expect settings(tab) == ["65 ft", "×0.92"]
   expect tab.is_visible("The mountain pants") and last_one(tab) == "20 ft in 5.5 s"

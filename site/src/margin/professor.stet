@@ -13,7 +13,7 @@ pub view Professor(on.close) {
       for i, rigging in game.attempt.volcano.answer key i {
         <li class="beam-{Beam.all[i].name}">
           <b>"Beam {Beam.all[i].letter}. "</b>
-          "{rigging.rope.label}, opening at {rigging.trip} ft. "
+          "{rigging.rope.label}, opening at {rigging.tag} ft. "
           "Pivot at ×{leverage(rigging.pivot)}. {rigging.weight.label} for a counterweight."
         </li>
       }
@@ -38,7 +38,7 @@ fn instructions(changes: [Edit]) -> Text {
 fn instruction(change: Edit) -> Text {
   match change {
     :slide(beam, pivot) => "slide {beam.letter}'s pivot to ×{leverage(pivot)}"
-    :cut(beam, trip) => "have {beam.letter} open at {trip} ft"
+    :set_tag(beam, tag) => "have {beam.letter} open at {tag} ft"
     :move(part, :stores) => "send the {part.label.lower_ascii()} to the stores"
     :move(part, :cork_top) => "stand the {part.label.lower_ascii()} on the cork"
     :move(part, :inner_end(beam)) | :move(part, :outer_end(beam)) =>

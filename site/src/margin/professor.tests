@@ -32,9 +32,9 @@ test "the letter tames Old Unfaithful for someone who had tried ballast" with te
   forbids_ballast = tab.has_text(css("dialog"), "No ballast")
   tab.click("Close")
 
-  rig(tab, "rubber", trip: 70, pivot: 40, weight: "bell")
+  rig(tab, "rubber", tag: 70, pivot: 40, weight: "bell")
   tab.click("Beam B")
-  rig(tab, "chain", trip: 70, pivot: 39, weight: "anvil")
+  rig(tab, "chain", tag: 70, pivot: 39, weight: "anvil")
   if forbids_ballast { tab.type("Ballast on cork", "nothing") }
   tab.click("Hurry")
   expect becomes_true(25s, () => is_stamped(tab))

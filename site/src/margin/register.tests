@@ -21,7 +21,7 @@ fn medals(tab: BrowserTab) -> List<Text> { read_register(tab, "td:last-child") }
 test "a taming is stamped, leads on to the next volcano, and outlasts a reload" {
   set_time_limit(120s)
   tab = open_volcano()
-  rig(tab, "bell_rope", trip: 65, pivot: 42)
+  rig(tab, "bell_rope", tag: 65, pivot: 42)
   expect registered(tab)[..4] == ["Little Hiccup", "At large", "0", "—"]
   tab.click("Hurry")
   expect becomes_true(30s, () => tab.is_visible("TAMED"))
@@ -77,7 +77,7 @@ test "a register that an earlier visit saved is read back whole" {
 test "a return to a tamed volcano leads on at once, but has to earn its own stamp" {
   set_time_limit(120s)
   tab = open_volcano()
-  rig(tab, "bell_rope", trip: 65, pivot: 42)
+  rig(tab, "bell_rope", tag: 65, pivot: 42)
   for reloads in [false, true] {
     tab.click("Hurry")
     expect becomes_true(30s, () => tab.is_visible("TAMED"))
@@ -114,7 +114,7 @@ test "a taming leads on even if the browser won't save the register" {
   set_time_limit(120s)
   tab = open_volcano()
   tab.set_storage_full(true)
-  rig(tab, "bell_rope", trip: 65, pivot: 42)
+  rig(tab, "bell_rope", tag: 65, pivot: 42)
   tab.click("Hurry")
   expect becomes_true(30s, () => tab.is_visible("On to Mount Grumble"))
 }

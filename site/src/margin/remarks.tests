@@ -6,7 +6,7 @@ with test_tabs
 
 test "each breath of a taming gets its remark, once" {
   tab = open_volcano("II. Mount Grumble")
-  rig(tab, "chain", trip: 65, pivot: 30, weight: "elephant")
+  rig(tab, "chain", tag: 65, pivot: 30, weight: "elephant")
   tab.click("Hurry")
   wait(25s)
   expect tab.texts(css(".remarks li")) == [

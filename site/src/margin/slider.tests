@@ -8,7 +8,7 @@ with test_tabs
 
 // How far along their sliders the Professor's answer for Little Hiccup has the knobs.
 const pivot_knob = 0.43
-const trip_knob = 0.61
+const tag_knob = 0.61
 
 fn open_tamed() -> BrowserTab {
   tab = open_answered_on_phone(0, 390, 844)
@@ -51,7 +51,7 @@ test "a swipe up or down from a slider scrolls the margin, and a sideways drag m
     ("Pivot", 0.8, 80.0),
     ("Opens at", 0.2, -80.0),
     ("Pivot", pivot_knob, 80.0),
-    ("Opens at", trip_knob, -80.0),
+    ("Opens at", tag_knob, -80.0),
   ] {
     level = tab.bounding_box(slider).y
     stroke(tab, slider, along, [(0.0, down)])
@@ -146,7 +146,7 @@ test "a drag that comes back to the old setting leaves it there, wherever it lan
   tab = open_answered_on_phone(0, 390, 844)
   tab.focus("Ballast on cork")
   width = tab.bounding_box("Opens at").width
-  stroke(tab, "Opens at", trip_knob + 17.0 / width, [(-17.0, 0.0)])
+  stroke(tab, "Opens at", tag_knob + 17.0 / width, [(-17.0, 0.0)])
   tab.finger_up()
   expect settings(tab) == ["65 ft", "×1.38"]
 }

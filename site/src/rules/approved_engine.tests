@@ -14,7 +14,7 @@ test "every part, pivot and tag goes back at once, and the mountain never knows 
   expect not attempt.can_put_back()
   for change in [
     Edit.move(:whale, :outer_end(:b)), :move(:chain, :inner_end(:d)), :move(:anvil, :cork_top),
-    :cut(:d, 50), :slide(:c, 60),
+    :set_tag(:d, 50), :slide(:c, 60),
   ] {
     attempt.apply(change)
     expect attempt.can_put_back()

@@ -59,10 +59,10 @@ test "no volcano is tamed just by tying its ropes on" {
 }
 
 test "a timid lever makes it pant, and a feeble one makes it wheeze" {
-  expect hiccup([:cut(:a, 60), :slide(:a, 52)]).watch(60) == [:brooding, :panting]
+  expect hiccup([:set_tag(:a, 60), :slide(:a, 52)]).watch(60) == [:brooding, :panting]
 
   // The first pop is one shallow breath, and after that the lid never shuts.
-  expect hiccup([:cut(:a, 40), :slide(:a, 65)]).watch(60) == [:brooding, :panting, :wheezing]
+  expect hiccup([:set_tag(:a, 40), :slide(:a, 65)]).watch(60) == [:brooding, :panting, :wheezing]
 }
 
 test "an edit that changes nothing isn't meddling" {
@@ -75,7 +75,7 @@ test "an edit that changes nothing isn't meddling" {
 
 test "ballast makes each foot of a breath take longer, as the margin says" {
   ticks_per_foot = [Place.stores, Place.cork_top].map(place => {
-    var attempt = hiccup([:cut(:a, 65), :slide(:a, 38), :move(:anvil, place)])
+    var attempt = hiccup([:set_tag(:a, 65), :slide(:a, 38), :move(:anvil, place)])
     _ = attempt.watch(60)
     breath = attempt.breathing.last else panic("it never breathed")
     F64(breath.ticks) / F64(breath.depth)
@@ -136,7 +136,7 @@ test "spoiling an engine withdraws the promise, but not the taming" {
   for change in old_unfaithful.answer_as_edits() { attempt.apply(change) }
   expect attempt.verdict == :keeps
   for change in [
-    Edit.move(:bell, :stores), :cut(:a, 60), :slide(:a, 29), :cut(:b, 60), :slide(:b, 45),
+    Edit.move(:bell, :stores), :set_tag(:a, 60), :slide(:a, 29), :set_tag(:b, 60), :slide(:b, 45),
   ] {
     attempt.apply(change)
     expect attempt.verdict is none
@@ -158,8 +158,8 @@ test "a jam that was too far off to deny a taming is warned of once it's within 
 test "a promise ends with its run, and one more full breath doesn't bring it back" {
   var attempt = rigged(
     old_unfaithful,
-    fitting(:a, :chain, trip: 70, pivot: 31, weight: :elephant)
-      + fitting(:b, :rubber, trip: 70, pivot: 26),
+    fitting(:a, :chain, tag: 70, pivot: 31, weight: :elephant)
+      + fitting(:b, :rubber, tag: 70, pivot: 26),
   )
   run_to(edit attempt, 100)
   expect attempt.verdict == :keeps
@@ -209,8 +209,8 @@ test "no tick runs the forecast on by more than a second, even to give a verdict
       expect attempt.forecast.ahead.ticks - foreseen <= ticks_per_second
     }
 
-    attempt.apply(:cut(:a, 90))
-    attempt.apply(:cut(:a, volcano.answer[0].trip))
+    attempt.apply(:set_tag(:a, 90))
+    attempt.apply(:set_tag(:a, volcano.answer[0].tag))
     expect attempt.verdict is none
   }
 }

@@ -11,20 +11,22 @@ pub type Pivot = Int where nearest_pivot <= it <= farthest_pivot
 // How many times farther the lid moves than the cork, as it's written for the player.
 pub fn leverage(pivot: Pivot) -> Text { (F64(100 - pivot) / F64(pivot)).to_fixed(2) }
 
-// A rope is cut to length so that it opens its lid when the cork has risen this many feet.
-pub const lowest_trip = 25
-pub const highest_trip = 90
-pub const trip_step = 5
-pub type Trip = Int where lowest_trip <= it <= highest_trip
+// A beam's tag marks how many feet the cork has to rise to open its lid.
+pub const lowest_tag = 25
+pub const highest_tag = 90
+pub const tag_step = 5
+pub type TagHeight = Int where lowest_tag <= it <= highest_tag
 
 pub type BeamCount = Int where 1 <= it <= 4
 
-pub data Setting { pivot: Pivot, trip: Trip }
-pub Setting is Json
+pub data Setting { pivot: Pivot, tag: TagHeight }
 
-const first_setting = Setting { pivot: 55, trip: 80 }
+// Browsers have saved engines with this older word for a tag.
+pub Setting is Json { tag as "trip" }
 
-pub type Edit = move(Part, Place) | slide(Beam, Pivot) | cut(Beam, Trip)
+const first_setting = Setting { pivot: 55, tag: 80 }
+
+pub type Edit = move(Part, Place) | slide(Beam, Pivot) | set_tag(Beam, TagHeight)
 
 pub type Engine {
   pub readonly beam_count: BeamCount,
@@ -70,7 +72,7 @@ pub spec fn Engine.has_parts_of(self, other: Engine) -> Bool {
 pub fn Engine.could_be_made(self, beam_count: BeamCount, supplied: [Part]) -> Bool {
   @beam_count == beam_count
     and Part.all.all(part => @places.has(part) == supplied.has(part))
-    and @settings.all(setting => setting.trip % trip_step == 0)
+    and @settings.all(setting => setting.tag % tag_step == 0)
     and @settings[beam_count..].all(setting => setting == first_setting)
 }
 
@@ -143,7 +145,7 @@ spec fn Engine.place_after(self, change: Edit, part: Part) -> Place? {
 spec fn Engine.setting_after(self, change: Edit, beam: Beam) -> Setting {
   match change {
     :slide(slid, pivot) if slid == beam => Setting { ..@setting(beam), pivot }
-    :cut(cut, trip) if cut == beam => Setting { ..@setting(beam), trip }
+    :set_tag(tagged, tag) if tagged == beam => Setting { ..@setting(beam), tag }
     else => @setting(beam)
   }
 }
@@ -160,7 +162,7 @@ pub fn Engine.apply(edit self, change: Edit) {
   match change {
     :move(part, place) => @move(part, place)
     :slide(beam, pivot) => @settings[Int(beam)].pivot = pivot
-    :cut(beam, trip) => @settings[Int(beam)].trip = trip
+    :set_tag(beam, tag) => @settings[Int(beam)].tag = tag
   }
 }
 

@@ -35,7 +35,7 @@ test "a wrong place, a missing beam and a part that wasn't supplied are all refu
 test "each beam has settings of its own" {
   var engine = two_beams()
   engine.apply(:slide(:b, 30))
-  engine.apply(:cut(:a, 45))
-  expect engine.setting(:a) == Setting { pivot: 55, trip: 45 }
-  expect engine.setting(:b) == Setting { pivot: 30, trip: 80 }
+  engine.apply(:set_tag(:a, 45))
+  expect engine.setting(:a) == Setting { pivot: 55, tag: 45 }
+  expect engine.setting(:b) == Setting { pivot: 30, tag: 80 }
 }

@@ -24,10 +24,10 @@ pub data Lever { rope: Part?, setting: Setting, imbalance: Imbalance }
 // How far the cork has risen past the point where the rope goes taut. It's negative for slack.
 pub fn Lever.pull(self, height: Height) -> Int {
   // A rope goes taut as far below its tag as it can stretch.
-  claim (result > 0) == (@rope is some(tied) and height + tied.give * foot > @setting.trip * foot)
+  claim (result > 0) == (@rope is some(tied) and height + tied.give * foot > @setting.tag * foot)
 
   rope = @rope else return 0
-  height - (@setting.trip - rope.give) * foot
+  height - (@setting.tag - rope.give) * foot
 }
 
 // Turns a distance at the inner end into one at the outer end, or a force the other way.
@@ -39,18 +39,18 @@ fn Lever.reach(self, height: Height) -> Lift { min(@magnify(max(0, @pull(height)
 // A closed lid sticks to its seat while the rope stretches, and then flies open. That pop is what
 // lets a mountain breathe, where a smooth valve would only leak.
 fn Lever.is_stuck(self, lift: Lift, height: Height) -> Bool {
-  lift == 0 and height < @setting.trip * foot
+  lift == 0 and height < @setting.tag * foot
 }
 
 // While the cork is below the tag, the rope can stretch far enough for an open lid to shut.
 pub fn Lever.is_ajar(self, lift: Lift, height: Height) -> Bool {
-  lift > 0 and height < @setting.trip * foot
+  lift > 0 and height < @setting.tag * foot
 }
 
 // A lid that's left ajar in a wheeze sinks under its own weight, so that it can pop
 // again.
 pub fn Lever.next_lid(self, lid: Lid, height: Height, is_wheezing: Bool) -> Lid {
-  spec is_at_tag = height >= @setting.trip * foot
+  spec is_at_tag = height >= @setting.tag * foot
   claim if result.lift > lid.lift { @rope is not none and @pull(height) > 0 }
   claim if lid.lift == 0 and @rope?.kind == :rope { (result.lift > 0) == is_at_tag }
   claim if lid.lift > 0 and @pull(height) <= 0 { result.lift < lid.lift }

@@ -1,6 +1,6 @@
 // Its rope goes taut at 42 feet, and its outer end moves three feet for every two of the inner.
 fn sample(imbalance: Imbalance = 20) -> Lever {
-  Lever { rope: :bell_rope, setting: Setting { pivot: 40, trip: 60 }, imbalance }
+  Lever { rope: :bell_rope, setting: Setting { pivot: 40, tag: 60 }, imbalance }
 }
 
 fn settled(lever: Lever, height: Height) -> Lift {
@@ -9,7 +9,7 @@ fn settled(lever: Lever, height: Height) -> Lift {
   lid.lift
 }
 
-test "a lid sticks until the cork reaches its mark, and then takes up all the stretch" {
+test "a lid sticks until the cork reaches its tag, and then takes up all the stretch" {
   expect settled(sample(), 60 * foot - 1) == 0
   expect settled(sample(), 60 * foot) == 27 * foot
   expect settled(sample(), 90 * foot) == 40 * foot

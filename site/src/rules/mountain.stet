@@ -271,7 +271,7 @@ pub fn Mountain.tick(edit self, blows_rings: Bool) {
 
   // In a wheeze, no lid stays up whose tag is above the cork. Nothing else starts one sinking.
   claim every beam: Beam {
-    if old @is_wheezing() and old @cork.height < @engine.setting(beam).trip * foot {
+    if old @is_wheezing() and old @cork.height < @engine.setting(beam).tag * foot {
       @lift(beam) == 0 or @lift(beam) < old @lift(beam)
     }
   }

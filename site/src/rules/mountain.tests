@@ -27,7 +27,7 @@ test "left alone, it throws its cork, and the gas follows through the crater" {
 }
 
 test "venting too late makes it gallop before the lid has moved" {
-  var mountain = rigged([:move(:bell_rope, :inner_end(:a)), :cut(:a, 85)])
+  var mountain = rigged([:move(:bell_rope, :inner_end(:a)), :set_tag(:a, 85)])
   expect mountain.runs_until(it => it.temper > 0)
   expect mountain.gas.escaped() == 0
   expect mountain.runs_until(it => it.lift(:a) > 0)
@@ -36,7 +36,7 @@ test "venting too late makes it gallop before the lid has moved" {
 
 test "venting too eagerly jams the cork, stores up pressure, and ends in a launch" {
   var mountain = rigged([
-    :move(:bell_rope, :inner_end(:a)), :move(:elephant, :outer_end(:a)), :cut(:a, 30),
+    :move(:bell_rope, :inner_end(:a)), :move(:elephant, :outer_end(:a)), :set_tag(:a, 30),
     :slide(:a, 30),
   ])
   expect mountain.runs_until(it => it.cork.seating == :jammed)
@@ -46,7 +46,7 @@ test "venting too eagerly jams the cork, stores up pressure, and ends in a launc
 }
 
 test "no run of edits makes gas vanish between one tick and the next" (steps: List<(Edit, u8)>) {
-  var mountain = rigged([:move(:rubber, :inner_end(:b)), :cut(:b, 25)])
+  var mountain = rigged([:move(:rubber, :inner_end(:b)), :set_tag(:b, 25)])
   expect mountain.runs_until(it => it.lift(:b) > 0)
   for (change, ticks) in steps {
     mountain.apply(change)

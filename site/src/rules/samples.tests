@@ -1,6 +1,6 @@
 // Attempts that several tests start from, and a way to run them on.
 import ./attempt { Attempt }
-import ./engine { Edit, Pivot, Trip, farthest_pivot, nearest_pivot, trip_step }
+import ./engine { Edit, Pivot, TagHeight, farthest_pivot, nearest_pivot, tag_step }
 import ./parts { Beam, Part, Place }
 import ./units { Count, ticks_per_second }
 import ./volcanoes { Volcano, volcanoes }
@@ -34,11 +34,15 @@ pub fn inspected(volcano: Volcano) -> Attempt {
 pub fn fitting(
   beam: Beam,
   rope: Part,
-  trip: Trip,
+  tag: TagHeight,
   pivot: Pivot,
   weight: Part? = none,
 ) -> List<Edit> {
-  var changes: List<Edit> = [:move(rope, :inner_end(beam)), :cut(beam, trip), :slide(beam, pivot)]
+  var changes: List<Edit> = [
+    :move(rope, :inner_end(beam)),
+    :set_tag(beam, tag),
+    :slide(beam, pivot),
+  ]
   if weight is some(part) { changes.push(:move(part, :outer_end(beam))) }
   changes
 }
@@ -47,14 +51,14 @@ pub fn fitting(
 pub fn soon_to_jam() -> Attempt {
   rigged(
     old_unfaithful,
-    fitting(:a, :rubber, trip: 60, pivot: 29)
-      + fitting(:b, :chain, trip: 60, pivot: 45, weight: :anvil),
+    fitting(:a, :rubber, tag: 60, pivot: 29)
+      + fitting(:b, :chain, tag: 60, pivot: 45, weight: :anvil),
   )
 }
 
 // Makes Old Unfaithful's doomed engine, from a bare one or from the Professor's answer.
-pub const doomed_edits: List<Edit> = fitting(:a, :rubber, trip: 70, pivot: 36, weight: :bell)
-  + fitting(:b, :chain, trip: 70, pivot: 41)
+pub const doomed_edits: List<Edit> = fitting(:a, :rubber, tag: 70, pivot: 36, weight: :bell)
+  + fitting(:b, :chain, tag: 70, pivot: 41)
   + [Edit.move(:anvil, :stores)]
 
 // Old Unfaithful completes its run, jams, and throws its cork at 254 seconds.
@@ -64,8 +68,8 @@ pub fn bound_to_launch() -> Attempt { rigged(old_unfaithful, doomed_edits) }
 pub fn slow_to_jam() -> Attempt {
   rigged(
     old_unfaithful,
-    fitting(:a, :rubber, trip: 70, pivot: 35)
-      + fitting(:b, :chain, trip: 70, pivot: 32, weight: :elephant),
+    fitting(:a, :rubber, tag: 70, pivot: 35)
+      + fitting(:b, :chain, tag: 70, pivot: 32, weight: :elephant),
   )
 }
 
@@ -73,8 +77,8 @@ pub fn slow_to_jam() -> Attempt {
 pub fn soon_to_gallop() -> Attempt {
   rigged(
     old_unfaithful,
-    fitting(:a, :chain, trip: 80, pivot: 48)
-      + fitting(:b, :rubber, trip: 70, pivot: 41, weight: :elephant),
+    fitting(:a, :chain, tag: 80, pivot: 48)
+      + fitting(:b, :rubber, tag: 70, pivot: 41, weight: :elephant),
   )
 }
 
@@ -104,10 +108,10 @@ pub fn drawn_edits(volcano: Volcano, edit rng: random.Rng) -> List<Edit> {
     changes.push(:move(volcano.supplied[rng.below(volcano.supplied.size)], place))
   }
 
-  var trip: Trip = 70
+  var tag: TagHeight = 70
   for beam in beams {
-    if rng.below(2) == 0 { trip = 70 - rng.below(10) * trip_step }
-    changes.push(:cut(beam, trip))
+    if rng.below(2) == 0 { tag = 70 - rng.below(10) * tag_step }
+    changes.push(:set_tag(beam, tag))
     changes.push(:slide(beam, nearest_pivot + rng.below(farthest_pivot - nearest_pivot + 1)))
   }
 

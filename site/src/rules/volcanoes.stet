@@ -1,10 +1,10 @@
 // The volcanoes, each with its parts and one way to tame it.
-import ./engine { Edit, Pivot, Trip }
+import ./engine { Edit, Pivot, TagHeight }
 import ./nature { Nature, Vent }
 import ./parts { Beam, Part }
 import ./units { Count }
 
-pub data Rigging { rope: Part, weight: Part, pivot: Pivot, trip: Trip }
+pub data Rigging { rope: Part, weight: Part, pivot: Pivot, tag: TagHeight }
 
 // What to change in an answer to win the medal: as the surge begins, and as it ends.
 pub data Postscript { at_surge: List<Edit>, after_surge: List<Edit> }
@@ -29,7 +29,7 @@ pub fn Volcano.answer_as_edits(self) -> List<Edit> {
     changes.push(:move(rigging.rope, :inner_end(beam)))
     changes.push(:move(rigging.weight, :outer_end(beam)))
     changes.push(:slide(beam, rigging.pivot))
-    changes.push(:cut(beam, rigging.trip))
+    changes.push(:set_tag(beam, rigging.tag))
   }
 
   for part in @supplied {
@@ -55,7 +55,7 @@ pub const volcanoes: List<Volcano> = [
     supplied: [:bell_rope, :anvil],
     depth: 30,
     breaths: 3,
-    answer: [Rigging { rope: :bell_rope, weight: :anvil, pivot: 42, trip: 65 }],
+    answer: [Rigging { rope: :bell_rope, weight: :anvil, pivot: 42, tag: 65 }],
     postscript: Postscript { at_surge: [:slide(:a, 40)], after_surge: [] },
   },
   Volcano {
@@ -66,7 +66,7 @@ pub const volcanoes: List<Volcano> = [
     supplied: [:chain, :anvil, :piano, :elephant, :whale],
     depth: 35,
     breaths: 3,
-    answer: [Rigging { rope: :chain, weight: :elephant, pivot: 30, trip: 65 }],
+    answer: [Rigging { rope: :chain, weight: :elephant, pivot: 30, tag: 65 }],
     postscript: Postscript { at_surge: [:slide(:a, 33)], after_surge: [] },
   },
   Volcano {
@@ -83,8 +83,8 @@ pub const volcanoes: List<Volcano> = [
     depth: 40,
     breaths: 3,
     answer: [
-      Rigging { rope: :hawser, weight: :piano, pivot: 32, trip: 70 },
-      Rigging { rope: :bell_rope, weight: :bell, pivot: 28, trip: 70 },
+      Rigging { rope: :hawser, weight: :piano, pivot: 32, tag: 70 },
+      Rigging { rope: :bell_rope, weight: :bell, pivot: 28, tag: 70 },
     ],
     postscript: Postscript { at_surge: [:slide(:a, 25)], after_surge: [:slide(:b, 48)] },
   },
@@ -103,8 +103,8 @@ pub const volcanoes: List<Volcano> = [
     depth: 45,
     breaths: 4,
     answer: [
-      Rigging { rope: :rubber, weight: :bell, pivot: 40, trip: 70 },
-      Rigging { rope: :chain, weight: :anvil, pivot: 39, trip: 70 },
+      Rigging { rope: :rubber, weight: :bell, pivot: 40, tag: 70 },
+      Rigging { rope: :chain, weight: :anvil, pivot: 39, tag: 70 },
     ],
     postscript: Postscript { at_surge: [:slide(:b, 27)], after_surge: [:move(:bell, :stores)] },
   },
@@ -122,9 +122,9 @@ pub const volcanoes: List<Volcano> = [
     depth: 40,
     breaths: 4,
     answer: [
-      Rigging { rope: :chain, weight: :piano, pivot: 30, trip: 70 },
-      Rigging { rope: :bell_rope, weight: :whale, pivot: 34, trip: 70 },
-      Rigging { rope: :hawser, weight: :elephant, pivot: 30, trip: 70 },
+      Rigging { rope: :chain, weight: :piano, pivot: 30, tag: 70 },
+      Rigging { rope: :bell_rope, weight: :whale, pivot: 34, tag: 70 },
+      Rigging { rope: :hawser, weight: :elephant, pivot: 30, tag: 70 },
     ],
     postscript: Postscript {
       at_surge: [:move(:whale, :outer_end(:c)), :slide(:b, 31)],
@@ -146,10 +146,10 @@ pub const volcanoes: List<Volcano> = [
     depth: 50,
     breaths: 5,
     answer: [
-      Rigging { rope: :chain, weight: :whale, pivot: 34, trip: 70 },
-      Rigging { rope: :rubber, weight: :elephant, pivot: 38, trip: 70 },
-      Rigging { rope: :bell_rope, weight: :bell, pivot: 30, trip: 70 },
-      Rigging { rope: :hawser, weight: :piano, pivot: 28, trip: 70 },
+      Rigging { rope: :chain, weight: :whale, pivot: 34, tag: 70 },
+      Rigging { rope: :rubber, weight: :elephant, pivot: 38, tag: 70 },
+      Rigging { rope: :bell_rope, weight: :bell, pivot: 30, tag: 70 },
+      Rigging { rope: :hawser, weight: :piano, pivot: 28, tag: 70 },
     ],
     postscript: Postscript { at_surge: [:move(:anvil, :cork_top)], after_surge: [:slide(:b, 64)] },
   },
