@@ -1,9 +1,9 @@
 // What to try next.
 import ../rules/attempt { Attempt }
 import ../rules/engine { Engine, tag_step }
-import ../rules/forecast { Verdict }
 import ../rules/mountain { gallop_line }
 import ../rules/parts { Beam }
+import ../rules/trouble { Verdict }
 
 const stall = "It stalls with a lid open, and only leaks."
 

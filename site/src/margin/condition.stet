@@ -1,7 +1,7 @@
 // How the mountain is doing, and how near it is to being tamed.
 import ../game
-import ../rules/attempt { Mood }
 import ../rules/breathing { Breath, Breathing, shortest_breath }
+import ../rules/trouble { Mood }
 import ../rules/units { ticks_per_second }
 import ./advice { advice, longest_advice }
 import ./room { Room }

@@ -239,7 +239,7 @@ test "the last one is always the latest breath or trouble, and none yet only bef
         :erupted => return
         :jammed => latest = "jammed"
         :galloping => latest = "galloped"
-        :wheezing if attempt.mountain.is_wheezing() => latest = "stalled"
+        :wheezing if attempt.mountain.is_stalled() => latest = "stalled"
         else => if attempt.breathing.last is some(breath) { latest = measurements(breath) }
       }
 

@@ -1,12 +1,13 @@
 // One attempt on a volcano: the mountain, and what has been observed of it.
 import ./ascent { Ascent }
-import ./breathing { Breathing, Setback, shortest_breath }
+import ./breathing { Breathing, shortest_breath }
 import ./engine { Edit, Engine }
-import ./forecast { Forecast, Verdict, comes_true, is_calm, keeping_time }
+import ./forecast { Forecast, comes_true, is_calm, keeping_time }
 import ./inspection { Finding, Tallies }
 import ./mountain { Mountain, gallop_line, stalling_time }
 import ./parts { Beam, Part }
 import ./programme { Spell }
+import ./trouble { Mood, Verdict, trouble_in }
 import ./units { Count, Height, foot, ticks_per_second }
 import ./volcanoes { Volcano }
 
@@ -16,8 +17,6 @@ const ticks_per_point = 6
 
 // A whole forecast would stall the page. At this rate, it's ready by the end of any full breath.
 const forecasting_per_tick: Int = keeping_time / shortest_breath + 2
-
-pub type Mood = brooding | breathing | panting | wheezing | galloping | jammed | erupted
 
 // Something that's worth a remark, the first time that it happens.
 pub type Milestone = arrived | fretted | galloped | jammed | erupted | breathed(Count)
@@ -279,7 +278,7 @@ pub fn Attempt.tick(edit self) {
 
   spell = @mountain.spell()
   if @is_mountain_in_view() { @mountain.tick(blows_rings: @mood() == :breathing) }
-  if @trouble() is some(trouble) { @breathing.spoil(setback_in(trouble)) }
+  if trouble_in(@mountain)?.setback is some(setback) { @breathing.spoil(setback) }
   streak_before = @breathing.streak
   @breathing.observe(@mountain.cork.height)
   ends_counted_breath = @breathing.streak > streak_before
@@ -292,13 +291,6 @@ pub fn Attempt.tick(edit self) {
   } else if @mountain.ticks % ticks_per_point == 0 {
     @extend_trace()
   }
-}
-
-// A launch begins as a gallop.
-table setback_in(trouble: Mood) -> Setback {
-  :wheezing => :stalled
-  :jammed   => :jammed
-  else      => :galloped
 }
 
 fn Attempt.is_mountain_in_view(self) -> Bool {
@@ -314,7 +306,7 @@ fn Attempt.next_trial(self) -> Trial {
   match @trial {
     :untried if @mountain.is_engine_at_rest() => :under_way(now)
     :untried if @mood() == :wheezing and not @mountain.has_lid_ajar() => :under_way(now)
-    :under_way(since) if @mountain.is_wheezing() and now - since >= stalling_time => :wheezed
+    :under_way(since) if @mountain.is_stalled() and now - since >= stalling_time => :wheezed
     :wheezed if @breathing.last is not none or @mood() != :wheezing => :under_way(now)
     else => @trial
   }
@@ -343,11 +335,7 @@ fn Attempt.judge(edit self, is_verdict_due: Bool) {
 fn Attempt.inspect(edit self, spell: Spell, ends_counted_breath: Bool) {
   if ends_counted_breath { @tallies.add_breath(spell) }
   if @mountain.programme is not none { return }
-  @finding = match @trouble() {
-    some(:jammed) => :jammed(spell)
-    some(:galloping | :erupted) => :galloped(spell)
-    else => @tallies.finding()
-  }
+  @finding = trouble_in(@mountain)?.failure(spell) else @tallies.finding()
 }
 
 fn Attempt.fly(edit self) {
@@ -366,8 +354,8 @@ fn Attempt.extend_trace(edit self) {
 }
 
 pub fn Attempt.mood(self) -> Mood {
-  if @trouble() is some(trouble) { return trouble }
-  if @is_feeble() or @mountain.has_lid_sinking() { return :wheezing }
+  if trouble_in(@mountain) is some(trouble) { return trouble.mood }
+  if @is_feeble() { return :wheezing }
   breath = @breathing.last else return :brooding
   if breath.grade == :full { :breathing } else { :panting }
 }
@@ -380,15 +368,5 @@ fn Attempt.milestone(self) -> Milestone? {
     :galloping => :galloped
     :jammed => :jammed
     :erupted => :erupted
-  }
-}
-
-fn Attempt.trouble(self) -> Mood? {
-  match @mountain.cork.seating {
-    :gone => :erupted
-    :jammed => :jammed
-    :free if @mountain.temper > 0 => :galloping
-    :free if @mountain.is_wheezing() => :wheezing
-    :free => none
   }
 }

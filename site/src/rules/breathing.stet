@@ -1,4 +1,5 @@
 // Reads the cork's rise and fall as breaths, and grades each one.
+import ./trouble { Setback }
 import ./units { Count, Height, foot, ticks_per_second }
 
 pub const shortest_breath: Int = 5 * ticks_per_second
@@ -7,9 +8,6 @@ pub const shortest_breath: Int = 5 * ticks_per_second
 const turning_distance: Int = 3 * foot
 
 pub type Grade = full | shallow | hasty
-
-// What can spoil a breath. The player is shown these names.
-pub type Setback = stalled | jammed | galloped
 
 // A breath runs from one low point to the next. Its depth is how many feet the cork sank.
 pub data Breath { depth: Int, ticks: Count, grade: Grade }

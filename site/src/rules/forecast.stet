@@ -1,20 +1,21 @@
 // Finds out whether an engine will keep, by running a copy of the mountain ahead of the real one.
 import ./mountain { Mountain, stay_alike }
+import ./trouble { Verdict, trouble_in }
 import ./units { Count, ticks_per_second }
 
 pub const keeping_time: Int = 5 * 60 * ticks_per_second
 
-// What comes first if the engine is left alone: the end of the keeping time, or some trouble.
-pub type Verdict = keeps | jams | gallops | wheezes
+// The next three functions are what trouble.stet is checked against, so they mustn't use its table
+// or `trouble_in`.
 
 // It isn't jammed or galloping, and it still has its cork.
 pub spec fn is_calm(mountain: Mountain) -> Bool {
   mountain.cork.seating == :free and mountain.temper == 0
 }
 
-// It isn't wheezing either, and no lid is still sinking from a wheeze.
+// It isn't stalled either, and no lid is still sinking from a stall.
 spec fn is_untroubled(mountain: Mountain) -> Bool {
-  is_calm(mountain) and not mountain.is_wheezing() and not mountain.has_lid_sinking()
+  is_calm(mountain) and not mountain.is_stalled() and not mountain.has_lid_sinking()
 }
 
 // This is what someone would find by watching the mountain itself for so many ticks.
@@ -63,7 +64,7 @@ pub fn Forecast.prepare(edit self, mountain: Mountain, effort: Count) {
 
   if @ahead.ticks <= mountain.ticks { @ahead = mountain }
   until = min(@ahead.ticks + effort, mountain.ticks + keeping_time)
-  while @ahead.ticks < until and trouble(@ahead) is none {
+  while @ahead.ticks < until and trouble_in(@ahead) is none {
     // At every step, the copy is still the mountain's own future.
     invariant leads_to(mountain, @ahead, @ahead.ticks - mountain.ticks)
 
@@ -79,20 +80,9 @@ pub fn Forecast.verdict(edit self, mountain: Mountain) -> Verdict {
   claim comes_true(result, mountain, 5 * 60 * ticks_per_second)
 
   @prepare(mountain, effort: keeping_time)
-  verdict = trouble(@ahead) else :keeps
+  verdict = trouble_in(@ahead)?.verdict else :keeps
   proof comes_true_earlier(verdict, mountain, @ahead, @ahead.ticks - mountain.ticks, keeping_time)
   verdict
-}
-
-// A cork has to pass the red line on its way out, so a launch begins as a gallop.
-fn trouble(mountain: Mountain) -> Verdict? {
-  match mountain.cork.seating {
-    :jammed => :jams
-    :gone => :gallops
-    :free if mountain.temper > 0 => :gallops
-    :free if mountain.is_wheezing() or mountain.has_lid_sinking() => :wheezes
-    :free => none
-  }
 }
 
 // An untroubled copy can be run on by a tick, and is still the mountain's future.

@@ -1,6 +1,7 @@
-import ./attempt { Attempt, Mood }
+import ./attempt { Attempt }
 import ./engine { farthest_pivot, nearest_pivot }
 import ./samples { answered, inspected, run_for, run_to, time_when, with_pivots_at }
+import ./trouble { Mood }
 import ./units { ticks_per_second }
 import ./volcanoes { volcanoes }
 

@@ -47,9 +47,8 @@ pub fn Lever.is_ajar(self, lift: Lift, height: Height) -> Bool {
   lift > 0 and height < @setting.tag * foot
 }
 
-// A lid that's left ajar in a wheeze sinks under its own weight, so that it can pop
-// again.
-pub fn Lever.next_lid(self, lid: Lid, height: Height, is_wheezing: Bool) -> Lid {
+// A lid that's left ajar in a stall sinks under its own weight, so that it can pop again.
+pub fn Lever.next_lid(self, lid: Lid, height: Height, is_stalled: Bool) -> Lid {
   spec is_at_tag = height >= @setting.tag * foot
   claim if result.lift > lid.lift { @rope is not none and @pull(height) > 0 }
   claim if lid.lift == 0 and @rope?.kind == :rope { (result.lift > 0) == is_at_tag }
@@ -60,8 +59,8 @@ pub fn Lever.next_lid(self, lid: Lid, height: Height, is_wheezing: Bool) -> Lid 
     result.lift * @setting.pivot <= @pull(height) * (100 - @setting.pivot)
   }
 
-  // Only a wheeze starts it sinking. It goes on until it's shut, or the cork is at its tag.
-  claim result.is_sinking == (lid.lift > 0 and not is_at_tag and (lid.is_sinking or is_wheezing))
+  // Only a stall starts it sinking. It goes on until it's shut, or the cork is at its tag.
+  claim result.is_sinking == (lid.lift > 0 and not is_at_tag and (lid.is_sinking or is_stalled))
   claim if result.is_sinking { result.lift < lid.lift }
 
   // Nothing ever brings it down faster than its own weight does.
@@ -69,7 +68,7 @@ pub fn Lever.next_lid(self, lid: Lid, height: Height, is_wheezing: Bool) -> Lid 
 
   if @is_stuck(lid.lift, height) { return Lid {} }
   fallen = max(0, lid.lift - @imbalance * closing_speed_per_ton)
-  if @is_ajar(lid.lift, height) and (lid.is_sinking or is_wheezing) {
+  if @is_ajar(lid.lift, height) and (lid.is_sinking or is_stalled) {
     Lid { lift: fallen, is_sinking: true }
   } else {
     Lid { lift: @reach(height).clamp(fallen, lid.lift + opening_speed) }

@@ -27,7 +27,7 @@ test "the cork feels the lid more as the rope stretches, and not at all once it 
   expect sample().load(27 * foot, 59 * foot) == 0
 }
 
-test "a lid that's ajar in a wheeze sinks shut though the cork stirs, and then pops as ever" {
+test "a lid that's ajar in a stall sinks shut though the cork stirs, and then pops as ever" {
   var lid = Lid { lift: 12 * foot }
   expect sample().next_lid(lid, 50 * foot, false) == lid
   lid = sample().next_lid(lid, 50 * foot, true)

@@ -83,7 +83,7 @@ pub fn Mountain.lid(self, beam: Beam) -> Lid { @lids[Int(beam)] }
 
 pub fn Mountain.lift(self, beam: Beam) -> Lift { @lid(beam).lift }
 
-pub fn Mountain.is_wheezing(self) -> Bool {
+pub fn Mountain.is_stalled(self) -> Bool {
   @cork.seating == :free and @temper == 0 and @stalled_ticks >= stalling_time
 }
 
@@ -153,7 +153,7 @@ pub fn Mountain.begin_programme(edit self) {
 // Where a lid will be after the next tick. One with no beam stays as it is.
 spec fn Mountain.next_lid(self, beam: Beam) -> Lid {
   if Int(beam) >= @engine.beam_count { return @lid(beam) }
-  @lever(beam).next_lid(@lid(beam), @cork.height, @is_wheezing())
+  @lever(beam).next_lid(@lid(beam), @cork.height, @is_stalled())
 }
 
 // The drag of the first `count` beams' ropes in the next tick.
@@ -269,15 +269,15 @@ pub fn Mountain.tick(edit self, blows_rings: Bool) {
     }
   }
 
-  // In a wheeze, no lid stays up whose tag is above the cork. Nothing else starts one sinking.
+  // In a stall, no lid stays up whose tag is above the cork. Nothing else starts one sinking.
   claim every beam: Beam {
-    if old @is_wheezing() and old @cork.height < @engine.setting(beam).tag * foot {
+    if old @is_stalled() and old @cork.height < @engine.setting(beam).tag * foot {
       @lift(beam) == 0 or @lift(beam) < old @lift(beam)
     }
   }
 
   claim every beam: Beam {
-    if @lid(beam).is_sinking { old @lid(beam).is_sinking or old @is_wheezing() }
+    if @lid(beam).is_sinking { old @lid(beam).is_sinking or old @is_stalled() }
   }
 
   // No gas gets past a shut lid.
@@ -359,7 +359,7 @@ spec fn Mountain.has_worked(self, count: Int, earlier: Mountain, pressure: Int) 
 // Moves one lid and lets gas out under it. Returns the drag of its rope on the cork.
 fn Mountain.work(edit self, beam: Beam, pressure: Count) -> Count {
   lever = @lever(beam)
-  lid = lever.next_lid(@lid(beam), @cork.height, @is_wheezing())
+  lid = lever.next_lid(@lid(beam), @cork.height, @is_stalled())
   @lids[Int(beam)] = lid
   @gas.release(Int(beam), pressure * lid.lift * @nature.vents[Int(beam)].bore / 1_000_000_000)
   lever.load(lid.lift, @cork.height)
