@@ -65,8 +65,8 @@ view Inspection(elapsed: Elapsed) {
       </Room>
     </p>
     <dl>
-      <Count label="Surge breaths" taken={@tallies.surge} needed={wanted.surge}/>
-      <Count label="Lull breaths" taken={@tallies.lull} needed={wanted.lull}/>
+      <SpellTally label="Surge breaths" taken={@tallies.surge} needed={wanted.surge}/>
+      <SpellTally label="Lull breaths" taken={@tallies.lull} needed={wanted.lull}/>
     </dl>
   </div>
 }
@@ -76,7 +76,7 @@ fn strength(spell: Spell) -> Text {
   if percent == 100 { "ordinary gas" } else { "{percent}% gas" }
 }
 
-view Count(label: Str, taken: Int, needed: Int) {
+view SpellTally(label: Str, taken: Int, needed: Int) {
   <dt>{label}</dt>
   <dd>
     <Room longest="00, with {needed} wanted">"{taken}, with {needed} wanted"</Room>

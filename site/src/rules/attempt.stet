@@ -21,8 +21,8 @@ const forecasting_per_tick: Int = keeping_time / shortest_breath + 2
 // Something that's worth a remark, the first time that it happens.
 pub type Milestone = arrived | fretted | galloped | jammed | erupted | breathed(Count)
 
-// Whether the engine, as it now stands, is to blame for a wheeze.
-type Trial = untried | under_way(since: Count) | wheezed
+// Whether the engine, as it now stands, is to blame for a wheeze. One that is, is feeble.
+type Blame = excused | watched(since: Count) | feeble
 
 pub type Attempt {
   pub readonly volcano: Volcano,
@@ -43,7 +43,7 @@ pub type Attempt {
   pub readonly trace: List<Height> = [],
   pub readonly milestones: List<Milestone> = [:arrived],
   pub readonly ascent: Ascent? = none,
-  trial: Trial = :untried,
+  blame: Blame = :excused,
   forecast: Forecast,
 }
   claim if @ascent is not none { @mountain.cork.seating == :gone }
@@ -186,7 +186,7 @@ fn Attempt.adopt(edit self, take edited: Mountain) {
 
   @mountain = edited
   @breathing.assist()
-  @trial = :untried
+  @blame = :excused
   @verdict = none
   @forecast = Forecast(@mountain)
 }
@@ -282,7 +282,7 @@ pub fn Attempt.tick(edit self) {
   streak_before = @breathing.streak
   @breathing.observe(@mountain.cork.height)
   ends_counted_breath = @breathing.streak > streak_before
-  @trial = @next_trial()
+  @blame = @next_blame()
   @judge(is_verdict_due: ends_counted_breath and spell is none)
   if spell is some(inspected) { @inspect(inspected, ends_counted_breath) }
   if @milestone() is some(reached) and not @milestones.has(reached) { @milestones.push(reached) }
@@ -298,21 +298,21 @@ fn Attempt.is_mountain_in_view(self) -> Bool {
   not ascent.has_left_mountain()
 }
 
-// A wheeze may be left over from before the last edit. So the trial waits for a clean start, or for
-// the lids to sink as far as they can. A whole new stall then counts against the engine, until
-// there's a breath or some other trouble.
-fn Attempt.next_trial(self) -> Trial {
+// A wheeze may be left over from before the last edit. So the engine is excused until it has a
+// clean start, or the lids have sunk as far as they can. A whole new stall then counts against it,
+// until there's a breath or some other trouble.
+fn Attempt.next_blame(self) -> Blame {
   now = @mountain.ticks
-  match @trial {
-    :untried if @mountain.is_engine_at_rest() => :under_way(now)
-    :untried if @mood() == :wheezing and not @mountain.has_lid_ajar() => :under_way(now)
-    :under_way(since) if @mountain.is_stalled() and now - since >= stalling_time => :wheezed
-    :wheezed if @breathing.last is not none or @mood() != :wheezing => :under_way(now)
-    else => @trial
+  match @blame {
+    :excused if @mountain.is_engine_at_rest() => :watched(now)
+    :excused if @mood() == :wheezing and not @mountain.has_lid_ajar() => :watched(now)
+    :watched(since) if @mountain.is_stalled() and now - since >= stalling_time => :feeble
+    :feeble if @breathing.last is not none or @mood() != :wheezing => :watched(now)
+    else => @blame
   }
 }
 
-pub fn Attempt.is_feeble(self) -> Bool { @trial == :wheezed }
+pub fn Attempt.is_feeble(self) -> Bool { @blame == :feeble }
 
 fn Attempt.judge(edit self, is_verdict_due: Bool) {
   proved require not is_verdict_due or @mountain.programme is none
