@@ -177,7 +177,7 @@ pub fn Attempt.put_back(edit self) {
   @adopt(edited)
 
   // The old verdict can't just be repeated, since the mountain has moved on since then.
-  @judge(is_verdict_due: @mountain.programme is none)
+  if @has_full_run() and not @is_being_inspected() { @give_verdict() }
 }
 
 // Takes on an edit. What was known of the last engine doesn't go for this one.
@@ -191,8 +191,10 @@ fn Attempt.adopt(edit self, take edited: Mountain) {
   @forecast = Forecast(@mountain)
 }
 
+fn Attempt.is_being_inspected(self) -> Bool { @mountain.programme is not none }
+
 pub fn Attempt.is_ready_for_inspection(self) -> Bool {
-  @mood() == :breathing and @mountain.programme is none
+  @mood() == :breathing and not @is_being_inspected()
 }
 
 pub fn Attempt.invite(edit self) {
@@ -276,21 +278,43 @@ pub fn Attempt.tick(edit self) {
     @mountain.follows(old @mountain) and @mountain.gas.entered >= old @mountain.gas.entered
   }
 
-  spell = @mountain.spell()
+  match @mountain.spell() {
+    some(spell) => @tick_in_inspection(spell)
+    none => @tick_outside_inspection()
+  }
+
+  // These come last, since they go by the run and the mood that the tick has left.
+  @prepare_forecast()
+  @note_milestone()
+  if @mood() == :erupted { @fly() } else { @extend_trace() }
+}
+
+// The tick belongs to the spell that it began in, though it may end that spell or the inspection.
+fn Attempt.tick_in_inspection(edit self, spell: Spell) {
+  ends_counted_breath = @advance()
+  if ends_counted_breath { @tallies.add_breath(spell) }
+  if not @is_being_inspected() {
+    @finding = trouble_in(@mountain)?.failure(spell) else @tallies.finding()
+  }
+}
+
+fn Attempt.tick_outside_inspection(edit self) {
+  ends_counted_breath = @advance()
+  if not @has_full_run() { @verdict = none } else if ends_counted_breath { @give_verdict() }
+}
+
+// Moves the mountain on and watches it. Returns whether that ended a counted breath.
+fn Attempt.advance(edit self) -> Bool {
   if @is_mountain_in_view() { @mountain.tick(blows_rings: @mood() == :breathing) }
+
+  // Trouble comes first, so that it spoils a breath that ends in this very tick.
   if trouble_in(@mountain)?.setback is some(setback) { @breathing.spoil(setback) }
   streak_before = @breathing.streak
   @breathing.observe(@mountain.cork.height)
-  ends_counted_breath = @breathing.streak > streak_before
+
+  // The blame comes after, since a breath that has just ended lifts it.
   @blame = @next_blame()
-  @judge(is_verdict_due: ends_counted_breath and spell is none)
-  if spell is some(inspected) { @inspect(inspected, ends_counted_breath) }
-  if @milestone() is some(reached) and not @milestones.has(reached) { @milestones.push(reached) }
-  if @mood() == :erupted {
-    @fly()
-  } else if @mountain.ticks % ticks_per_point == 0 {
-    @extend_trace()
-  }
+  @breathing.streak > streak_before
 }
 
 fn Attempt.is_mountain_in_view(self) -> Bool {
@@ -314,28 +338,30 @@ fn Attempt.next_blame(self) -> Blame {
 
 pub fn Attempt.is_feeble(self) -> Bool { @blame == :feeble }
 
-fn Attempt.judge(edit self, is_verdict_due: Bool) {
-  proved require not is_verdict_due or @mountain.programme is none
+fn Attempt.has_full_run(self) -> Bool { @breathing.streak >= @volcano.breaths }
+
+fn Attempt.give_verdict(edit self) {
+  proved require @mountain.programme is none
   claim identical(@mountain, old @mountain) and @breathing == old @breathing
 
-  breaths_to_go = max(0, @volcano.breaths - @breathing.streak)
-  if breaths_to_go > 0 { @verdict = none }
-  if breaths_to_go == 0 and is_verdict_due {
-    @verdict = @forecast.verdict(@mountain)
-    if @verdict == :keeps {
-      @was_tamed = true
-      @approved = @mountain.engine
-    }
-  } else if breaths_to_go <= 1 and not @breathing.is_assisted {
+  @verdict = @forecast.verdict(@mountain)
+  if @verdict == :keeps {
+    @was_tamed = true
+    @approved = @mountain.engine
+  }
+}
+
+// Does a little of the forecast, if the breath that's under way could make or extend a full run.
+fn Attempt.prepare_forecast(edit self) {
+  claim identical(@mountain, old @mountain) and @breathing == old @breathing
+
+  if @breathing.streak + 1 >= @volcano.breaths and not @breathing.is_assisted {
     @forecast.prepare(@mountain, effort: forecasting_per_tick)
   }
 }
 
-// Takes note of a tick that was run in this spell.
-fn Attempt.inspect(edit self, spell: Spell, ends_counted_breath: Bool) {
-  if ends_counted_breath { @tallies.add_breath(spell) }
-  if @mountain.programme is not none { return }
-  @finding = trouble_in(@mountain)?.failure(spell) else @tallies.finding()
+fn Attempt.note_milestone(edit self) {
+  if @milestone() is some(reached) and not @milestones.has(reached) { @milestones.push(reached) }
 }
 
 fn Attempt.fly(edit self) {
@@ -349,6 +375,7 @@ fn Attempt.fly(edit self) {
 }
 
 fn Attempt.extend_trace(edit self) {
+  if @mountain.ticks % ticks_per_point != 0 { return }
   @trace.push(@mountain.cork.height)
   if @trace.size > trace_length { _ = @trace.remove(0) }
 }
