@@ -299,6 +299,8 @@ fn Attempt.tick_in_inspection(edit self, spell: Spell) {
 }
 
 fn Attempt.tick_outside_inspection(edit self) {
+  proved require @mountain.programme is none
+
   ends_counted_breath = @advance()
   if not @has_full_run() { @verdict = none } else if ends_counted_breath { @give_verdict() }
 }
