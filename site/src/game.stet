@@ -160,7 +160,7 @@ pub fn apply(change: Edit) {
 pub fn put_back() {
   was_tamed = @attempt.was_tamed
   rig_approved_engine()
-  if @attempt.was_tamed and not was_tamed { register_taming(@attempt.volcano.name) }
+  register_if_newly_tamed(was_tamed)
 }
 
 fn rig_approved_engine() {
@@ -197,13 +197,22 @@ fn tick() {
   @attempt.tick()
   if @is_exhibition { return }
   name = @attempt.volcano.name
-  if @attempt.was_tamed and not was_tamed {
-    register_taming(name)
-  } else if @attempt.ascent is some(ascent) and not had_erupted {
+  if @attempt.ascent is some(ascent) and not had_erupted {
     register_launch(name, ascent.altitude)
   } else if @attempt.finding is some(:medal(score)) and not had_finding {
     register_medal(name, score)
+  } else {
+    register_if_newly_tamed(was_tamed)
   }
+}
+
+// Both a tick and "Put it back" can tame a volcano. `was_tamed` is from just before.
+fn register_if_newly_tamed(was_tamed: Bool) {
+  proved require if @attempt.was_tamed and not was_tamed {
+    @attempt.verdict == :keeps and not @is_exhibition
+  }
+
+  if @attempt.was_tamed and not was_tamed { register_taming(@attempt.volcano.name) }
 }
 
 fn register_launch(name: Text, altitude: Count) {
