@@ -7,39 +7,44 @@ import ../rules/trouble { Verdict }
 
 const stall = "It stalls with a lid open, and only leaks."
 
+const raise_the_tags = "The tags are too low. Raise them to just under the red line."
+
 const widen_or_slow =
   "Slide a pivot toward the cork to open its lid wider, or hang a weight to close it more slowly."
 
 // The margin always leaves room for this.
 pub const longest_advice: Text = "{stall} {widen_or_slow}"
 
+// The first row that fits is what's said.
 pub fn advice(attempt: Attempt) -> Text {
   claim result.size <= longest_advice.size
 
   engine = attempt.mountain.engine
-  if attempt.verdict is some(verdict) { return verdict_in_words(verdict, engine) }
-  if attempt.mood() != :erupted and are_tags_too_low(engine, attempt.volcano.depth) {
-    // In a gallop, a higher tag would only let less gas out.
-    if attempt.mood() == :galloping { return "Slide a pivot toward the cork." }
-    return "The tags are too low. Raise them to just under the red line."
-  }
-
-  if attempt.mood() is not :erupted | :jammed and oversight(engine) is some(text) { return text }
-
   match attempt.mood() {
-    :erupted => match attempt.ascent {
-      some(ascent) if ascent.is_over() =>
-        "It reached {ascent.altitude.with_commas()} feet. The engine is just as you left it."
-      else => "The cork has left the diagram."
-    }
+    // A verdict or a flight is reported, whatever the rigging is like.
+    _ if attempt.verdict is some(verdict) => verdict_in_words(verdict, engine)
+    :erupted if attempt.ascent is some(ascent) and ascent.is_over() =>
+      "It reached {ascent.altitude.with_commas()} feet. The engine is just as you left it."
+    :erupted => "The cork has left the diagram."
+
+    // In a jam, low tags come first, and then whatever pushed the cork in.
+    :jammed if are_tags_too_low(attempt) => raise_the_tags
     :jammed if attempt.mountain.gas.escaped() == 0 =>
       "The ballast has pushed it in, and trouble is being stored up. Have a lid ready for the kick."
     :jammed =>
       "Vented too eagerly, and trouble is being stored up. Slide a pivot away from the cork,"
         + " or lighten a counterweight."
+
+    // In a gallop, low tags are left alone, since a higher one would only let less gas out.
+    :galloping if are_tags_too_low(attempt) => "Slide a pivot toward the cork."
+    :galloping if oversight(engine) is some(text) => text
     :galloping =>
       "It will tire if the pen stays under the red line. Lower the tags, or slide a pivot"
         + " toward the cork."
+
+    // In any other mood, a mistake in the rigging comes before the mood's own advice.
+    _ if are_tags_too_low(attempt) => raise_the_tags
+    _ if oversight(engine) is some(text) => text
     :wheezing if not attempt.is_feeble() =>
       "Wait a moment. A lid that's left ajar sinks shut under its own weight."
     :wheezing => "{stall} {way_to_deepen(engine)}"
@@ -71,9 +76,10 @@ fn has_room_above_tags(engine: Engine) -> Bool {
 }
 
 // The cork turns back soon after its highest tag, so it has no room to sink by a full breath.
-fn are_tags_too_low(engine: Engine, depth: Int) -> Bool {
+fn are_tags_too_low(attempt: Attempt) -> Bool {
+  engine = attempt.mountain.engine
   roped = roped_beams(engine)
-  not roped.is_empty() and roped.all(beam => engine.setting(beam).tag <= depth)
+  not roped.is_empty() and roped.all(beam => engine.setting(beam).tag <= attempt.volcano.depth)
 }
 
 fn roped_beams(engine: Engine) -> List<Beam> {
