@@ -2,7 +2,6 @@
 import ./kept
 import ./rules/attempt { Attempt }
 import ./rules/engine { Edit }
-import ./rules/forecast { is_calm }
 import ./rules/medals { Medals }
 import ./rules/parts { Beam, Part }
 import ./rules/records { Records }

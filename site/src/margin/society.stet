@@ -8,13 +8,6 @@ import ./sayings { remark_on_finding }
 
 const last_notice = "Next, the finding, and ordinary gas"
 
-table title(spell: Spell) -> Str {
-  :notice   => "notice"
-  :surge    => "surge"
-  :interval => "interval"
-  :lull     => "lull"
-}
-
 table headline(finding: Finding) -> Str {
   :jammed(_) or :galloped(_) => "The inspection is failed"
   :passed                    => "A pass, with no medal"
@@ -52,14 +45,14 @@ view Inspection(elapsed: Elapsed) {
   <div id="inspection" class="spell-{@spell.name}" tabindex="-1">
     <header>
       <h3 aria-live="polite">
-        <Room longest="The interval: ordinary gas">"The {title(@spell)}: {strength(@spell)}"</Room>
+        <Room longest="The interval: ordinary gas">"The {@spell.name}: {strength(@spell)}"</Room>
       </h3>
       <b role="timer"><Room longest="00 s left">"{seconds_left(elapsed)} s left"</Room></b>
     </header>
     <p id="next-spell">
       <Room longest={last_notice}>
         match @spell.next() {
-          some(next) => "Next, the {title(next)}: {strength(next)}"
+          some(next) => "Next, the {next.name}: {strength(next)}"
           none => "{last_notice}"
         }
       </Room>
@@ -94,8 +87,8 @@ view Report(finding: Finding) {
 
 fn reason(finding: Finding, tallies: Tallies) -> Text {
   match finding {
-    :jammed(spell) => "The cork jammed in the {title(spell)}."
-    :galloped(spell) => "The mountain galloped in the {title(spell)}."
+    :jammed(spell) => "The cork jammed in the {spell.name}."
+    :galloped(spell) => "The mountain galloped in the {spell.name}."
     :passed => shortfall(tallies)
     :medal(score) =>
       "{tallies.surge} breaths in the surge and {tallies.lull} in the lull make a score of {score}."

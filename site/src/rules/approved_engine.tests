@@ -1,5 +1,4 @@
 // The last engine that was said to keep, and what comes of putting it back.
-import ./attempt { Attempt }
 import ./engine { Edit }
 import ./inspection { Tallies }
 import ./samples {

@@ -5,7 +5,7 @@ import ./engine { Edit, Engine }
 import ./forecast { Forecast, comes_true, is_calm, keeping_time }
 import ./inspection { Finding, Tallies }
 import ./mountain { Mountain, gallop_line, stalling_time }
-import ./parts { Beam, Part }
+import ./parts { Part }
 import ./programme { Spell }
 import ./trouble { Mood, Verdict, trouble_in }
 import ./units { Count, Height, foot, ticks_per_second }

@@ -1,4 +1,4 @@
-import ./parts { Place }
+import ./parts { Beam, Place }
 import ./samples {
   answered, bound_to_launch, drawn_edits, fitting, inspected, old_unfaithful, rigged, run_for,
   run_to, slow_to_jam, soon_to_gallop, soon_to_jam, soon_to_wheeze, time_when, with_pivots_at,

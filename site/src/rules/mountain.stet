@@ -6,7 +6,7 @@ import ./lever { Lever, Lid, Lift }
 import ./nature { Nature }
 import ./parts { Beam, Part, Tons }
 import ./programme { Elapsed, Spell, spell_at }
-import ./units { Count, foot, throat_length, ticks_per_second }
+import ./units { Count, foot, ticks_per_second }
 
 // A cork above this many feet sets the mountain galloping.
 pub const gallop_line = 75

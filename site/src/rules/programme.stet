@@ -1,7 +1,7 @@
 // The timetable of the Society's inspection.
 import ./units { ticks_per_second }
 
-// Each spell ends this many seconds after the invitation.
+// Each spell ends this many seconds after the invitation. The player is shown these names.
 pub table Spell | ends: Int {
   notice        | 10
   surge         | 60
