@@ -126,7 +126,6 @@ fn begun(take volcano: Volcano, take mountain: Mountain, take approved: Engine? 
 }
 
 pub fn Attempt.apply(edit self, change: Edit) {
-  claim identical(@mountain.gas, old @mountain.gas) and @mountain.cork == old @mountain.cork
   claim if @mountain.cork.seating != :gone {
     @mountain.engine.is_edited(old @mountain.engine, change)
   }

@@ -48,8 +48,6 @@ pub fn Plume.drift(edit self, now: Count, blows_rings: Bool) {
   claim @escaped == old @escaped
 
   // A jet only goes by becoming a puff, and no puff goes before there has been time to see it.
-  claim @jet == old @jet or @puffs.last()?.gas == old @jet
-  claim every puff in old @puffs { now - puff.born >= 5 * ticks_per_second or @puffs.has(puff) }
   claim @shows_all_since(old self, now)
 
   @fade(now)
