@@ -1,4 +1,4 @@
-import ./playing { ledger, open_volcano, store_tamings }
+import ./playing { breath_figures, ledger, open_volcano, rig, settings, store_tamings, will_keep }
 import ./rules/volcanoes { volcanoes }
 
 import test_tabs { becomes_true, css, open_tab, wait }
@@ -24,6 +24,22 @@ test "the page opens on a working engine, which earns the visitor nothing" with 
   tab.click("Begin with Little Hiccup")
   expect tab.texts(css("h2")) == ["I. Little Hiccup"]
   expect tab.texts(css("[aria-pressed=true]")) == ["Run"]
+}
+
+test "README.md's first game tames Little Hiccup, however late in its ten seconds it's paused"
+    with test_tabs {
+  set_time_limit(120s)
+  tab = open_tab("/")
+  tab.set_frame_rate(5)
+  tab.click("Begin with Little Hiccup")
+  wait(each(0s, 2s, 6s, 10s))
+  tab.click("Pause")
+  rig(tab, "bell_rope", tag: 65, pivot: 42, weight: "anvil")
+  expect settings(tab) == ["65 ft", "×1.38"]
+  tab.click("Run")
+  wait(1m)
+  expect breath_figures(tab)[2] == "3 of 3" and will_keep(tab) and tab.is_visible("TAMED")
+  tab.click("On to Mount Grumble")
 }
 
 test "the opening screen offers the first untamed volcano, or else the first of all"
