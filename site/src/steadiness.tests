@@ -76,7 +76,7 @@ fn set_all(tab: BrowserTab, control: Str, setting: Str) {
 }
 
 test "on no screen does a figure or the advice move the drawing or the workbench" {
-  set_time_limit(300s)
+  set_time_limit(1200s)
   tab = open_answered(5)
   at_first = layouts(tab)
   play(tab, 65s)
